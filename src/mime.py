@@ -1,13 +1,19 @@
 """The Python side of mime.stet."""
 
 import functools
+import re
 from email import errors, policy, utils
-from email.message import EmailMessage
+from email.message import EmailMessage, Message
 from email.parser import BytesParser
 
-from stet import Attachment, Contents, Malformed
+from stet import Arrival, Attachment, Body, Contents, Malformed, Piece
 
 SEVEN_BIT = policy.SMTP.clone(cte_type="7bit")
+
+# Headers aren't folded, so a piece with a smaller number never has longer ones.
+UNFOLDED = policy.compat32.clone(linesep="\r\n", max_line_length=None)
+
+MAX_NUMBER = 1 << 48  # as in mime.stet
 
 # No line of base64 can look like this.
 BOUNDARY = "=_satmail"
@@ -90,3 +96,90 @@ def unpack(email):
                 attachments.append(Attachment(valid_text(name or ""), data))
         check_intact(part)  # This comes last, because decoding finds defects too.
     return Contents(valid_text(str(message.get("Subject", ""))), attachments)
+
+
+def write_piece(envelope, piece):
+    message = Message(UNFOLDED)
+    add_envelope(message, envelope)
+    message["Subject"] = f"Piece {piece.number} of {piece.total}"
+    message["MIME-Version"] = "1.0"
+    message.add_header(
+        "Content-Type",
+        "message/partial",
+        id=piece.id,
+        number=str(piece.number),
+        total=str(piece.total),
+    )
+    message.set_payload(piece.fragment.decode("ascii"))
+    return message.as_bytes()
+
+
+def with_crlf(data):
+    return re.sub(rb"\r?\n", b"\r\n", data)
+
+
+def parse_headers(mail):
+    """A full parse would take a fragment for a whole email, and change it."""
+    message = BytesParser().parsebytes(mail, headersonly=True)
+    if any(isinstance(defect, errors.MissingHeaderBodySeparatorDefect) for defect in message.defects):
+        raise Malformed("it isn't an email")
+    return message
+
+
+def parameter(message, name):
+    value = message.get_param(name)
+    if isinstance(value, tuple):
+        value = utils.collapse_rfc2231_value(value)
+    return None if value is None else valid_text(value)
+
+
+def number_parameter(message, name):
+    text = parameter(message, name)
+    if text is None:
+        return None
+    if not re.fullmatch(r"[0-9]+", text) or not 1 <= int(text) <= MAX_NUMBER:
+        raise Malformed(f"the piece's {name} is invalid")
+    return int(text)
+
+
+def read_piece(message):
+    message_id, number = parameter(message, "id"), number_parameter(message, "number")
+    if not message_id or number is None:
+        raise Malformed("the piece has no id or no number")
+    return Piece(message_id, number, number_parameter(message, "total"), intact_body(message))
+
+
+def intact_body(message):
+    body = decoded_body(message)
+    check_intact(message)
+    return with_crlf(body)
+
+
+@refuses_bad_mail
+def read_arrival(mail):
+    mail = with_crlf(mail)
+    if b"\r\n\r\n" not in mail:
+        raise Malformed("it isn't an email, or it's cut short")
+    message = parse_headers(mail)
+    sender = valid_text(utils.parseaddr(str(message.get("From", "")))[1])
+    match message.get_content_type():
+        case "message/partial":
+            return Arrival(sender, Body.piece(read_piece(message)))
+        case "text/plain":
+            return Arrival(sender, Body.text(intact_body(message).decode("utf-8", "replace")))
+    return Arrival(sender, Body.other)
+
+
+def belongs_to_enclosed(name):
+    name = name.lower()
+    return name.startswith("content-") or name in ("subject", "message-id", "encrypted", "mime-version")
+
+
+@refuses_bad_mail
+def merge_headers(first_piece, joined):
+    outer, enclosed = parse_headers(with_crlf(first_piece)), parse_headers(joined)
+    headers = [header for header in outer.raw_items() if not belongs_to_enclosed(header[0])]
+    headers += [header for header in enclosed.raw_items() if belongs_to_enclosed(header[0])]
+    head = "".join(f"{name}: {value}\r\n" for name, value in headers)
+    body = (b"\r\n" + joined).partition(b"\r\n\r\n")[2]
+    return head.encode("ascii", "surrogateescape") + b"\r\n" + body

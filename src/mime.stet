@@ -7,6 +7,15 @@ pub data Attachment { name: Text, contents: List<u8> }
 
 pub data Contents { subject: Text, attachments: List<Attachment> }
 
+// Pieces are numbered from 1. The upper bound is the most items that a list can hold.
+pub type Number = Int where 1 <= it <= 1 << 48
+
+// One message/partial mail. Only the last piece of a message has to give the total.
+pub data Piece { id: Text, number: Number, total: Number?, fragment: List<u8> }
+
+pub type Body = piece(Piece) | text(Text) | other
+pub data Arrival { sender: Text, body: Body }
+
 pub data Malformed { reason: Text }
 
 pub port Mime {
@@ -15,4 +24,12 @@ pub port Mime {
 
   // Fails if any part is cut short or can't be decoded exactly.
   unpack(email: [u8]) readonly -> Contents fails Malformed
+
+  write_piece(envelope: Envelope, piece: Piece) readonly -> List<u8>
+
+  // Lines in the result end in CR LF, however the mail was saved.
+  read_arrival(mail: [u8]) readonly -> Arrival fails Malformed
+
+  // Gives the joined fragments the headers of their first piece, by RFC 2046, section 5.2.2.1.
+  merge_headers(first_piece: [u8], joined: [u8]) readonly -> List<u8> fails Malformed
 }

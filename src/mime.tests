@@ -49,3 +49,64 @@ test "a part is decoded exactly or not at all" {
   expect Mime.unpack(one_part("base64", "YWJjZ\r\n")) fails Malformed { .. }
   expect Mime.unpack(one_part(each("binary", "rot13"), "abc")) fails Malformed { .. }
 }
+
+fn partial(parameters: Str, body: Str = "x\r\n") -> Text {
+  "From: Bill <bill@host.example>\r\nContent-Type: message/partial; {parameters}\r\n\r\n{body}"
+}
+
+test "a piece is written as RFC 2046 says" {
+  piece = Piece { id: "7@x", number: 2, total: 3, fragment: copy "abc\r\n".bytes }
+  expected = """
+    From: stores@base.example
+    To: depot@port.example
+    Date: Thu, 07 Jan 2027 00:00:00 +0000
+    Subject: Piece 2 of 3
+    MIME-Version: 1.0
+    Content-Type: message/partial; id="7@x"; number="2"; total="3"
+
+    abc
+
+    """
+  expect Mime.write_piece(envelope, piece).utf8_lossy() == expected.replace("\n", "\r\n")
+}
+
+test "a fragment reads back unchanged, even if it looks like headers or was saved with LF" {
+  fragment = each("\r\n\r\n", "Subject:   a\r\n b\r\n", "From me\r\n.\r\n", "no line break")
+  piece = Piece { id: "7@x", number: 1, total: 1, fragment: copy fragment.bytes }
+  saved = Mime.write_piece(envelope, piece).replace("\r\n", each("\r\n", "\n"))
+  expect Mime.read_arrival(saved) == Arrival { sender: envelope.sender, body: :piece(piece) }
+}
+
+test "another program's piece may fold its header and leave out the total" {
+  piece = Piece { id: "ABC@host", number: 2, total: none, fragment: copy "x\r\n".bytes }
+  expect Mime.read_arrival(partial("NUMBER=2;\r\n\tid=\"ABC@host\""))
+    == Arrival { sender: "bill@host.example", body: :piece(piece) }
+}
+
+test "a piece needs an id and numbers that make sense" {
+  parameters = each(
+    "number=1",
+    "id=a",
+    "id=a; number=0",
+    "id=a; number=-1",
+    "id=a; number=1; total=x",
+    "id=a; number=1; total=99999999999999999999",
+  )
+  expect Mime.read_arrival(partial(parameters)) fails Malformed { .. }
+}
+
+test "a damaged piece is read or refused, and never panics" (position: u8, new_byte: u8?) {
+  var mail = copy partial(`id="a@b"; number=1; total=2`).bytes
+  index = Int(position) % mail.size
+  if new_byte is some(byte) { mail[index] = byte } else { mail.truncate(index) }
+  _ = Mime.read_arrival(mail) catch Malformed(_) {}
+}
+
+test "headers are merged as in the example of RFC 2046" {
+  first = "X-Weird: Foo\nFrom: Bill@host.com\nSubject: Audio mail (part 1 of 2)\n"
+    + "Message-ID: <id1@host.com>\nContent-type: message/partial; id=a;\n number=1\n\nx"
+  joined = "X-Weird: Bar\r\nSubject: Audio mail\r\nContent-type: audio/basic\r\n\r\nsound\r\n"
+  expect Mime.merge_headers(first, joined).utf8_lossy()
+    == "X-Weird: Foo\r\nFrom: Bill@host.com\r\nSubject: Audio mail\r\n"
+      + "Content-type: audio/basic\r\n\r\nsound\r\n"
+}

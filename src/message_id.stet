@@ -1,0 +1,36 @@
+// The id that all the pieces of one message share.
+//
+// An id that this program makes holds a checksum of the whole email. It goes there and not in a
+// header of its own, because gateways on slow links strip the headers that they don't know.
+import codec
+import sha256
+
+const max_size = 64
+const own_suffix = "@satmail"
+
+// An id is short and has no spaces, so that a receipt can always quote it.
+pub type MessageId = Text where is_plain(it)
+
+fn is_plain(text: Str) -> Bool {
+  1 <= text.size <= max_size and text.bytes.all(byte => byte is '!'..='~')
+}
+
+// The first 128 bits of SHA-256, in hexadecimal.
+pub fn checksum(contents: [u8]) -> Text { codec.hex(sha256.sha256(contents)[..16]) }
+
+// The serial number keeps two sendings of one email apart.
+pub fn for_email(serial: Int, email: [u8]) -> MessageId { "{serial}.{checksum(email)}{own_suffix}" }
+
+// Another program's id may be any text. One that isn't plain is known here by its checksum.
+pub fn from_header(text: Str) -> MessageId {
+  if is_plain(text) { text } else { checksum(text) }
+}
+
+// Returns none for another program's id.
+pub fn promised_checksum(id: Str) -> Str? { (try id.strip_suffix(own_suffix)).cut('.').1 }
+
+expect for_email(7, "abc") == "7.ba7816bf8f01cfea414140de5dae2223@satmail"
+expect promised_checksum(for_email(Int.max_value(), "abc")) == checksum("abc")
+expect promised_checksum("oc.1@host.example") is none
+expect from_header("oc=1@host.example") == "oc=1@host.example"
+expect from_header("two words") == checksum("two words")

@@ -1,0 +1,69 @@
+// Turns an email into pieces, and pieces into an email. Nothing can be proved about the Python that
+// writes them, so what it returns is checked here.
+import ./cutting
+import ./message_id { MessageId }
+import ./mime { Contents, Envelope, Malformed, Mime, Number, Piece }
+
+// An email, and the mails that carry it, in the order of their numbers.
+pub data Split { id: MessageId, mails: List<List<u8>> }
+
+// A whole email that has passed every check that its sender made possible.
+pub data Joined { email: List<u8>, contents: Contents }
+
+// Fails with LineTooLong if the limit leaves no room for the headers and one of the email's lines.
+pub fn split(email: [u8], serial: Int, envelope: Envelope, limit: Size) -> Split {
+  claim if succeeds {
+    every mail in result.mails { mail.size <= limit }
+  }
+
+  id = message_id.for_email(serial, email)
+  spans = cut_to_fit(email, id, envelope, limit)
+  var mails = List<List<u8>>()
+  for index, span in spans {
+    fragment = email[span.start..span.end]
+    piece = Piece { id, number: index + 1, total: spans.size, fragment }
+    mail = Mime.write_piece(envelope, piece)
+    if mail.size > limit {
+      panic("a piece's headers are longer than those that were measured")
+    }
+
+    if Mime.read_arrival(mail).body != :piece(piece) { panic("a piece doesn't read back") }
+    mails.push(mail)
+  }
+
+  Split { id, mails }
+}
+
+// The headers grow with the digits in the total, which in turn depends on the room that they leave.
+// So this tries a total of at most 9, then 99, and so on.
+fn cut_to_fit(email: [u8], id: Str, envelope: Envelope, limit: Size) -> List<cutting.Span> {
+  var most: Number = 9
+  loop {
+    headers = Mime.write_piece(envelope, Piece { id, number: most, total: most, fragment: [] })
+    room = Size.of(limit - headers.size) else fail cutting.LineTooLong {}
+    spans = cutting.cut(email, room)
+    if spans.size <= most { return spans }
+    most = most * 10 + 9
+  }
+}
+
+// `fragments` are all of a message's fragments, end to end. Fails with Malformed if they're
+// damaged.
+pub fn join(id: Str, first_mail: [u8], take fragments: List<u8>) -> Joined {
+  // An email that this program split comes back only if it has the checksum that it left with.
+  claim if succeeds and message_id.promised_checksum(id) is some(promised) {
+    message_id.checksum(result.email) == promised
+  }
+
+  email = if message_id.promised_checksum(id) is some(promised) {
+    if message_id.checksum(fragments) != promised {
+      fail Malformed { reason: "it doesn't match its checksum" }
+    }
+
+    fragments
+  } else {
+    Mime.merge_headers(first_mail, fragments)
+  }
+
+  Joined { contents: Mime.unpack(email), email }
+}

@@ -1,0 +1,62 @@
+import random
+import ./mime { Attachment }
+
+const envelope = Envelope {
+  sender: "a@base.example",
+  recipient: "b@port.example",
+  date: Moment.epoch(),
+}
+
+fn email_with(file_size: Size) -> List<u8> {
+  var rng = random.new(1)
+  file = Attachment { name: "stock", contents: List.filled_by(file_size, _ => u8(rng.below(256))) }
+  Mime.compose(envelope, Contents { subject: "Stock", attachments: [file] }, "")
+}
+
+fn fragments_of(mails: [List<u8>]) -> List<u8> {
+  var fragments = List<u8>()
+  for mail in mails {
+    :piece(piece) = Mime.read_arrival(mail).body else panic("it's a piece")
+    fragments.extend(piece.fragment)
+  }
+
+  fragments
+}
+
+type FileSize = Int where 0 <= it <= 3000
+type Limit = Int where 330 <= it <= 1500
+
+test "pieces fit the limit and join into the same email" (file_size: FileSize, limit: Limit) {
+  email = email_with(file_size)
+  Split { id, mails } = split(email, 1, envelope, limit)
+  expect mails.all(mail => mail.size <= limit)
+  expect join(id, mails[0], fragments_of(mails)).email == email
+}
+
+test "pieces can fill the limit exactly, as the total gains digits" {
+  lines = each(9, 10, 99, 100)
+  email = ("x".repeat(98) + "\r\n").repeat(lines)
+  id = message_id.for_email(1, email)
+  headers = Mime.write_piece(envelope, Piece { id, number: lines, total: lines, fragment: [] }).size
+
+  mails = split(email, 1, envelope, headers + 100).mails
+  expect mails.size == lines and mails[lines - 1].size == headers + 100
+  expect split(email, 1, envelope, headers + 99) fails cutting.LineTooLong {}
+}
+
+test "a limit that's smaller than the headers is refused" {
+  expect split("a\r\n", 1, envelope, 50) fails cutting.LineTooLong {}
+}
+
+test "one changed byte is noticed" (position: u16) {
+  Split { id, mails } = split(email_with(500), 1, envelope, 600)
+  var fragments = fragments_of(mails)
+  fragments[Int(position) % fragments.size] ^= 1
+  expect join(id, mails[0], fragments) fails Malformed { .. }
+}
+
+test "another program's message takes its sender from the first piece" {
+  joined = join("x@host", "From: b@host\n\n", copy "Subject: Flour\r\n\r\n5 sacks\r\n".bytes)
+  expect joined.email == "From: b@host\r\nSubject: Flour\r\n\r\n5 sacks\r\n".bytes
+  expect joined.contents == Contents { subject: "Flour", attachments: [] }
+}

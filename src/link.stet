@@ -1,5 +1,4 @@
 // The two ends of the link, and its limits.
-import bytes { Bytes }
 import ./mime { Envelope }
 
 pub type Address = Text where is_address(it), "must be a plain address, such as stores@base.example"
@@ -8,7 +7,6 @@ pub type Address = Text where is_address(it), "must be a plain address, such as 
 pub type ByteLimit = Size where it >= 512, "must be at least 512 bytes"
 
 pub data Link { address: Address, peer: Address, size_limit: ByteLimit, allowance: ByteLimit }
-pub Link is Bytes
 
 const word_chars =
   ascii_set_where(c => c.is_letter() or c.is_digit() or "!#$%&'*+-/=^_`\{|}~".has(c))

@@ -5,6 +5,9 @@ import cli
 import io
 import printf
 import ./link { Address, ByteLimit, Link }
+import ./mime { Attachment, Contents }
+import ./outgoing { Urgency }
+import ./queueing
 import ./status
 import ./store
 
@@ -16,7 +19,9 @@ Options is cli.Cli { station as "STATION", command as "COMMAND" }
 
 type Command =
   | init(InitOptions)  // make a station
-  | status             // show the limits, and how far each message has got
+  // write an email with these files attached, and queue it
+  | queue(files: List<cli.File>, QueueOptions)
+  | status  // show the limits, and how far each message has got
 
 data InitOptions {
   address: Address,       // this station's address
@@ -32,6 +37,21 @@ InitOptions is cli.Cli {
   allowance as "--allowance BYTES"
 }
 
+data QueueOptions {
+  subject: Text,
+  note: Text = "",  // the text of the email
+  urgency: Urgency = :normal,
+}
+
+QueueOptions is cli.Cli {
+  subject as "--subject TEXT", note as "--note TEXT", urgency as "--urgency"
+}
+
+fn read_attachment(file: cli.File) -> Attachment {
+  (start, last_part) = file.text().cut_last('/')
+  Attachment { name: last_part else start, contents: io.read(file.path()) }
+}
+
 // Returns the lines to print.
 fn run(options: Options) -> List<Text> {
   folder = options.station.path()
@@ -39,6 +59,10 @@ fn run(options: Options) -> List<Text> {
     :init(InitOptions { address, peer, size_limit, allowance }) => {
       store.create(folder, Link { address, peer, size_limit, allowance })
       []
+    }
+    :queue(files, QueueOptions { subject, note, urgency }) => {
+      contents = Contents { subject, attachments: files.map(file => read_attachment(file)) }
+      [queueing.queue_files(store.open(folder), contents, note, urgency, Clock.now())]
     }
     :status => status.describe(store.open(folder).station)
   }

@@ -1,0 +1,68 @@
+// The commands that put a message in the queue.
+import ./cutting { LineTooLong }
+import ./mime { Contents, Malformed, Mime }
+import ./outgoing { Outgoing, Urgency }
+import ./pieces
+import ./refusal { Refusal }
+import ./store { Store }
+
+pub fn queue_files(
+  take store: Store,
+  contents: Contents,
+  note: Str,
+  urgency: Urgency,
+  now: Moment,
+) -> Text {
+  email = Mime.compose(store.station.link.envelope(now), contents, note) catch e {
+    fail Refusal { reason: "the email can't be written: {e.reason}" }
+  }
+
+  line = enqueue(edit store, email, contents, urgency, now)
+  store.commit()
+  line
+}
+
+// Splits an email that's meant to hold `contents`. Returns a line for the user.
+fn enqueue(
+  edit store: Store,
+  email: [u8],
+  contents: Contents,
+  urgency: Urgency,
+  now: Moment,
+) -> Text {
+  if not has_same_files(email, contents) {
+    fail Refusal { reason: "the attachments wouldn't arrive unchanged" }
+  }
+
+  link = store.station.link
+  serial = store.station.new_serial()
+  split = pieces.split(
+    email,
+    serial,
+    link.envelope(now),
+    link.largest_mail(),
+  ) catch LineTooLong(_) {
+    fail Refusal {
+      reason: "{link.largest_mail()} bytes can't hold a piece's headers and a line of the email",
+    }
+  }
+
+  mails = split.mails.join([])
+  store.spool(serial, "pieces", mails)
+  slots = outgoing.slots_for(split.mails)
+  store.station.outgoing.push(Outgoing {
+    serial,
+    id: split.id,
+    subject: contents.subject,
+    urgency,
+    slots,
+  })
+
+  "queued message {serial}: {split.mails.size.with_noun("piece", "pieces")}, {mails.size} bytes"
+}
+
+// Unpacks the email as the other end will.
+fn has_same_files(email: [u8], contents: Contents) -> Bool {
+  unpacked = Mime.unpack(email) catch Malformed(_) { return false }
+  unpacked.attachments.map(file => file.contents) == contents.attachments.map(file => file.contents)
+}

@@ -1,0 +1,56 @@
+// Chooses what to send with the room that's left in a day's allowance.
+import ./outgoing { Urgency }
+
+pub type Source = piece(serial: Int, index: Size)
+
+// A mail that's ready to go.
+pub data Candidate { source: Source, urgency: Urgency, mail: List<u8> }
+
+// Takes the most urgent candidates first, and equally urgent ones in the order given. One that
+// doesn't fit is passed over, so that a smaller one can use the room.
+pub fn fill(candidates: [Candidate], size_limit: Size, room: Size) -> List<Candidate> {
+  claim total_size(result) <= room
+  claim every chosen in result { chosen.mail.size <= size_limit and candidates.has(chosen) }
+
+  // Whatever is left behind wouldn't have fit even if everything less urgent had stayed behind too.
+  claim every candidate in candidates {
+    result.has(candidate) or is_crowded_out(candidate, result, size_limit, room)
+  }
+
+  in_order = candidates.sorted_by(candidate => Int(candidate.urgency))
+  var batch = List<Candidate>(), left = room
+  for at, candidate in in_order {
+    invariant total_size(batch) + left == room
+    invariant every chosen in batch {
+      chosen.mail.size <= size_limit and in_order[..at].has(chosen)
+    }
+
+    invariant every seen in in_order[..at] {
+      batch.has(seen) or is_crowded_out(seen, batch, size_limit, room)
+    }
+
+    if candidate.mail.size <= min(size_limit, left) {
+      left -= candidate.mail.size
+      batch.push(candidate)
+    }
+  }
+
+  batch
+}
+
+pub spec fn total_size(batch: [Candidate]) -> Int { batch.sum(chosen => chosen.mail.size) }
+
+spec fn is_crowded_out(
+  candidate: Candidate,
+  batch: [Candidate],
+  size_limit: Int,
+  room: Int,
+) -> Bool {
+  taken = batch.sum(chosen => if Int(chosen.urgency) <= Int(candidate.urgency) {
+    chosen.mail.size
+  } else {
+    0
+  })
+
+  candidate.mail.size > size_limit or taken + candidate.mail.size > room
+}

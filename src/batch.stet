@@ -3,6 +3,13 @@ import ./outgoing { Urgency }
 
 pub type Source = piece(serial: Int, index: Size)
 
+// For a file's name.
+pub fn Source.label(self) -> Text {
+  match self {
+    :piece(serial, index) => "message-{serial}-piece-{index + 1}"
+  }
+}
+
 // A mail that's ready to go.
 pub data Candidate { source: Source, urgency: Urgency, mail: List<u8> }
 

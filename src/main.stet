@@ -4,23 +4,34 @@
 import cli
 import io
 import printf
+import time
 import ./link { Address, ByteLimit, Link }
 import ./mime { Attachment, Contents }
 import ./outgoing { Urgency }
 import ./queueing
+import ./sending
 import ./status
 import ./store
 
 // Sends and receives large emails in numbered pieces. STATION is the folder for this end of the
 // link.
-data Options { station: cli.File, command: Command }
+data Options {
+  station: cli.File,
+  at: Time?,  // use this time and not the clock's, as in 2027-01-08T06:00:00Z
+  command: Command,
+}
 
-Options is cli.Cli { station as "STATION", command as "COMMAND" }
+type Time = time.Timestamp where it.moment() >= Moment.epoch(), "can't be before 1970"
+
+Options is cli.Cli {
+  station as "STATION", at as "--at TIME", command as "COMMAND"
+}
 
 type Command =
   | init(InitOptions)  // make a station
   // write an email with these files attached, and queue it
   | queue(files: List<cli.File>, QueueOptions)
+  | send    // fill what is left of the day's allowance
   | status  // show the limits, and how far each message has got
 
 data InitOptions {
@@ -55,6 +66,7 @@ fn read_attachment(file: cli.File) -> Attachment {
 // Returns the lines to print.
 fn run(options: Options) -> List<Text> {
   folder = options.station.path()
+  now = (options.at?.moment() else Clock.now()).round_down(1ms)
   match options.command {
     :init(InitOptions { address, peer, size_limit, allowance }) => {
       store.create(folder, Link { address, peer, size_limit, allowance })
@@ -62,9 +74,10 @@ fn run(options: Options) -> List<Text> {
     }
     :queue(files, QueueOptions { subject, note, urgency }) => {
       contents = Contents { subject, attachments: files.map(file => read_attachment(file)) }
-      [queueing.queue_files(store.open(folder), contents, note, urgency, Clock.now())]
+      [queueing.queue_files(store.open(folder), contents, note, urgency, now)]
     }
-    :status => status.describe(store.open(folder).station)
+    :send => sending.send(store.open(folder), now)
+    :status => status.describe(store.open(folder).station, time.date(now))
   }
 }
 

@@ -1,5 +1,7 @@
 // These tests run the real main, and the real Python, on a simulated machine.
-import server/scenarios { CommandResult, read_file, run_command, write_file }
+import server/scenarios {
+  CommandResult, main_host, remove_file, read_file, run_command, write_file,
+}
 import ./mime { Mime }
 
 const limits = "--size-limit 1000 --allowance 5000"
@@ -75,7 +77,7 @@ test "a queued message waits in pieces" with scenarios {
     expect succeed("base queue --subject Hello --note Hi")
       == "queued message 2: 1 piece, 442 bytes\n"
     expect messages("base")
-      == [`out 1 "Stock" (low): 5 to send`, `out 2 "Hello" (normal): 1 to send`]
+      == [`out 1 "Stock" (low): 5 to send, 0 sent`, `out 2 "Hello" (normal): 1 to send, 0 sent`]
   })
 }
 
@@ -93,5 +95,47 @@ test "an email that Python wrote wrongly isn't queued" with scenarios {
     Mime.compose.answer_next(copy "Subject: Stock\r\n\r\n".bytes)
     expect run_command("base queue stock.csv --subject Stock")
       == refused("the attachments wouldn't arrive unchanged")
+  })
+}
+
+// The files below a folder, in order of their names.
+fn files_in(folder: Str) -> List<Text> {
+  main_host()
+    .edit_disk(disk => disk.files.keys().filter(name => name.starts_with("{folder}/")).sorted())
+}
+
+fn contents_of(file: Str) -> List<u8> {
+  scenarios.read_file_bytes(file) else panic("{file} is missing")
+}
+
+fn at(day: Int, hour: Int = 6) -> Text {
+  "--at {Moment.from_seconds(1_798_761_600) + 24h * (day - 1) + 1h * hour}"
+}
+
+test "a day's allowance is filled by urgency, and the rest waits for the next day" with scenarios {
+  with_stations(() => {
+    queue_stock(2000, "--urgency low")
+    queue_stock(900, "--urgency urgent")
+    expect succeed("base send {at(1)}")
+      == "wrote 6 mails, 4874 bytes, to base/outgoing/2027-01-01\n2 waiting, 126 bytes left for 2027-01-01\n"
+    expect files_in("base/outgoing").map(file => file.trim_prefix("base/outgoing/2027-01-01/")) == [
+      "1-message-2-piece-1.eml", "2-message-2-piece-2.eml", "3-message-2-piece-3.eml",
+      "4-message-1-piece-1.eml", "5-message-1-piece-2.eml", "6-message-1-piece-5.eml",
+    ]
+    expect succeed("base send {at(2)}").starts_with("wrote 2 mails")
+    expect succeed("base send {at(2)}").starts_with("nothing was sent\n0 waiting")
+  })
+}
+
+test "sending again, or setting the clock back, doesn't renew the allowance" with scenarios {
+  with_stations(() => {
+    queue_stock(100)
+    _ = succeed("base send {at(1)}")
+    queue_stock(20_000)
+    for day in [1, 1, 2, 1] { _ = succeed("base send {at(day, 23)}") }
+
+    first_day = files_in("base/outgoing/2027-01-01") + files_in("base/outgoing/2027-01-01.2")
+    expect 4000 < first_day.sum(file => contents_of(file).size) <= 5000
+    expect files_in("base/outgoing/2027-01-01.3") == []
   })
 }

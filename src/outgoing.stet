@@ -10,7 +10,16 @@ pub type Progress = due | sent(Moment)
 pub data Slot { offset: Size, size: Size, progress: Progress = :due }
 
 // The piece with the number n is `slots[n - 1]`.
-pub data Outgoing { serial: Int, id: MessageId, subject: Text, urgency: Urgency, slots: List<Slot> }
+pub data Outgoing { id: MessageId, subject: Text, urgency: Urgency, slots: List<Slot> }
+
+pub fn Outgoing.due_indexes(self) -> List<Size> {
+  var due = List<Size>()
+  for index, slot in @slots {
+    if slot.progress is :due { due.push(index) }
+  }
+
+  due
+}
 
 pub fn slots_for(mails: [List<u8>]) -> List<Slot> {
   var slots = List<Slot>(), offset: Size = 0

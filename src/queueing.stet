@@ -50,13 +50,12 @@ fn enqueue(
   mails = split.mails.join([])
   store.spool(serial, "pieces", mails)
   slots = outgoing.slots_for(split.mails)
-  store.station.outgoing.push(Outgoing {
-    serial,
+  store.station.outgoing[serial] = Outgoing {
     id: split.id,
     subject: contents.subject,
     urgency,
     slots,
-  })
+  }
 
   "queued message {serial}: {split.mails.size.with_noun("piece", "pieces")}, {mails.size} bytes"
 }

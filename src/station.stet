@@ -1,12 +1,16 @@
 // All that one end of the link remembers, apart from the bytes of the mail itself.
 import bytes { Bytes }
+import time { Date }
+import ./allowance { Ledger }
+import ./batch { Source }
 import ./link { Link }
 import ./outgoing { Outgoing }
 
 pub data Station {
   link: Link,
   last_serial: Int = 0,  // Messages are numbered for the user, in one series for both directions.
-  outgoing: List<Outgoing> = [],
+  outgoing: Map<Int, Outgoing> = Map(),  // by serial number
+  ledger: Ledger = Ledger.new(),
 }
 
 pub Station is Bytes
@@ -17,6 +21,15 @@ pub fn Station.new_serial(edit self) -> Int {
 }
 
 // The messages whose bytes still have to be kept.
-pub fn Station.unfinished_serials(self) -> Set<Int> {
-  Set.of(@outgoing.map(message => message.serial))
+pub fn Station.unfinished_serials(self) -> Set<Int> { Set.of(@outgoing.keys()) }
+
+pub fn Station.room_on(self, day: Date) -> Size { @ledger.room_on(day, @link.allowance) }
+
+pub fn Station.mark_sent(edit self, source: Source, now: Moment) {
+  match source {
+    :piece(serial, index) => {
+      edit message = @outgoing.get(serial) else panic("a candidate's message is in the station")
+      message.slots[index].progress = :sent(now)
+    }
+  }
 }

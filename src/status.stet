@@ -1,17 +1,19 @@
 // The status command.
+import time { Date }
 import ./outgoing { Outgoing }
 import ./station { Station }
 
-pub fn describe(station: Station) -> List<Text> {
+pub fn describe(station: Station, today: Date) -> List<Text> {
   link = station.link
   var lines: List<Text> = [
     "{link.address} to {link.peer}",
     "size limit {link.size_limit} bytes, allowance {link.allowance} bytes a day",
+    "{station.ledger.spent_on(today)} bytes sent on {today}",
   ]
 
-  for message in station.outgoing {
+  for serial, message in station.outgoing {
     lines.push(
-      "out {message.serial} \"{message.subject}\" ({message.urgency}): {sending_progress(message)}"
+      "out {serial} \"{message.subject}\" ({message.urgency}): {sending_progress(message)}"
     )
   }
 
@@ -19,5 +21,6 @@ pub fn describe(station: Station) -> List<Text> {
 }
 
 fn sending_progress(message: Outgoing) -> Text {
-  "{message.slots.count(slot => slot.progress is :due)} to send"
+  due = message.slots.count(slot => slot.progress is :due)
+  "{due} to send, {message.slots.size - due} sent"
 }

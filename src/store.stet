@@ -4,6 +4,8 @@
 // is the moment at which it all happens. What a crash leaves behind is tidied by the next command.
 import bytes { Bytes }
 import io
+import time { Date }
+import ./batch { Candidate }
 import ./link { Link }
 import ./refusal { Refusal }
 import ./station { Station }
@@ -12,13 +14,19 @@ const own_folder = ".satmail"
 const state_file = ".satmail/state"
 const spool_folder = ".satmail/spool"  // has a folder for each unfinished message
 
-data Saved { station: Station }
+// New folders for the user wait here, in a folder that's named for the state that accounts for
+// them.
+const staging_folder = ".satmail/staging"
+
+// `generation` counts the commits.
+data Saved { generation: Int = 0, station: Station }
 Saved is Bytes { is_saved = true }
 
 // Other runs wait for as long as this is open.
 pub type Store {
   folder: io.Folder,
   lock: io.Lock,
+  generation: Int,
   pub station: Station,
   unsynced: Set<Text> = Set(),
 }
@@ -30,7 +38,10 @@ pub fn create(path: Path, link: Link) {
     fail Refusal { reason: "{folder.name} is already a station" }
   }
 
-  for name in [spool_folder, "incoming", "outgoing", "completed"] { folder.make_folders(name) }
+  for name in [spool_folder, staging_folder, "incoming", "outgoing", "completed"] {
+    folder.make_folders(name)
+  }
+
   folder.save(state_file, bytes.encode(Saved { station: Station { link } }))
 }
 
@@ -41,13 +52,13 @@ pub fn open(path: Path) -> Store {
     fail Refusal { reason: "{folder.name} isn't a station yet, so run init first" }
   }
 
-  Saved { station } = bytes.try_decode<Saved>(contents)
+  Saved { generation, station } = bytes.try_decode<Saved>(contents)
     else fail Refusal { reason: "{folder.name_of(state_file)} is damaged" }
 
   // A run that was killed may have saved this state without syncing it. Tidying acts on the state,
   // so a power cut mustn't bring the old one back.
   folder.sync(own_folder)
-  store = Store { folder, lock, station }
+  store = Store { folder, lock, generation, station }
   store.tidy()
   store
 }
@@ -55,6 +66,43 @@ pub fn open(path: Path) -> Store {
 // Keeps a file for as long as its message is unfinished.
 pub fn Store.spool(edit self, serial: Int, name: Str, contents: [u8]) {
   @write_unsynced("{spool_folder}/{serial}", name, contents)
+}
+
+pub fn Store.read_spool(self, serial: Int, name: Str) -> List<u8> {
+  @folder.read("{spool_folder}/{serial}/{name}")
+}
+
+pub fn Store.damaged(self, serial: Int) -> Refusal {
+  Refusal { reason: "{@folder.name_of("{spool_folder}/{serial}")} is damaged" }
+}
+
+// This is the only way into the outgoing folder. Returns where the batch will be after the commit.
+pub fn Store.stage_batch(edit self, day: Date, mails: [Candidate]) -> Text {
+  proved require every each in mails { each.mail.size <= @station.link.size_limit }
+  proved require batch.total_size(mails) <= @station.room_on(day)
+
+  @station.ledger.charge(day, mails.sum(each => each.mail.size), @station.link.allowance)
+  destination = @free_name("outgoing/{day}")
+  digits = "{mails.size}".size
+  for index, each in mails {
+    @stage(destination, "{(index + 1).zero_pad(digits)}-{each.source.label()}.eml", each.mail)
+  }
+
+  @folder.name_of(destination)
+}
+
+fn Store.free_name(self, wanted: Str) -> Text {
+  var name = "{wanted}", count = 1
+  while @folder.exists(name) {
+    count += 1
+    name = "{wanted}.{count}"
+  }
+
+  name
+}
+
+fn Store.stage(edit self, destination: Str, name: Str, contents: [u8]) {
+  @write_unsynced("{staging_folder}/{@generation + 1}/{destination}", name, contents)
 }
 
 fn Store.write_unsynced(edit self, folder: Str, name: Str, contents: [u8]) {
@@ -66,11 +114,27 @@ fn Store.write_unsynced(edit self, folder: Str, name: Str, contents: [u8]) {
 pub fn Store.commit(edit self) {
   for folder in @unsynced { @folder.sync_tree(folder) }
   @unsynced.clear()
-  @folder.save(state_file, bytes.encode(Saved { station: @station }))
+  @generation += 1
+  @folder.save(state_file, bytes.encode(Saved { generation: @generation, station: @station }))
   @tidy()
 }
 
+// Each folder appears whole, and just once, because it's moved and not copied.
+fn Store.publish(self, staged: Str) {
+  for parent in @folder.list_names(staged) {
+    @folder.make_folders(parent)
+    for name in @folder.list_names("{staged}/{parent}") {
+      @folder.rename("{staged}/{parent}/{name}", "{parent}/{name}")
+    }
+  }
+}
+
 fn Store.tidy(self) {
+  for name in @folder.list_names(staging_folder) {
+    if name.to_int() == @generation { @publish("{staging_folder}/{name}") }
+    @folder.remove_tree("{staging_folder}/{name}")
+  }
+
   unfinished = @station.unfinished_serials()
   for name in @folder.list_names(spool_folder) {
     is_needed = name.to_int() is some(serial) and unfinished.has(serial)

@@ -1,0 +1,108 @@
+// Sorts the pieces of one incoming message, however they're repeated or ordered.
+import bytes { Bytes }
+import ./mime { Number }
+
+// The SHA-256 of a piece's fragment.
+pub type Digest = [u8; 32]
+
+// What one arrival says about its message.
+pub data PieceCopy { number: Number, total: Number?, digest: Digest }
+
+pub type Verdict = new | repeated | conflicting
+
+pub type Assembly {
+  pub readonly total: Number? = none,
+  pub readonly held: Map<Number, Digest> = Map(),
+  pub readonly has_conflict: Bool = false,
+}
+  // Nothing that arrives later can settle a conflict.
+  claim every method {
+    if old @has_conflict { @has_conflict }
+  }
+
+pub Assembly is Bytes
+
+pub fn Assembly.new() -> Assembly { Assembly {} }
+
+pub fn Assembly.add(edit self, piece: PieceCopy) -> Verdict {
+  claim (result is :conflicting) == (old self).contradicts(piece)
+  claim @has_conflict == (old @has_conflict or result is :conflicting)
+  claim if result is not :conflicting { @held.get(piece.number) == piece.digest }
+  claim (result is :new) == (@held.has(piece.number) and not (old @held).has(piece.number))
+  claim every number, digest in old @held { @held.get(number) == digest }
+  claim every number, _ in @held { number == piece.number or (old @held).has(number) }
+
+  if @contradicts(piece) {
+    @has_conflict = true
+    return :conflicting
+  }
+
+  if piece.total is some(total) { @total = total }
+  if @held.has(piece.number) { return :repeated }
+
+  @held[piece.number] = piece.digest
+  :new
+}
+
+// Pieces that disagree about how many there are conflict too.
+fn Assembly.contradicts(self, piece: PieceCopy) -> Bool {
+  if @held.get(piece.number) is some(digest) and digest != piece.digest { return true }
+
+  match (@total, piece.total) {
+    (some(known), some(given)) => given != known or piece.number > known
+    (some(known), none) => piece.number > known
+    (none, some(given)) => piece.number > given or @held.any((number, _) => number > given)
+    (none, none) => false
+  }
+}
+
+pub fn Assembly.is_complete(self) -> Bool {
+  claim result
+    == (not @has_conflict and @total is some(total) and every n in 1..=total { @held.has(n) })
+
+  total = @total else return false
+  for number in 1..=total {
+    if not @held.has(number) { return false }
+  }
+
+  not @has_conflict
+}
+
+// States the rule over a message's whole history, for any arrivals in any order.
+pub fn is_complete_after(arrivals: [PieceCopy]) -> Bool {
+  // No two copies of a piece differ.
+  claim if result {
+    every a in arrivals {
+      every b in arrivals {
+        if a.number == b.number { a.digest == b.digest }
+      }
+    }
+  }
+
+  // Every piece has arrived, whichever copy's total you go by.
+  claim if result {
+    every a in arrivals {
+      if a.total is some(total) {
+        every n in 1..=total {
+          any b in arrivals { b.number == n }
+        }
+      }
+    }
+  }
+
+  var assembly = Assembly.new()
+  for at, piece in arrivals {
+    invariant assembly.has_conflict or every seen in arrivals[..at] {
+      assembly.held.get(seen.number) == seen.digest
+        and (seen.total is none or seen.total == assembly.total)
+    }
+
+    invariant every number, _ in assembly.held {
+      any seen in arrivals[..at] { seen.number == number }
+    }
+
+    _ = assembly.add(piece)
+  }
+
+  assembly.is_complete()
+}

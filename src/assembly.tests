@@ -1,0 +1,36 @@
+fn piece(number: Number, total: Number?, contents: u8 = 0) -> PieceCopy {
+  PieceCopy { number, total, digest: [contents; 32] }
+}
+
+test "pieces may be repeated and out of order" {
+  var assembly = Assembly.new()
+  expect assembly.add(piece(2, none)) == :new
+  expect assembly.add(piece(3, 3)) == :new
+  expect assembly.add(piece(2, 3)) == :repeated
+  expect not assembly.is_complete()
+  expect assembly.add(piece(1, none)) == :new
+  expect assembly.is_complete()
+}
+
+test "a conflict isn't settled by more good copies" {
+  expect not is_complete_after([piece(1, 2), piece(1, 2, 9), piece(1, 2), piece(2, 2)])
+}
+
+test "a huge total costs nothing" { expect not is_complete_after([piece(1, 1 << 48)]) }
+
+type Few = Int where 1 <= it <= 3
+
+test "matches a model that looks at all the arrivals at once" (arrivals: List<(Few, Few?, Bool)>) {
+  var copies = List<PieceCopy>(), totals = Set<Int>()
+  for (number, total, is_altered) in arrivals {
+    copies.push(piece(number, total, if is_altered and number == 2 { 1 } else { 0 }))
+    if total is some(given) { totals.add(given) }
+  }
+
+  numbers = Set.of(copies.map(copied => Int(copied.number)))
+  versions = Set.of(copies.map(copied => (copied.number, copied.digest[0])))
+  expected = totals.keys() == [numbers.size]
+    and numbers.all(number => number <= numbers.size)
+    and versions.size == numbers.size
+  expect is_complete_after(copies) == expected
+}

@@ -9,6 +9,8 @@ import ./link { Address, ByteLimit, Link }
 import ./mime { Attachment, Contents }
 import ./outgoing { Urgency }
 import ./queueing
+import ./receiving
+import ./report { Report }
 import ./sending
 import ./status
 import ./store
@@ -31,8 +33,9 @@ type Command =
   | init(InitOptions)  // make a station
   // write an email with these files attached, and queue it
   | queue(files: List<cli.File>, QueueOptions)
-  | send    // fill what is left of the day's allowance
-  | status  // show the limits, and how far each message has got
+  | send     // fill what is left of the day's allowance
+  | receive  // take in the mail in STATION/incoming
+  | status   // show the limits, and how far each message has got
 
 data InitOptions {
   address: Address,       // this station's address
@@ -63,27 +66,33 @@ fn read_attachment(file: cli.File) -> Attachment {
   Attachment { name: last_part else start, contents: io.read(file.path()) }
 }
 
-// Returns the lines to print.
-fn run(options: Options) -> List<Text> {
+fn run(options: Options) -> Report {
   folder = options.station.path()
   now = (options.at?.moment() else Clock.now()).round_down(1ms)
   match options.command {
     :init(InitOptions { address, peer, size_limit, allowance }) => {
       store.create(folder, Link { address, peer, size_limit, allowance })
-      []
+      Report {}
     }
     :queue(files, QueueOptions { subject, note, urgency }) => {
       contents = Contents { subject, attachments: files.map(file => read_attachment(file)) }
-      [queueing.queue_files(store.open(folder), contents, note, urgency, now)]
+      Report { lines: [queueing.queue_files(store.open(folder), contents, note, urgency, now)] }
     }
     :send => sending.send(store.open(folder), now)
-    :status => status.describe(store.open(folder).station, time.date(now))
+    :receive => receiving.receive(store.open(folder))
+    :status => Report { lines: status.describe(store.open(folder).station, time.date(now)) }
   }
 }
 
 fn main() -> u8 {
   options = cli.read<Options>("satmail") catch e { return cli.report(e) }
-  lines = run(options) catch e { return io.report(1, "satmail: {e}") }
-  for line in lines { Console.print(printf.replace_control_chars(line)) }
-  0
+  report = run(options) catch e { return io.report(1, "satmail: {e}") }
+
+  // Subjects and file names come from other people, and mustn't be able to control the terminal.
+  for line in report.lines { Console.print(printf.replace_control_chars(line)) }
+  for problem in report.problems {
+    io.print_error("satmail: {printf.replace_control_chars(problem)}")
+  }
+
+  if report.problems.is_empty() { 0 } else { 1 }
 }

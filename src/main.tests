@@ -139,3 +139,123 @@ test "sending again, or setting the clock back, doesn't renew the allowance" wit
     expect files_in("base/outgoing/2027-01-01.3") == []
   })
 }
+
+// Sends a day's batch, and returns its mails as the link would get them.
+fn send(station: Str, day: Int, hour: Int = 6) -> List<List<u8>> {
+  _ = succeed("{station} send {at(day, hour)}")
+  files = files_in("{station}/outgoing")
+  mails = files.map(file => contents_of(file))
+  for file in files { remove_file(file) }
+  mails
+}
+
+fn put_in(station: Str, mails: [List<u8>]) {
+  for index, mail in mails { write_file("{station}/incoming/{index.zero_pad(3)}", mail) }
+}
+
+fn deliver(station: Str, mails: [List<u8>]) -> CommandResult {
+  put_in(station, mails)
+  run_command("{station} receive")
+}
+
+// Changes one letter near the end of a piece's fragment.
+fn altered(mail: [u8]) -> List<u8> {
+  var changed = copy mail
+  changed[mail.size - 5] = if mail[mail.size - 5] == 'A' { 'B' } else { 'A' }
+  changed
+}
+
+test "a message is released once, when its last piece arrives" with scenarios {
+  with_stations(() => {
+    queue_stock(2000)
+    mails = send("base", 1)
+    expect deliver("port", mails[1..].reversed() + [mails[2]]).stdout
+      == "4 new, 1 repeated, 0 rejected\n"
+    expect messages("port") == ["in 1: has 4 of 5 pieces"] and files_in("port/completed") == []
+
+    expect deliver("port", [mails[0].replace("\r\n", "\n")]).stdout
+      == "1 new, 0 repeated, 0 rejected\nreleased message 1 \"Stock\" to port/completed/1\n"
+    expect contents_of("port/completed/1/attachments/stock.csv") == stock_list(2000)
+
+    expect deliver("port", mails) == CommandResult { stdout: "0 new, 5 repeated, 0 rejected\n" }
+    expect files_in("port/completed")
+      == ["port/completed/1/attachments/stock.csv", "port/completed/1/message.eml"]
+    expect files_in("port/incoming") == [] and files_in("port/.satmail/spool") == []
+  })
+}
+
+test "a conflicting copy blocks its message, whether it comes first or last" with scenarios {
+  with_stations(() => {
+    queue_stock(2000)
+    mails = send("base", 1)
+    outcome = deliver("port", each([altered(mails[2])] + mails, mails + [altered(mails[2])]))
+    expect outcome.exit_code == 1 and outcome.stderr.contains("message 1, which won't be released")
+
+    _ = deliver("port", mails)
+    expect messages("port") == ["in 1: blocked, its pieces conflict"]
+      and files_in("port/completed") == []
+  })
+}
+
+test "a conflicting copy that comes too late is reported" with scenarios {
+  with_stations(() => {
+    queue_stock(2000)
+    mails = send("base", 1)
+    _ = deliver("port", mails)
+    expect deliver("port", [altered(mails[2])]).stderr.contains("which was already released")
+    expect messages("port") == [`in 1 "Stock": released`]
+  })
+}
+
+test "a damaged piece blocks its message, even if it's the only copy" with scenarios {
+  with_stations(() => {
+    queue_stock(2000)
+    var mails = send("base", 1)
+    mails[2] = altered(mails[2])
+    expect deliver("port", mails).stderr
+      == "satmail: message 1 won't be released: it doesn't match its checksum\n"
+    expect files_in("port/completed") == []
+  })
+}
+
+fn foreign_piece(parameters: Str, fragment: Str) -> List<u8> {
+  concat([
+    "From: Base <BASE@ice.example>\nContent-Type: message/partial; id=\"a b\"; {parameters}\n\n",
+    fragment,
+  ])
+}
+
+test "another program's pieces are joined, and its file names can't leave the folder"
+    with scenarios {
+  with_stations(() => {
+    head = "Subject: Fuel\nContent-Disposition: attachment; filename=\"../../x\"\n\ndiesel\n"
+    _ = deliver("port", [foreign_piece("number=1", head)])
+    expect messages("port") == ["in 1: has 1 of an unknown number of pieces"]
+    expect deliver("port", [foreign_piece("number=2; total=2", "petrol\n")]).exit_code == 0
+    expect read_file("port/completed/1/attachments/_._.._x") == "diesel\r\npetrol\r\n"
+  })
+}
+
+test "a piece that has changed in the spool isn't released" with scenarios {
+  with_stations(() => {
+    _ = deliver("port", [foreign_piece("number=1", "\ndiesel\n")])
+    write_file("port/.satmail/spool/1/1", foreign_piece("number=1", "\nweasel\n"))
+    _ = deliver("port", [foreign_piece("number=2; total=2", "petrol\n")])
+    expect messages("port") == ["in 1: blocked, piece 1 has changed on the disk"]
+  })
+}
+
+test "other mail is moved aside, and a hidden file is left alone" with scenarios {
+  with_stations(() => {
+    write_file("port/incoming/.partial", "From")
+    write_file("port/incoming/day/a", "From: base@ice.example\n\nHello")
+    write_file("port/incoming/b", "From: else@ice.example\n\nHello")
+    write_file("port/incoming/c", "")
+    expect run_command("port receive").stderr.lines() == [
+      "satmail: port/rejected/b: it isn't from base@ice.example",
+      "satmail: port/rejected/c: it isn't an email, or it's cut short",
+      "satmail: port/rejected/day_a: it's neither a piece nor a receipt",
+    ]
+    expect files_in("port/incoming") == ["port/incoming/.partial"]
+  })
+}

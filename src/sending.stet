@@ -1,10 +1,11 @@
 // The send command.
 import time
 import ./batch { Candidate }
+import ./report { Report }
 import ./store { Store }
 
-// Writes as much as today's allowance has room for into a new folder. Returns lines for the user.
-pub fn send(take store: Store, now: Moment) -> List<Text> {
+// Writes as much as today's allowance has room for into a new folder.
+pub fn send(take store: Store, now: Moment) -> Report {
   today = time.date(now)
   candidates = due_pieces(store)
   chosen = batch.fill(candidates, store.station.link.size_limit, store.station.room_on(today))
@@ -22,7 +23,7 @@ pub fn send(take store: Store, now: Moment) -> List<Text> {
 
   waiting = candidates.size - chosen.size
   lines.push("{waiting} waiting, {store.station.room_on(today)} bytes left for {today}")
-  lines
+  Report { lines }
 }
 
 fn due_pieces(store: Store) -> List<Candidate> {

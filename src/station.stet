@@ -3,13 +3,16 @@ import bytes { Bytes }
 import time { Date }
 import ./allowance { Ledger }
 import ./batch { Source }
+import ./incoming { Incoming, Stage }
 import ./link { Link }
+import ./message_id { MessageId }
 import ./outgoing { Outgoing }
 
 pub data Station {
   link: Link,
   last_serial: Int = 0,  // Messages are numbered for the user, in one series for both directions.
   outgoing: Map<Int, Outgoing> = Map(),  // by serial number
+  incoming: Map<MessageId, Incoming> = Map(),
   ledger: Ledger = Ledger.new(),
 }
 
@@ -21,7 +24,23 @@ pub fn Station.new_serial(edit self) -> Int {
 }
 
 // The messages whose bytes still have to be kept.
-pub fn Station.unfinished_serials(self) -> Set<Int> { Set.of(@outgoing.keys()) }
+pub fn Station.unfinished_serials(self) -> Set<Int> {
+  var serials = Set.of(@outgoing.keys())
+  for _, message in @incoming {
+    if message.stage is :collecting { serials.add(message.serial) }
+  }
+
+  serials
+}
+
+pub fn Station.collecting_ids(self) -> List<MessageId> {
+  @incoming.keys().filter(id => @incoming.get(id)?.stage is some(:collecting))
+}
+
+pub fn Station.set_stage(edit self, id: MessageId, take stage: Stage) {
+  edit message = @incoming.get(id) else panic("the id came from the station")
+  message.stage = stage
+}
 
 pub fn Station.room_on(self, day: Date) -> Size { @ledger.room_on(day, @link.allowance) }
 

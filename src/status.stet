@@ -1,5 +1,6 @@
 // The status command.
 import time { Date }
+import ./incoming { Incoming }
 import ./outgoing { Outgoing }
 import ./station { Station }
 
@@ -17,10 +18,25 @@ pub fn describe(station: Station, today: Date) -> List<Text> {
     )
   }
 
+  for _, message in station.incoming {
+    lines.push("in {message.serial}{receiving_progress(message)}")
+  }
+
   lines
 }
 
 fn sending_progress(message: Outgoing) -> Text {
   due = message.slots.count(slot => slot.progress is :due)
   "{due} to send, {message.slots.size - due} sent"
+}
+
+fn receiving_progress(message: Incoming) -> Text {
+  match message.stage {
+    :released(subject) => " \"{subject}\": released"
+    :blocked(reason) => ": blocked, {reason}"
+    :collecting => {
+      total = message.assembly.total.map(known => "{known}") else "an unknown number of"
+      ": has {message.assembly.held.size} of {total} pieces"
+    }
+  }
 }

@@ -1,4 +1,4 @@
-// A station's folder. The program's own files are in .satmail, beside the user's three folders.
+// A station's folder. The program's own files are in .satmail, beside the user's folders.
 //
 // A command first writes its new files where they have no effect, and then saves the state, which
 // is the moment at which it all happens. What a crash leaves behind is tidied by the next command.
@@ -6,7 +6,10 @@ import bytes { Bytes }
 import io
 import time { Date }
 import ./batch { Candidate }
+import ./file_names
 import ./link { Link }
+import ./message_id { MessageId }
+import ./pieces { Joined }
 import ./refusal { Refusal }
 import ./station { Station }
 
@@ -88,6 +91,46 @@ pub fn Store.stage_batch(edit self, day: Date, mails: [Candidate]) -> Text {
     @stage(destination, "{(index + 1).zero_pad(digits)}-{each.source.label()}.eml", each.mail)
   }
 
+  @folder.name_of(destination)
+}
+
+// This is the only way into the completed folder. Returns where the message will be after the
+// commit.
+pub fn Store.stage_completed(edit self, id: MessageId, joined: Joined) -> Text {
+  proved require @station.incoming.get(id) is some(held) and held.assembly.is_complete()
+
+  message = @station.incoming.get(id) else panic("the message is complete")
+  destination = @free_name("completed/{message.serial}")
+  @stage(destination, "message.eml", joined.email)
+  files = joined.contents.attachments
+  for index, name in file_names.safe_names(files.map(file => file.name)) {
+    @stage("{destination}/attachments", name, files[index].contents)
+  }
+
+  @folder.name_of(destination)
+}
+
+// Returns paths below the incoming folder. A name that starts with a dot is still being written.
+pub fn Store.arrived_files(self) -> List<Text> {
+  @folder.make_folders("incoming")
+  entries = @folder.subfolder("incoming").walk(enter: path => not is_hidden(path))
+  entries
+    .filter(entry => entry.stat.kind is :file and not is_hidden(entry.name))
+    .map(entry => entry.name)
+}
+
+fn is_hidden(path: Str) -> Bool { path.starts_with(".") or path.contains("/.") }
+
+pub fn Store.read_arrived(self, file: Str) -> List<u8> { @folder.read("incoming/{file}") }
+
+// A removal needn't survive a power cut, since mail that comes back is only a repeat.
+pub fn Store.remove_arrived(self, file: Str) { @folder.remove("incoming/{file}", durable: false) }
+
+// Returns where the file is now.
+pub fn Store.reject_arrived(self, file: Str) -> Text {
+  @folder.make_folders("rejected")
+  destination = @free_name("rejected/{file_names.safe_names([file])[0]}")
+  @folder.rename("incoming/{file}", destination)
   @folder.name_of(destination)
 }
 

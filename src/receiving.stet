@@ -1,0 +1,115 @@
+// The receive command.
+import sha256
+import ./assembly { PieceCopy }
+import ./incoming { Incoming }
+import ./message_id { MessageId }
+import ./mime { Malformed, Mime, Piece }
+import ./pieces
+import ./report { Report }
+import ./store { Store }
+
+// What one file in the incoming folder turned out to be.
+type Finding = new | repeated | rejected(reason: Text)
+
+// Takes in all that's in the incoming folder, and releases the messages that it completes.
+pub fn receive(take store: Store) -> Report {
+  var findings = Map<Text, Finding>()
+  for file in store.arrived_files() {
+    findings[file] = take_in(edit store, store.read_arrived(file))
+  }
+
+  new = findings.count((_, finding) => finding is :new)
+  repeated = findings.count((_, finding) => finding is :repeated)
+  var report = Report {
+    lines: ["{new} new, {repeated} repeated, {findings.size - new - repeated} rejected"],
+  }
+
+  // Releasing waits until every file has been seen, since the last one may be a conflicting copy.
+  for id in store.station.collecting_ids() { release_if_complete(edit store, id, edit report) }
+  store.commit()
+
+  // If a crash comes before a file is removed, the next run finds that it's a repeat.
+  for file, finding in findings {
+    if finding is :rejected(reason) {
+      report.problems.push("{store.reject_arrived(file)}: {reason}")
+    } else {
+      store.remove_arrived(file)
+    }
+  }
+
+  report
+}
+
+fn take_in(edit store: Store, mail: [u8]) -> Finding {
+  arrival = Mime.read_arrival(mail) catch e { return :rejected(e.reason) }
+  peer = store.station.link.peer
+  if not arrival.sender.equals_no_case_ascii(peer) { return :rejected("it isn't from {peer}") }
+
+  match arrival.body {
+    :piece(piece) => take_in_piece(edit store, piece, mail)
+    :text(_) | :other => :rejected("it's neither a piece nor a receipt")
+  }
+}
+
+fn take_in_piece(edit store: Store, piece: Piece, mail: [u8]) -> Finding {
+  id = message_id.from_header(piece.id)
+  if not store.station.incoming.has(id) {
+    store.station.incoming[id] = Incoming { serial: store.station.new_serial() }
+  }
+
+  edit message = store.station.incoming.get(id) else panic("it was just added")
+  digest = sha256.sha256(piece.fragment)
+  serial = message.serial
+  match message.add(PieceCopy { number: piece.number, total: piece.total, digest }) {
+    :new => {
+      if message.stage is :collecting { store.spool(serial, "{piece.number}", mail) }
+      :new
+    }
+    :repeated => :repeated
+    :conflicting => {
+      effect = if message.stage is :released(_) {
+        "was already released"
+      } else {
+        "won't be released"
+      }
+
+      :rejected("it conflicts with other mail of message {serial}, which {effect}")
+    }
+  }
+}
+
+fn release_if_complete(edit store: Store, id: MessageId, edit report: Report) {
+  message = store.station.incoming.get(id) else panic("the id came from the station")
+  if not message.assembly.is_complete() { return }
+
+  serial = message.serial
+  joined = pieces.join(
+    id,
+    store.read_spool(serial, "1"),
+    spooled_fragments(store, message),
+  ) catch Malformed(e) {
+    store.station.set_stage(id, :blocked(e.reason))
+    report.problems.push("message {serial} won't be released: {e.reason}")
+    return
+  }
+
+  folder = store.stage_completed(id, joined)
+  store.station.set_stage(id, :released(joined.contents.subject))
+  report.lines.push("released message {serial} \"{joined.contents.subject}\" to {folder}")
+}
+
+// The pieces may have been on the disk for days, so each is checked against what arrived.
+fn spooled_fragments(store: Store, message: Incoming) -> List<u8> {
+  var fragments = List<u8>()
+  for number in 1..=message.assembly.held.size {
+    body = Mime.read_arrival(store.read_spool(message.serial, "{number}")).body
+    if body is :piece(piece)
+        and message.assembly.held.get(number) == sha256.sha256(piece.fragment) {
+      fragments.extend(piece.fragment)
+    } else {
+      fail Malformed { reason: "piece {number} has changed on the disk" }
+    }
+  }
+
+  fragments
+}

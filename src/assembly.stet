@@ -1,6 +1,7 @@
 // Sorts the pieces of one incoming message, however they're repeated or ordered.
 import bytes { Bytes }
 import ./mime { Number }
+import ./receipt { Gap, Request, no_end }
 
 // The SHA-256 of a piece's fragment.
 pub type Digest = [u8; 32]
@@ -15,6 +16,10 @@ pub type Assembly {
   pub readonly held: Map<Number, Digest> = Map(),
   pub readonly has_conflict: Bool = false,
 }
+  claim if @total is some(total) {
+    every number, _ in @held { number <= total }
+  }
+
   // Nothing that arrives later can settle a conflict.
   claim every method {
     if old @has_conflict { @has_conflict }
@@ -66,6 +71,27 @@ pub fn Assembly.is_complete(self) -> Bool {
   }
 
   not @has_conflict
+}
+
+pub fn Assembly.request(self) -> Request {
+  // It asks for every piece that's missing, and for no other.
+  claim every n in 1..=(@total else no_end) { result.asks_for(n) == not @held.has(n) }
+  claim not result.has_more
+
+  numbers = @held.keys().sorted()
+  var gaps = List<Gap>(), next = 1
+  for at, number in numbers {
+    invariant next == if at == 0 { 1 } else { numbers[at - 1] + 1 }
+    invariant every gap in gaps { gap.last < next }
+    invariant every n in 1..next { @held.has(n) != gaps.any(gap => gap.first <= n <= gap.last) }
+
+    if number > next { gaps.push(Gap { first: next, last: number - 1 }) }
+    next = number + 1
+  }
+
+  last = @total else no_end
+  if next <= last { gaps.push(Gap { first: next, last }) }
+  Request { gaps }
 }
 
 // States the rule over a message's whole history, for any arrivals in any order.

@@ -34,3 +34,13 @@ test "matches a model that looks at all the arrivals at once" (arrivals: List<(F
     and versions.size == numbers.size
   expect is_complete_after(copies) == expected
 }
+
+test "a request lists the runs of missing pieces" {
+  var assembly = Assembly.new()
+  for number in [5, 2, 6] { _ = assembly.add(piece(number, none)) }
+  early: List<Gap> = [Gap { first: 1, last: 1 }, Gap { first: 3, last: 4 }]
+  expect assembly.request().gaps == early + [Gap { first: 7, last: no_end }]
+
+  _ = assembly.add(piece(7, 7))
+  expect assembly.request().gaps == early
+}

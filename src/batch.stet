@@ -1,12 +1,14 @@
 // Chooses what to send with the room that's left in a day's allowance.
+import ./message_id { MessageId }
 import ./outgoing { Urgency }
 
-pub type Source = piece(serial: Int, index: Size)
+pub type Source = piece(serial: Int, index: Size) | receipt(serial: Int, id: MessageId)
 
 // For a file's name.
 pub fn Source.label(self) -> Text {
   match self {
     :piece(serial, index) => "message-{serial}-piece-{index + 1}"
+    :receipt(serial, _) => "receipt-{serial}"
   }
 }
 

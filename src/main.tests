@@ -259,3 +259,44 @@ test "other mail is moved aside, and a hidden file is left alone" with scenarios
     expect files_in("port/incoming") == ["port/incoming/.partial"]
   })
 }
+
+// The third line of each receipt's body.
+fn answers(receipts: [List<u8>]) -> List<Text> {
+  receipts.map(mail => "{mail.utf8_lossy().lines()[7]}")
+}
+
+test "a request names the missing pieces, and is repeated after a long silence" with scenarios {
+  with_stations(() => {
+    queue_stock(2000)
+    mails = send("base", 1)
+    _ = deliver("port", [mails[0], mails[2]])
+    expect answers(send("port", 1)) == ["resend 2 4-5"]
+    expect send("port", 3) == []
+    expect answers(send("port", 4)) == ["resend 2 4-5"]
+  })
+}
+
+test "a whole message is acknowledged once, and again if a piece is repeated" with scenarios {
+  with_stations(() => {
+    queue_stock(2000)
+    mails = send("base", 1)
+    _ = deliver("port", mails)
+    expect answers(send("port", 1)) == ["complete"]
+    expect send("port", 9) == []
+    _ = deliver("port", [mails[1]])
+    expect answers(send("port", 9)) == ["complete"]
+  })
+}
+
+test "a request with very many gaps still fits the size limit" with scenarios {
+  with_stations(() => {
+    _ = deliver(
+      "port",
+      List.filled_by(70, i => foreign_piece("number={(i + 1) * 1_000_000}", "x\n")),
+    )
+    [request] = send("port", 1) else panic("there's one request")
+    expect request.size <= 1000
+      and request.contains("resend 1-999999 ")
+      and request.contains(" more\r\n")
+  })
+}

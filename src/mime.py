@@ -114,6 +114,14 @@ def write_piece(envelope, piece):
     return message.as_bytes()
 
 
+def write_text(envelope, subject, body):
+    message = Message(UNFOLDED)
+    add_envelope(message, envelope)
+    message["Subject"] = subject
+    message.set_payload(body)
+    return message.as_bytes()
+
+
 def with_crlf(data):
     return re.sub(rb"\r?\n", b"\r\n", data)
 

@@ -27,6 +27,9 @@ pub port Mime {
 
   write_piece(envelope: Envelope, piece: Piece) readonly -> List<u8>
 
+  // `body` has to be ASCII.
+  write_text(envelope: Envelope, subject: Str, body: Str) readonly -> List<u8>
+
   // Lines in the result end in CR LF, however the mail was saved.
   read_arrival(mail: [u8]) readonly -> Arrival fails Malformed
 

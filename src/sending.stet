@@ -1,13 +1,17 @@
 // The send command.
 import time
 import ./batch { Candidate }
+import ./link { Link }
+import ./mime { Mime }
+import ./receipt { Receipt }
 import ./report { Report }
+import ./station { Station }
 import ./store { Store }
 
 // Writes as much as today's allowance has room for into a new folder.
 pub fn send(take store: Store, now: Moment) -> Report {
   today = time.date(now)
-  candidates = due_pieces(store)
+  candidates = due_receipts(store.station, now) + due_pieces(store)
   chosen = batch.fill(candidates, store.station.link.size_limit, store.station.room_on(today))
 
   var lines = List<Text>()
@@ -24,6 +28,30 @@ pub fn send(take store: Store, now: Moment) -> Report {
   waiting = candidates.size - chosen.size
   lines.push("{waiting} waiting, {store.station.room_on(today)} bytes left for {today}")
   Report { lines }
+}
+
+// Receipts go ahead of everything else. They're small, and the other end waits for them.
+fn due_receipts(station: Station, now: Moment) -> List<Candidate> {
+  var candidates = List<Candidate>()
+  for id, message in station.incoming {
+    answer = message.due_answer(now) else continue
+    mail = write_receipt(Receipt { id, written: now, answer }, station.link)
+    candidates.push(Candidate { source: :receipt(message.serial, id), urgency: :urgent, mail })
+  }
+
+  candidates
+}
+
+// A request with too many gaps for one mail asks for the first ones, and a later one for the rest.
+fn write_receipt(receipt: Receipt, link: Link) -> List<u8> {
+  mail = Mime.write_text(link.envelope(receipt.written), receipt.subject(), receipt.body())
+  if mail.size > link.largest_mail()
+      and receipt.answer is :resend(request)
+      and request.halved() is some(half) {
+    return write_receipt(Receipt { ..receipt, answer: :resend(half) }, link)
+  }
+
+  mail
 }
 
 fn due_pieces(store: Store) -> List<Candidate> {

@@ -50,5 +50,9 @@ pub fn Station.mark_sent(edit self, source: Source, now: Moment) {
       edit message = @outgoing.get(serial) else panic("a candidate's message is in the station")
       message.slots[index].progress = :sent(now)
     }
+    :receipt(_, id) => {
+      edit message = @incoming.get(id) else panic("a candidate's message is in the station")
+      message.answered = now
+    }
   }
 }

@@ -76,8 +76,10 @@ test "a queued message waits in pieces" with scenarios {
     queue_stock(2000, "--urgency low")
     expect succeed("base queue --subject Hello --note Hi")
       == "queued message 2: 1 piece, 442 bytes\n"
-    expect messages("base")
-      == [`out 1 "Stock" (low): 5 to send, 0 sent`, `out 2 "Hello" (normal): 1 to send, 0 sent`]
+    expect messages("base") == [
+      `out 1 "Stock" (low): 5 to send, 0 sent, 0 acknowledged`,
+      `out 2 "Hello" (normal): 1 to send, 0 sent, 0 acknowledged`,
+    ]
   })
 }
 
@@ -298,5 +300,33 @@ test "a request with very many gaps still fits the size limit" with scenarios {
     expect request.size <= 1000
       and request.contains("resend 1-999999 ")
       and request.contains(" more\r\n")
+  })
+}
+
+test "lost pieces are asked for, sent again and acknowledged" with scenarios {
+  with_stations(() => {
+    queue_stock(2000)
+    mails = send("base", 1)
+    _ = deliver("port", [mails[4], mails[0], mails[2]])
+    requests = send("port", 1, 12)
+    expect deliver("base", requests + requests).stdout == "1 new, 1 repeated, 0 rejected\n"
+    expect messages("base") == [`out 1 "Stock" (normal): 2 to send, 0 sent, 3 acknowledged`]
+
+    again = send("base", 2)
+    expect again == [mails[1], mails[3]]
+    _ = deliver("port", again)
+    expect deliver("base", send("port", 2, 12)).stdout.ends_with("message 1 was delivered\n")
+    expect messages("base") == [`out 1 "Stock" (normal): delivered`]
+    expect send("base", 9) == [] and files_in("base/.satmail/spool") == []
+  })
+}
+
+test "the sender hears of a conflict, and stops" with scenarios {
+  with_stations(() => {
+    queue_stock(20_000)
+    mails = send("base", 1)
+    _ = deliver("port", [mails[0], altered(mails[0])])
+    expect deliver("base", send("port", 1)).stderr.starts_with("satmail: message 1 was refused")
+    expect send("base", 2) == []
   })
 }

@@ -5,7 +5,9 @@ import ./incoming { Incoming }
 import ./message_id { MessageId }
 import ./mime { Malformed, Mime, Piece }
 import ./pieces
+import ./receipt { Receipt }
 import ./report { Report }
+import ./station { Station }
 import ./store { Store }
 
 // What one file in the incoming folder turned out to be.
@@ -13,16 +15,17 @@ type Finding = new | repeated | rejected(reason: Text)
 
 // Takes in all that's in the incoming folder, and releases the messages that it completes.
 pub fn receive(take store: Store) -> Report {
-  var findings = Map<Text, Finding>()
+  var report = Report {}, findings = Map<Text, Finding>()
   for file in store.arrived_files() {
-    findings[file] = take_in(edit store, store.read_arrived(file))
+    findings[file] = take_in(edit store, store.read_arrived(file), edit report)
   }
 
   new = findings.count((_, finding) => finding is :new)
   repeated = findings.count((_, finding) => finding is :repeated)
-  var report = Report {
-    lines: ["{new} new, {repeated} repeated, {findings.size - new - repeated} rejected"],
-  }
+  report.lines.insert(
+    0,
+    "{new} new, {repeated} repeated, {findings.size - new - repeated} rejected",
+  )
 
   // Releasing waits until every file has been seen, since the last one may be a conflicting copy.
   for id in store.station.collecting_ids() { release_if_complete(edit store, id, edit report) }
@@ -40,15 +43,34 @@ pub fn receive(take store: Store) -> Report {
   report
 }
 
-fn take_in(edit store: Store, mail: [u8]) -> Finding {
+fn take_in(edit store: Store, mail: [u8], edit report: Report) -> Finding {
   arrival = Mime.read_arrival(mail) catch e { return :rejected(e.reason) }
   peer = store.station.link.peer
   if not arrival.sender.equals_no_case_ascii(peer) { return :rejected("it isn't from {peer}") }
 
   match arrival.body {
     :piece(piece) => take_in_piece(edit store, piece, mail)
+    :text(body) if receipt.parse(body) is some(heard) =>
+      take_in_receipt(edit store.station, heard, edit report)
     :text(_) | :other => :rejected("it's neither a piece nor a receipt")
   }
+}
+
+fn take_in_receipt(edit station: Station, heard: Receipt, edit report: Report) -> Finding {
+  serial = station.serial_of_outgoing(heard.id)
+    else return :rejected("it's a receipt for a message that wasn't sent from here")
+  edit message = station.outgoing.get(serial) else panic("the serial came from the station")
+  before = message.stage
+  if not message.hear(heard) { return :repeated }
+
+  if message.stage != before {
+    if message.stage is :delivered { report.lines.push("message {serial} was delivered") }
+    if message.stage is :refused {
+      report.problems.push("message {serial} was refused at the other end")
+    }
+  }
+
+  :new
 }
 
 fn take_in_piece(edit store: Store, piece: Piece, mail: [u8]) -> Finding {

@@ -11,7 +11,7 @@ import ./store { Store }
 // Writes as much as today's allowance has room for into a new folder.
 pub fn send(take store: Store, now: Moment) -> Report {
   today = time.date(now)
-  candidates = due_receipts(store.station, now) + due_pieces(store)
+  candidates = due_receipts(store.station, now) + due_pieces(store, now)
   chosen = batch.fill(candidates, store.station.link.size_limit, store.station.room_on(today))
 
   var lines = List<Text>()
@@ -54,10 +54,10 @@ fn write_receipt(receipt: Receipt, link: Link) -> List<u8> {
   mail
 }
 
-fn due_pieces(store: Store) -> List<Candidate> {
+fn due_pieces(store: Store, now: Moment) -> List<Candidate> {
   var candidates = List<Candidate>()
   for serial, message in store.station.outgoing {
-    due = message.due_indexes()
+    due = message.due_indexes(now)
     if due.is_empty() { continue }
 
     mails = store.read_spool(serial, "pieces")

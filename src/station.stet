@@ -25,12 +25,24 @@ pub fn Station.new_serial(edit self) -> Int {
 
 // The messages whose bytes still have to be kept.
 pub fn Station.unfinished_serials(self) -> Set<Int> {
-  var serials = Set.of(@outgoing.keys())
+  var serials = Set<Int>()
+  for serial, message in @outgoing {
+    if message.stage is :sending | :refused { serials.add(serial) }
+  }
+
   for _, message in @incoming {
     if message.stage is :collecting { serials.add(message.serial) }
   }
 
   serials
+}
+
+pub fn Station.serial_of_outgoing(self, id: Str) -> Int? {
+  for serial, message in @outgoing {
+    if message.id == id { return serial }
+  }
+
+  none
 }
 
 pub fn Station.collecting_ids(self) -> List<MessageId> {

@@ -26,8 +26,11 @@ pub fn describe(station: Station, today: Date) -> List<Text> {
 }
 
 fn sending_progress(message: Outgoing) -> Text {
+  if message.stage is not :sending { return "{message.stage}" }
+
   due = message.slots.count(slot => slot.progress is :due)
-  "{due} to send, {message.slots.size - due} sent"
+  sent = message.slots.count(slot => slot.progress is :sent(_))
+  "{due} to send, {sent} sent, {message.slots.size - due - sent} acknowledged"
 }
 
 fn receiving_progress(message: Incoming) -> Text {

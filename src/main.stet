@@ -12,6 +12,7 @@ import ./queueing
 import ./receiving
 import ./report { Report }
 import ./sending
+import ./station { Station }
 import ./status
 import ./store
 
@@ -33,9 +34,12 @@ type Command =
   | init(InitOptions)  // make a station
   // write an email with these files attached, and queue it
   | queue(files: List<cli.File>, QueueOptions)
-  | send     // fill what is left of the day's allowance
-  | receive  // take in the mail in STATION/incoming
-  | status   // show the limits, and how far each message has got
+  | send                  // fill what is left of the day's allowance
+  | receive               // take in the mail in STATION/incoming
+  | retry(message: Int)   // send an unfinished message afresh, cut to the current limits
+  | cancel(message: Int)  // give up on an unfinished message, in either direction
+  | limits(LimitOptions)  // change the size limit or the allowance
+  | status                // show the limits, and how far each message has got
 
 data InitOptions {
   address: Address,       // this station's address
@@ -49,6 +53,15 @@ InitOptions is cli.Cli {
   peer as "--peer ADDRESS",
   size_limit as "--size-limit BYTES",
   allowance as "--allowance BYTES"
+}
+
+data LimitOptions {
+  size_limit: ByteLimit?,  // the most bytes in one mail, headers included
+  allowance: ByteLimit?,   // the most bytes to send in one day
+} where size_limit is not none or allowance is not none, "give --size-limit or --allowance"
+
+LimitOptions is cli.Cli {
+  size_limit as "--size-limit BYTES", allowance as "--allowance BYTES"
 }
 
 data QueueOptions {
@@ -66,6 +79,13 @@ fn read_attachment(file: cli.File) -> Attachment {
   Attachment { name: last_part else start, contents: io.read(file.path()) }
 }
 
+fn change_station<E>(folder: Path, change: fn(edit Station) fails E) -> Report {
+  var opened = store.open(folder)
+  change(edit opened.station)
+  opened.commit()
+  Report {}
+}
+
 fn run(options: Options) -> Report {
   folder = options.station.path()
   now = (options.at?.moment() else Clock.now()).round_down(1ms)
@@ -80,6 +100,12 @@ fn run(options: Options) -> Report {
     }
     :send => sending.send(store.open(folder), now)
     :receive => receiving.receive(store.open(folder))
+    :retry(serial) => Report { lines: [queueing.retry(store.open(folder), serial, now)] }
+    :cancel(serial) => change_station(folder, (edit station) => station.cancel(serial))
+    :limits(LimitOptions { size_limit, allowance }) => change_station(folder, (edit station) => {
+      station.link.size_limit = size_limit else station.link.size_limit
+      station.link.allowance = allowance else station.link.allowance
+    })
     :status => Report { lines: status.describe(store.open(folder).station, time.date(now)) }
   }
 }

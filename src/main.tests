@@ -330,3 +330,54 @@ test "the sender hears of a conflict, and stops" with scenarios {
     expect send("base", 2) == []
   })
 }
+
+test "a refused message can be retried under a new id" with scenarios {
+  with_stations(() => {
+    queue_stock(2000)
+    mails = send("base", 1)
+    _ = deliver("port", mails + [altered(mails[1])])
+    _ = deliver("base", send("port", 1))
+    expect succeed("base retry 1").starts_with("queued message 2: 5 pieces")
+
+    _ = deliver("port", send("base", 2))
+    expect messages("port") == ["in 1: blocked, its pieces conflict", `in 2 "Stock": released`]
+    expect contents_of("port/completed/2/attachments/stock.csv") == stock_list(2000)
+    expect run_command("base retry 1") == refused("no unfinished outgoing message has the number 1")
+  })
+}
+
+test "pieces that a lower limit rules out wait until they're cut again" with scenarios {
+  with_stations(() => {
+    queue_stock(2000)
+    _ = succeed("base limits {each("--size-limit", "--allowance")} 700")
+    expect run_command("base send {at(1)}").stderr
+      == "satmail: message 1 has pieces of over 700 bytes, so use retry to cut it again\n"
+    _ = succeed("base retry 1")
+    mails = send("base", 2)
+    expect not mails.is_empty() and mails.all(mail => mail.size <= 700)
+  })
+}
+
+test "an allowance that's lowered below what was spent leaves no room" with scenarios {
+  with_stations(() => {
+    queue_stock(20_000)
+    _ = send("base", 1)
+    _ = succeed("base limits --allowance 2000")
+    expect succeed("base send {at(1)}").ends_with(" 0 bytes left for 2027-01-01\n")
+    expect files_in("base/outgoing") == []
+  })
+}
+
+test "either end can cancel a message" with scenarios {
+  with_stations(() => {
+    queue_stock(20_000)
+    _ = deliver("port", send("base", 1))
+    _ = succeed("base cancel 1")
+    expect send("base", 2) == [] and messages("base") == [`out 1 "Stock" (normal): canceled`]
+
+    _ = succeed("port cancel 1")
+    expect answers(send("port", 2)) == ["refused"] and send("port", 9) == []
+    expect files_in("base/.satmail/spool") + files_in("port/.satmail/spool") == []
+    expect run_command("port cancel 1") == refused("no unfinished message has the number 1")
+  })
+}

@@ -12,7 +12,7 @@ pub type Progress = due | sent(Moment) | acknowledged(Moment)
 // `offset` is where the piece starts in the spool's file.
 pub data Slot { offset: Size, size: Size, progress: Progress = :due }
 
-pub type Stage = sending | delivered | refused
+pub type Stage = sending | delivered | refused | canceled
 
 pub data Outgoing {
   id: MessageId,
@@ -22,6 +22,9 @@ pub data Outgoing {
   stage: Stage = :sending,
   heard: List<Receipt> = [],
 }
+
+// A refused message is kept, so that it can be retried.
+pub fn Outgoing.is_unfinished(self) -> Bool { @stage is :sending | :refused }
 
 // Returns false for a receipt that has been heard before.
 pub fn Outgoing.hear(edit self, receipt: Receipt) -> Bool {

@@ -67,3 +67,14 @@ pub fn join(id: Str, first_mail: [u8], take fragments: List<u8>) -> Joined {
 
   Joined { contents: Mime.unpack(email), email }
 }
+
+// Undoes `split`.
+pub fn rejoin(id: Str, mails: [List<u8>]) -> Joined {
+  var fragments = List<u8>()
+  for mail in mails {
+    :piece(piece) = Mime.read_arrival(mail).body else fail Malformed { reason: "it isn't a piece" }
+    fragments.extend(piece.fragment)
+  }
+
+  join(id, mails[0], fragments)
+}

@@ -22,6 +22,20 @@ pub fn queue_files(
   line
 }
 
+// Queues an unfinished message afresh, with a new number and id, and cut to the current limits.
+pub fn retry(take store: Store, serial: Int, now: Moment) -> Text {
+  if store.station.outgoing.get(serial) is some(message) and message.is_unfinished() {
+    mails = store.spooled_pieces(serial, message.slots)
+    joined = pieces.rejoin(message.id, mails) catch Malformed(_) { fail store.damaged(serial) }
+    line = enqueue(edit store, joined.email, joined.contents, message.urgency, now)
+    store.station.cancel(serial)
+    store.commit()
+    return line
+  }
+
+  fail Refusal { reason: "no unfinished outgoing message has the number {serial}" }
+}
+
 // Splits an email that's meant to hold `contents`. Returns a line for the user.
 fn enqueue(
   edit store: Store,

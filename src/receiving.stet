@@ -66,7 +66,7 @@ fn take_in_receipt(edit station: Station, heard: Receipt, edit report: Report) -
   if message.stage != before {
     if message.stage is :delivered { report.lines.push("message {serial} was delivered") }
     if message.stage is :refused {
-      report.problems.push("message {serial} was refused at the other end")
+      report.problems.push("message {serial} was refused at the other end, so use retry or cancel")
     }
   }
 

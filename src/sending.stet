@@ -27,7 +27,18 @@ pub fn send(take store: Store, now: Moment) -> Report {
 
   waiting = candidates.size - chosen.size
   lines.push("{waiting} waiting, {store.station.room_on(today)} bytes left for {today}")
-  Report { lines }
+  Report { lines, problems: too_large(candidates, store.station.link.largest_mail()) }
+}
+
+// Warns of mail that would wait forever, as it may once a limit has been lowered.
+fn too_large(candidates: [Candidate], limit: Size) -> List<Text> {
+  warnings = candidates.filter(each => each.mail.size > limit).map(each => match each.source {
+    :piece(serial, _) =>
+      "message {serial} has pieces of over {limit} bytes, so use retry to cut it again"
+    :receipt(serial, _) => "the receipt for message {serial} needs more than {limit} bytes"
+  })
+
+  Set.of(warnings).keys()
 }
 
 // Receipts go ahead of everything else. They're small, and the other end waits for them.
@@ -60,11 +71,13 @@ fn due_pieces(store: Store, now: Moment) -> List<Candidate> {
     due = message.due_indexes(now)
     if due.is_empty() { continue }
 
-    mails = store.read_spool(serial, "pieces")
+    mails = store.spooled_pieces(serial, message.slots)
     for index in due {
-      slot = message.slots[index]
-      mail = mails.slice(slot.offset, slot.offset + slot.size) else fail store.damaged(serial)
-      candidates.push(Candidate { source: :piece(serial, index), urgency: message.urgency, mail })
+      candidates.push(Candidate {
+        source: :piece(serial, index),
+        urgency: message.urgency,
+        mail: mails[index],
+      })
     }
   }
 

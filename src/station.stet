@@ -7,6 +7,7 @@ import ./incoming { Incoming, Stage }
 import ./link { Link }
 import ./message_id { MessageId }
 import ./outgoing { Outgoing }
+import ./refusal { Refusal }
 
 pub data Station {
   link: Link,
@@ -27,7 +28,7 @@ pub fn Station.new_serial(edit self) -> Int {
 pub fn Station.unfinished_serials(self) -> Set<Int> {
   var serials = Set<Int>()
   for serial, message in @outgoing {
-    if message.stage is :sending | :refused { serials.add(serial) }
+    if message.is_unfinished() { serials.add(serial) }
   }
 
   for _, message in @incoming {
@@ -67,4 +68,22 @@ pub fn Station.mark_sent(edit self, source: Source, now: Moment) {
       message.answered = now
     }
   }
+}
+
+// Gives up on a message in either direction.
+pub fn Station.cancel(edit self, serial: Int) {
+  if edit @outgoing.get(serial) is some(message) and message.is_unfinished() {
+    message.stage = :canceled
+    return
+  }
+
+  for _, edit message in @incoming {
+    if message.serial == serial and message.stage is :collecting {
+      message.stage = :blocked("it was canceled")
+      message.answered = none
+      return
+    }
+  }
+
+  fail Refusal { reason: "no unfinished message has the number {serial}" }
 }

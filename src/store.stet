@@ -9,6 +9,7 @@ import ./batch { Candidate }
 import ./file_names
 import ./link { Link }
 import ./message_id { MessageId }
+import ./outgoing { Slot }
 import ./pieces { Joined }
 import ./refusal { Refusal }
 import ./station { Station }
@@ -73,6 +74,14 @@ pub fn Store.spool(edit self, serial: Int, name: Str, contents: [u8]) {
 
 pub fn Store.read_spool(self, serial: Int, name: Str) -> List<u8> {
   @folder.read("{spool_folder}/{serial}/{name}")
+}
+
+// Returns every piece of an outgoing message, in order.
+pub fn Store.spooled_pieces(self, serial: Int, slots: [Slot]) -> List<List<u8>> {
+  mails = @read_spool(serial, "pieces")
+  slots.map(
+    slot => copy (mails.slice(slot.offset, slot.offset + slot.size) else fail @damaged(serial))
+  )
 }
 
 pub fn Store.damaged(self, serial: Int) -> Refusal {

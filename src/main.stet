@@ -34,12 +34,13 @@ type Command =
   | init(InitOptions)  // make a station
   // write an email with these files attached, and queue it
   | queue(files: List<cli.File>, QueueOptions)
-  | send                  // fill what is left of the day's allowance
-  | receive               // take in the mail in STATION/incoming
-  | retry(message: Int)   // send an unfinished message afresh, cut to the current limits
+  | queue_email(file: cli.File, EmailOptions)  // queue an email that a mail program has saved
+  | send  // fill what is left of the day's allowance
+  | receive  // take in the mail in STATION/incoming
+  | retry(message: Int)  // send an unfinished message afresh, cut to the current limits
   | cancel(message: Int)  // give up on an unfinished message, in either direction
   | limits(LimitOptions)  // change the size limit or the allowance
-  | status                // show the limits, and how far each message has got
+  | status  // show the limits, and how far each message has got
 
 data InitOptions {
   address: Address,       // this station's address
@@ -74,6 +75,10 @@ QueueOptions is cli.Cli {
   subject as "--subject TEXT", note as "--note TEXT", urgency as "--urgency"
 }
 
+data EmailOptions { urgency: Urgency = :normal }
+
+EmailOptions is cli.Cli { urgency as "--urgency" }
+
 fn read_attachment(file: cli.File) -> Attachment {
   (start, last_part) = file.text().cut_last('/')
   Attachment { name: last_part else start, contents: io.read(file.path()) }
@@ -97,6 +102,10 @@ fn run(options: Options) -> Report {
     :queue(files, QueueOptions { subject, note, urgency }) => {
       contents = Contents { subject, attachments: files.map(file => read_attachment(file)) }
       Report { lines: [queueing.queue_files(store.open(folder), contents, note, urgency, now)] }
+    }
+    :queue_email(file, EmailOptions { urgency }) => {
+      email = io.read(file.path())
+      Report { lines: [queueing.queue_email(store.open(folder), email, urgency, now)] }
     }
     :send => sending.send(store.open(folder), now)
     :receive => receiving.receive(store.open(folder))

@@ -381,3 +381,26 @@ test "either end can cancel a message" with scenarios {
     expect run_command("port cancel 1") == refused("no unfinished message has the number 1")
   })
 }
+
+test "an email from a mail program arrives with its own headers" with scenarios {
+  with_stations(() => {
+    list = "flour,5\n".repeat(100)
+    write_file(
+      "saved.eml",
+      "Subject: List\nCc: cook@x\nContent-Type: text/csv; name=a.csv\n\n{list}",
+    )
+    _ = succeed("base queue-email saved.eml --urgency urgent")
+    _ = deliver("port", send("base", 1))
+    expect contents_of("port/completed/1/message.eml")
+      .starts_with("Subject: List\r\nCc: cook@x\r\n")
+    expect read_file("port/completed/1/attachments/a.csv") == list
+  })
+}
+
+test "a file that isn't an email can't be queued as one" with scenarios {
+  with_stations(() => {
+    write_file("stock.csv", "flour,5\n")
+    expect run_command("base queue-email stock.csv").stderr.contains("the email can't be sent")
+    expect messages("base") == []
+  })
+}

@@ -1,5 +1,6 @@
 """The Python side of mime.stet."""
 
+import base64
 import functools
 import re
 from email import errors, policy, utils
@@ -23,6 +24,10 @@ HARMLESS_DEFECTS = (errors.InvalidMultipartContentTransferEncodingDefect,)
 
 # "binary" isn't here, since its line breaks can't be told from its data once it has been mailed.
 KNOWN_ENCODINGS = ("7bit", "8bit", "base64", "quoted-printable")
+
+# What a mail server may change or refuse: 8-bit bytes, a lone CR, a long line, a space at the end
+# of a line, or a line that looks like the start of the next mail in a mailbox.
+FRAGILE = re.compile(r"[^\x01-\x7f]|\r(?!\n)|^[^\r\n]{79}|[ \t]\r?$|^From ", re.MULTILINE)
 
 
 def refuses_bad_mail(function):
@@ -69,6 +74,11 @@ def transfer_encoding(part):
     return str(part.get("Content-Transfer-Encoding", "7bit")).strip().lower()
 
 
+def set_transfer_encoding(part, encoding):
+    del part["Content-Transfer-Encoding"]
+    part["Content-Transfer-Encoding"] = encoding
+
+
 def check_intact(part):
     for defect in part.defects:
         if not isinstance(defect, HARMLESS_DEFECTS):
@@ -80,9 +90,12 @@ def decoded_body(part):
     if encoding not in KNOWN_ENCODINGS:
         raise Malformed(f"part of it has the encoding {valid_text(encoding)}")
     # The decoder doesn't know the name if there are spaces after it, and would decode nothing.
-    del part["Content-Transfer-Encoding"]
-    part["Content-Transfer-Encoding"] = encoding
+    set_transfer_encoding(part, encoding)
     return part.get_payload(decode=True)
+
+
+def is_attachment(part):
+    return bool(part.get_filename()) or part.is_attachment() or part.get_content_maintype() != "text"
 
 
 @refuses_bad_mail
@@ -91,11 +104,36 @@ def unpack(email):
     attachments = []
     for part in message.walk():
         if not part.is_multipart():
-            data, name = decoded_body(part), part.get_filename()
-            if name or part.is_attachment() or part.get_content_maintype() != "text":
-                attachments.append(Attachment(valid_text(name or ""), data))
+            data = decoded_body(part)
+            if is_attachment(part):
+                attachments.append(Attachment(valid_text(part.get_filename("")), data))
         check_intact(part)  # This comes last, because decoding finds defects too.
     return Contents(valid_text(str(message.get("Subject", ""))), attachments)
+
+
+def needs_base64(part, is_whole_email):
+    text = part.get_payload()
+    if FRAGILE.search(text) or transfer_encoding(part) == "8bit":
+        return True
+    if transfer_encoding(part) == "base64":
+        return False
+    # Mailing turns LF into CR LF, and ends the last line. That's harmless in prose, but not in a file.
+    is_changed = re.search(r"(?<!\r)\n", text) or (is_whole_email and not text.endswith("\n"))
+    return is_attachment(part) and bool(is_changed)
+
+
+@refuses_bad_mail
+def make_mailable(email):
+    message = BytesParser(policy=SEVEN_BIT).parsebytes(email)
+    del message["Bcc"]
+    for part in message.walk():
+        if not part.is_multipart() and needs_base64(part, part is message):
+            part.set_payload(base64.encodebytes(decoded_body(part)).decode("ascii"))
+            set_transfer_encoding(part, "base64")
+    mailable = message.as_bytes()
+    if not mailable.isascii():
+        raise Malformed("it has 8-bit text that can't be encoded")
+    return mailable if mailable.endswith(b"\r\n") else mailable + b"\r\n"
 
 
 def write_piece(envelope, piece):

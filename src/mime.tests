@@ -110,3 +110,25 @@ test "headers are merged as in the example of RFC 2046" {
     == "X-Weird: Foo\r\nFrom: Bill@host.com\r\nSubject: Audio mail\r\n"
       + "Content-type: audio/basic\r\n\r\nsound\r\n"
 }
+
+test "a saved email is made safe to mail, and its files stay the same" {
+  file = each("", "a\nb\n", "a\r\nb", "é\rx", "x".repeat(2000), "From me\n", "space \r\n")
+  part = "Content-Type: text/csv; name=\"größe.csv\"\n\n{file}"
+  multipart = "Content-Type: multipart/mixed; boundary=b\n\n--b\n\nGrüße\n--b\n{part}\n--b--"
+  original = "Subject: Größe\nBcc: hidden@x\n{each(part, multipart)}"
+
+  mailable = Mime.make_mailable(original)
+  expect is_safe_to_mail(mailable)
+    and mailable.ends_with("\r\n")
+    and not mailable.contains("hidden")
+  expect Mime.unpack(mailable) == Contents {
+    subject: "Größe",
+    attachments: [Attachment { name: "größe.csv", contents: copy file.bytes }],
+  }
+}
+
+test "an email that's already safe to mail isn't changed" {
+  file = Attachment { name: "a", contents: List.filled(500, u8(200)) }
+  email = Mime.compose(envelope, Contents { subject: "Stock", attachments: [file] }, "Hello")
+  expect Mime.make_mailable(email) == email
+}

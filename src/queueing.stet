@@ -22,6 +22,17 @@ pub fn queue_files(
   line
 }
 
+// Queues an email that another program wrote.
+pub fn queue_email(take store: Store, original: [u8], urgency: Urgency, now: Moment) -> Text {
+  (contents, email) = (Mime.unpack(original), Mime.make_mailable(original)) catch e {
+    fail Refusal { reason: "the email can't be sent: {e.reason}" }
+  }
+
+  line = enqueue(edit store, email, contents, urgency, now)
+  store.commit()
+  line
+}
+
 // Queues an unfinished message afresh, with a new number and id, and cut to the current limits.
 pub fn retry(take store: Store, serial: Int, now: Moment) -> Text {
   if store.station.outgoing.get(serial) is some(message) and message.is_unfinished() {

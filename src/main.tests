@@ -1,6 +1,7 @@
 // These tests run the real main, and the real Python, on a simulated machine.
 import server/scenarios {
-  CommandResult, main_host, remove_file, read_file, run_command, write_file,
+  CommandResult, check_all_or_nothing, check_concurrent, main_host, remove_file, read_file,
+  run_command, write_file,
 }
 import ./mime { Mime }
 
@@ -403,4 +404,95 @@ test "a file that isn't an email can't be queued as one" with scenarios {
     expect run_command("base queue-email stock.csv").stderr.contains("the email can't be sent")
     expect messages("base") == []
   })
+}
+
+// What the link does with one mail.
+type Fate = arrives | lost | repeated | late
+
+type SmallSize = Int where 0 <= it <= 4000
+
+type Radio { fates: Deque<Fate>, delayed: List<(Text, List<u8>)> = [] }
+
+// Carries a day's batch, backward, and checks its limits. When the fates run out, all mail arrives.
+fn Radio.carry(edit self, from: Str, to: Str, day: Int, hour: Int) {
+  mails = send(from, day, hour)
+  expect mails.all(mail => mail.size <= 1000) and mails.sum(mail => mail.size) <= 5000
+
+  var arriving = @delayed.filter(((station, _)) => station == to).map(((_, mail)) => mail)
+  @delayed.retain(((station, _)) => station != to)
+  for mail in mails {
+    match @fates.pop_front() else :arrives {
+      :arrives => arriving.push(mail)
+      :lost => {}
+      :repeated => {
+        arriving.push(mail)
+        @delayed.push((to, mail))
+      }
+      :late => @delayed.push((to, mail))
+    }
+  }
+
+  if not arriving.is_empty() { expect deliver(to, arriving.reversed()).exit_code == 0 }
+}
+
+test "over a bad link, messages cross both ways, once and unchanged" (
+  sizes: (SmallSize, SmallSize),
+  fates: [Fate; 24],
+) with scenarios {
+  set_time_limit(120s)
+  with_stations(() => {
+    queue_stock(sizes.0)
+    write_file("order.csv", stock_list(sizes.1))
+    _ = succeed("port queue order.csv --subject Order")
+
+    var radio = Radio { fates: Deque() }, day = 0
+    for fate in fates { radio.fates.push_back(fate) }
+    while not ["base", "port"].all(station => messages(station)[0].ends_with("delivered")) {
+      day += 1
+      expect day <= 4 + 3 * fates.size  // A loss costs at most one wait of three days.
+      radio.carry("base", "port", day, 6)
+      radio.carry("port", "base", day, 12)
+    }
+
+    expect contents_of("port/completed/2/attachments/stock.csv") == stock_list(sizes.0)
+    expect contents_of("base/completed/2/attachments/order.csv") == stock_list(sizes.1)
+    expect files_in("port/completed").size == 2 and files_in("base/completed").size == 2
+  })
+}
+
+// The base has a message that's partly sent, another that's half received, and mail that completes
+// that one. Every time is given, so that a command writes the same bytes whenever it runs.
+fn with_busy_base(scene: fn()) {
+  with_stations(() => {
+    queue_stock(300, at(1))
+    _ = succeed("port queue stock.csv --subject Order {at(1)}")
+    mails = send("port", 1)
+    _ = deliver("base", mails[..1])
+    put_in("base", mails[1..])
+    scene()
+  })
+}
+
+table Changing | arguments: Str {
+  queue        | "queue stock.csv --subject More"
+  send         | "send"
+  receive      | "receive"
+  retry        | "retry 1"
+  cancel       | "cancel 2"
+  limits       | "limits --allowance 1000"
+}
+
+fn Changing.command(self) -> Text { "base {@arguments} {at(2)}" }
+
+test "a kill, a power cut or a failing disk leaves a command done or not done" with scenarios {
+  set_time_limit(120s)
+  command = each(Changing.all).command()
+  with_busy_base(() => check_all_or_nothing(command, reads: ["base status {at(2)}"]))
+}
+
+test "two commands at once act as if one ran after the other" with scenarios {
+  set_time_limit(120s)
+  first = each(Changing.send, :receive, :queue)
+  second = each(Changing.send, :receive, :limits)
+  with_busy_base(() => check_concurrent(first.command(), second.command()))
 }

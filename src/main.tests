@@ -496,3 +496,11 @@ test "two commands at once act as if one ran after the other" with scenarios {
   second = each(Changing.send, :receive, :limits)
   with_busy_base(() => check_concurrent(first.command(), second.command()))
 }
+
+test "a piece that was itself split isn't released as if it were a whole message" with scenarios {
+  with_stations(() => {
+    inner = "Content-Type: message/partial; id=b; number=1; total=2\n\nSubject: Half\n\nflour\n"
+    _ = deliver("port", [foreign_piece("number=1; total=1", inner)])
+    expect messages("port") == ["in 1: blocked, it holds just a piece of a larger message"]
+  })
+}

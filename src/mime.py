@@ -40,7 +40,7 @@ def refuses_bad_mail(function):
         except (Malformed, MemoryError):
             raise
         except Exception as error:
-            raise Malformed(valid_text(str(error))) from error
+            raise Malformed(str(error).encode("utf-8", "replace").decode()) from error
 
     return guarded
 
@@ -103,6 +103,8 @@ def unpack(email):
     message = BytesParser(policy=policy.default).parsebytes(email)
     attachments = []
     for part in message.walk():
+        if part.get_content_type() == "message/partial":
+            raise Malformed("it holds just a piece of a larger message")
         if not part.is_multipart():
             data = decoded_body(part)
             if is_attachment(part):

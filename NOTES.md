@@ -20,3 +20,35 @@
 5. A message with a missing piece, or two conflicting copies of one, is never released.
 6. A resend request asks only for pieces that are missing.
 7. Lost, repeated or reordered mail, or a power cut, never loses a message or releases it twice.
+
+## Other rules
+
+Sending
+- A station has one peer. Every piece goes to it, whatever a saved email's To header says.
+- Receipts and requests go first, then urgent, normal and low pieces, with the oldest message first.
+  A mail that doesn't fit is passed over, and a smaller one may use the room.
+- A limit is at least 512 bytes. Pieces are cut to the smaller of the two limits.
+- An email is refused if one of its lines can't fit in a piece.
+- `queue-email` drops Bcc, and re-encodes any part that mail servers could alter, which can break a
+  signature. It refuses a part whose encoding is binary or unknown.
+- `retry` cancels the old message and queues a new one. The other end goes on asking for the old one,
+  if it had part of it, until it's canceled there too.
+
+Acknowledgments
+- Any piece that arrives, even a repeat, is answered at the next `send`, with one receipt for its message.
+- After 60 hours of silence, a receiver repeats its request. A sender repeats one piece, to get an answer.
+- A request doesn't bring back a piece that was sent after it was written. So if the receiver's clock
+  is far behind the sender's, resending is slow.
+- A request that's too long for one mail asks for the first gaps, and later ones ask for the rest.
+- A blocked message is answered with "refused", and its sender then stops until `retry` or `cancel`.
+
+Receiving
+- Mail is rejected unless its From address is the peer's. That catches mix-ups, but not forgery.
+- `receive` reads the plain files in incoming/ and its subfolders, apart from names that start with a
+  dot. Save a file under such a name until it's whole.
+- Pieces also conflict if they disagree about the total, or one's number is beyond it.
+- A message is also blocked if it fails its checksum, its MIME is broken, or it's itself a piece of a
+  larger one. So a gateway that adds a footer or a blank line to pieces blocks their message.
+- An attachment's name is changed if it's a path, hidden, unprintable, over 230 bytes or already taken.
+- A forwarded email inside a message stays in message.eml. Only its own attachments are saved as files.
+- A folder in outgoing/ or completed/ appears whole. If its name is taken, it gets `.2`, `.3` and so on.

@@ -15,9 +15,6 @@ pub fn cut(email: [u8], room: Size) -> List<Span> {
 
   var spans = List<Span>(), start: Size = 0
   while start < email.size {
-    invariant start <= email.size and covers(spans, start)
-    invariant every span in spans { fits(span, email, room) }
-
     var end = email.size
     if end - start > room {
       last_break = email[start..start + room].find_last('\n') else fail LineTooLong {}

@@ -29,6 +29,8 @@ Sending
   A mail that doesn't fit is passed over, and a smaller one may use the room.
 - A limit is at least 512 bytes. Pieces are cut to the smaller of the two limits.
 - An email is refused if one of its lines can't fit in a piece.
+- An attachment's name is sent exactly, with any spaces at its ends. An email is refused if that
+  can't be done, as when a name has a line break.
 - `queue-email` drops Bcc, and re-encodes any part that mail servers could alter, which can break a
   signature. It refuses a part whose encoding is binary or unknown.
 - `retry` cancels the old message and queues a new one. The other end goes on asking for the old one,
@@ -49,6 +51,7 @@ Receiving
 - Pieces also conflict if they disagree about the total, or one's number is beyond it.
 - A message is also blocked if it fails its checksum, its MIME is broken, or it's itself a piece of a
   larger one. So a gateway that adds a footer or a blank line to pieces blocks their message.
-- An attachment's name is changed if it's a path, hidden, unprintable, over 230 bytes or already taken.
+- An attachment is saved under another name only if its own is empty, a path, hidden, unprintable, over
+  230 bytes or like one that's already taken. Case, and spaces at the ends, don't tell names apart.
 - A forwarded email inside a message stays in message.eml. Only its own attachments are saved as files.
 - A folder in outgoing/ or completed/ appears whole. If its name is taken, it gets `.2`, `.3` and so on.

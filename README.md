@@ -66,8 +66,8 @@ failed or something needs your attention, and 2 for a wrong command line. NOTES.
   queue only by asking for it. Shortening, writing and reading the request are only tested.
 
 **Checked on every run,** since nothing is proved about the Python
-- Before an email is queued, its attachments are unpacked and compared with the originals, and each
-  piece is measured and read back.
+- Before an email is queued, its attachments are unpacked, and their names and bytes are compared with
+  the originals. Each piece is measured and read back.
 - A message from another `satmail` is released only if it has the checksum that it left with. Other
   programs send no checksum, so theirs are only checked for broken MIME.
 

@@ -101,6 +101,15 @@ test "an email that Python wrote wrongly isn't queued" with scenarios {
   })
 }
 
+test "an email whose file Python renamed isn't queued" with scenarios {
+  with_stations(() => {
+    write_file("stock.csv", "flour,5")
+    Mime.compose.answer_next(copy "Content-Type: text/csv; name=other.csv\r\n\r\nflour,5".bytes)
+    expect run_command("base queue stock.csv --subject Stock")
+      == refused("the attachments wouldn't arrive unchanged")
+  })
+}
+
 // The files below a folder, in order of their names.
 fn files_in(folder: Str) -> List<Text> {
   main_host()
@@ -184,6 +193,24 @@ test "a message is released once, when its last piece arrives" with scenarios {
     expect files_in("port/completed")
       == ["port/completed/1/attachments/stock.csv", "port/completed/1/message.eml"]
     expect files_in("port/incoming") == [] and files_in("port/.satmail/spool") == []
+  })
+}
+
+test "a file arrives under the name that it was queued with" with scenarios {
+  with_stations(() => {
+    name = each(" lead.csv", "trail.csv ", "=?utf-8?q?x?=.csv", "<draft>", `"quoted"`)
+    write_file(name, "flour,5")
+    _ = succeed("base queue '{name}' --subject Stock")
+    _ = deliver("port", send("base", 1))
+    expect files_in("port/completed/1/attachments") == ["port/completed/1/attachments/{name}"]
+  })
+}
+
+test "a file with a line break in its name is refused" with scenarios {
+  with_stations(() => {
+    write_file("a\nb", "flour,5")
+    expect run_command("base queue 'a\nb' --subject Stock").stderr.contains("can't be written")
+    expect messages("base") == []
   })
 }
 

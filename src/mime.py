@@ -6,6 +6,7 @@ import re
 from email import errors, policy, utils
 from email.message import EmailMessage, Message
 from email.parser import BytesParser
+from urllib.parse import quote
 
 from stet import Arrival, Attachment, Body, Contents, Malformed, Piece
 
@@ -56,6 +57,23 @@ def add_envelope(message, envelope):
     message["Date"] = utils.format_datetime(envelope.date)
 
 
+def encoded_disposition(name):
+    """Spells a name in the sections of RFC 2231. Four characters always fit on a line."""
+    sections = [quote(name[start : start + 4], safe="") for start in range(0, len(name), 4)]
+    sections[0] = "utf-8''" + sections[0]
+    return "attachment" + "".join(f";\n filename*{n}*={text}" for n, text in enumerate(sections))
+
+
+def attach(message, name, data):
+    # With a text type, a mail program would feel free to change the file's line endings.
+    message.add_attachment(data, "application", "octet-stream", filename=name)
+    # Between quotes, this would be taken for the start of an encoded word, and decoded.
+    if "=?" in name:
+        part = message.get_payload()[-1]
+        del part["Content-Disposition"]
+        part.set_raw("Content-Disposition", encoded_disposition(name))
+
+
 @refuses_bad_mail
 def compose(envelope, contents, note):
     message = EmailMessage(SEVEN_BIT)
@@ -63,8 +81,7 @@ def compose(envelope, contents, note):
     message["Subject"] = contents.subject
     message.set_content(note, cte="base64")
     for name, data in contents.attachments:
-        # With a text type, a mail program would feel free to change the file's line endings.
-        message.add_attachment(data, "application", "octet-stream", filename=name)
+        attach(message, name, data)
     if message.is_multipart():
         message.set_boundary(BOUNDARY)
     return message.as_bytes()
@@ -94,6 +111,14 @@ def decoded_body(part):
     return part.get_payload(decode=True)
 
 
+def file_name(part):
+    """get_filename would strip spaces, quotes and angle brackets from the ends of the name."""
+    for header, key in (("Content-Disposition", "filename"), ("Content-Type", "name")):
+        if header in part and key in part[header].params:
+            return valid_text(part[header].params[key])
+    return valid_text(part.get_filename(""))  # It may still find one in a malformed header.
+
+
 def is_attachment(part):
     return bool(part.get_filename()) or part.is_attachment() or part.get_content_maintype() != "text"
 
@@ -108,7 +133,7 @@ def unpack(email):
         if not part.is_multipart():
             data = decoded_body(part)
             if is_attachment(part):
-                attachments.append(Attachment(valid_text(part.get_filename("")), data))
+                attachments.append(Attachment(file_name(part), data))
         check_intact(part)  # This comes last, because decoding finds defects too.
     return Contents(valid_text(str(message.get("Subject", ""))), attachments)
 

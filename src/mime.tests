@@ -32,6 +32,40 @@ test "line endings, long names and other alphabets survive" {
   expect Mime.unpack(email) == contents
 }
 
+// What has a meaning in a header, or is trimmed or folded there.
+table NamePart | text: Str {
+  space        | " "
+  no_break     | "\u{a0}"
+  quote        | "\""
+  less         | "<"
+  greater      | ">"
+  backslash    | "\\"
+  semicolon    | ";"
+  percent      | "%41"
+  encoded      | "=?utf-8?q?x?="
+  opening      | "=?"
+  emoji        | "🧊"
+  long         | "a-long-word-that-takes-up-half-of-a-line"
+}
+
+test "any name reads back as it was written" (first: NamePart, rest: List<NamePart>) {
+  name = ([first] + rest).map(part => part.text).join("")
+  contents = Contents { subject: "Stock", attachments: [Attachment { name, contents: [1] }] }
+  email = Mime.compose(envelope, contents, "")
+  expect is_safe_to_mail(email)
+  expect Mime.unpack(email) == contents
+}
+
+test "other programs' ways of writing a name are understood" {
+  header = each(
+    `Content-Disposition: attachment; filename="=?utf-8?q?=C3=A9?=.csv"`,
+    "Content-Disposition: attachment; filename*=iso-8859-1''%E9.csv",
+    "Content-Disposition: filename=é.csv",
+    "Content-Type: text/csv; NAME=\"é.csv\"",
+  )
+  expect Mime.unpack("{header}\r\n\r\nflour").attachments[0].name == "é.csv"
+}
+
 test "a subject can't add a header" {
   contents = Contents { subject: "Stock\nBcc: spy@else.example", attachments: [] }
   expect Mime.compose(envelope, contents, "") fails Malformed { .. }

@@ -55,6 +55,11 @@ fn enqueue(
   urgency: Urgency,
   now: Moment,
 ) -> Text {
+  // What's cut up is the very email that was unpacked and compared.
+  claim before pieces.split(cut, _, _, _) {
+    last Mime.unpack(cut) returned unpacked and unpacked.attachments == contents.attachments
+  }
+
   if not has_same_files(email, contents) {
     fail Refusal { reason: "the attachments wouldn't arrive unchanged" }
   }
@@ -85,8 +90,8 @@ fn enqueue(
   "queued message {serial}: {split.mails.size.with_noun("piece", "pieces")}, {mails.size} bytes"
 }
 
-// Unpacks the email as the other end will.
+// Unpacks the email as the other end will, and compares the files' names and bytes.
 fn has_same_files(email: [u8], contents: Contents) -> Bool {
   unpacked = Mime.unpack(email) catch Malformed(_) { return false }
-  unpacked.attachments.map(file => file.contents) == contents.attachments.map(file => file.contents)
+  unpacked.attachments == contents.attachments
 }

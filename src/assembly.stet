@@ -27,7 +27,46 @@ pub type Assembly {
 
 pub Assembly is Bytes
 
-pub fn Assembly.new() -> Assembly { Assembly {} }
+// No two copies differ, about a piece's bytes or about how many pieces there are.
+pub spec fn all_agree(arrivals: [PieceCopy]) -> Bool {
+  every a in arrivals {
+    every b in arrivals {
+      (a.number != b.number or a.digest == b.digest)
+        and if a.total is some(total) {
+          b.number <= total and (b.total is none or b.total == total)
+        }
+    }
+  }
+}
+
+// The spec's rule for a release, in terms of the mail alone: no conflict, and no piece missing.
+pub spec fn is_whole(arrivals: [PieceCopy]) -> Bool {
+  all_agree(arrivals) and any a in arrivals {
+    a.total is some(total) and every n in 1..=total { has_arrived(n, arrivals) }
+  }
+}
+
+pub spec fn has_arrived(number: Int, arrivals: [PieceCopy]) -> Bool {
+  any seen in arrivals { seen.number == number }
+}
+
+// The arrivals aren't saved, so this says how an assembly stands for them. `new` makes it true of
+// none, and `add` keeps it true, so it always holds of a message's whole history.
+pub spec fn Assembly.records(self, arrivals: [PieceCopy]) -> Bool {
+  if @has_conflict { return not all_agree(arrivals) }
+
+  (every seen in arrivals {
+    @held.get(seen.number) == seen.digest and (seen.total is none or seen.total == @total)
+  })
+    and (every number, _ in @held { has_arrived(number, arrivals) })
+    and (@total is none or any seen in arrivals { seen.total == @total })
+}
+
+pub fn Assembly.new() -> Assembly {
+  claim result.records([])
+
+  Assembly {}
+}
 
 pub fn Assembly.add(edit self, piece: PieceCopy) -> Verdict {
   claim (result is :conflicting) == (old self).contradicts(piece)
@@ -36,6 +75,9 @@ pub fn Assembly.add(edit self, piece: PieceCopy) -> Verdict {
   claim (result is :new) == (@held.has(piece.number) and not (old @held).has(piece.number))
   claim every number, digest in old @held { @held.get(number) == digest }
   claim every number, _ in @held { number == piece.number or (old @held).has(number) }
+  claim every earlier: List<PieceCopy> {
+    if (old self).records(earlier) { @records(earlier + [piece]) }
+  }
 
   if @contradicts(piece) {
     @has_conflict = true
@@ -64,6 +106,9 @@ fn Assembly.contradicts(self, piece: PieceCopy) -> Bool {
 pub fn Assembly.is_complete(self) -> Bool {
   claim result
     == (not @has_conflict and @total is some(total) and every n in 1..=total { @held.has(n) })
+  claim every arrivals: List<PieceCopy> {
+    if @records(arrivals) { result == is_whole(arrivals) }
+  }
 
   total = @total else return false
   for number in 1..=total {
@@ -92,43 +137,4 @@ pub fn Assembly.request(self) -> Request {
   last = @total else no_end
   if next <= last { gaps.push(Gap { first: next, last }) }
   Request { gaps }
-}
-
-// States the rule over a message's whole history, for any arrivals in any order.
-pub fn is_complete_after(arrivals: [PieceCopy]) -> Bool {
-  // No two copies of a piece differ.
-  claim if result {
-    every a in arrivals {
-      every b in arrivals {
-        if a.number == b.number { a.digest == b.digest }
-      }
-    }
-  }
-
-  // Every piece has arrived, whichever copy's total you go by.
-  claim if result {
-    every a in arrivals {
-      if a.total is some(total) {
-        every n in 1..=total {
-          any b in arrivals { b.number == n }
-        }
-      }
-    }
-  }
-
-  var assembly = Assembly.new()
-  for at, piece in arrivals {
-    invariant assembly.has_conflict or every seen in arrivals[..at] {
-      assembly.held.get(seen.number) == seen.digest
-        and (seen.total is none or seen.total == assembly.total)
-    }
-
-    invariant every number, _ in assembly.held {
-      any seen in arrivals[..at] { seen.number == number }
-    }
-
-    _ = assembly.add(piece)
-  }
-
-  assembly.is_complete()
 }

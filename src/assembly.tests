@@ -2,6 +2,12 @@ fn piece(number: Number, total: Number?, contents: u8 = 0) -> PieceCopy {
   PieceCopy { number, total, digest: [contents; 32] }
 }
 
+fn is_complete_after(arrivals: [PieceCopy]) -> Bool {
+  var assembly = Assembly.new()
+  for arrival in arrivals { _ = assembly.add(arrival) }
+  assembly.is_complete()
+}
+
 test "pieces may be repeated and out of order" {
   var assembly = Assembly.new()
   expect assembly.add(piece(2, none)) == :new

@@ -1,24 +1,77 @@
 // A message that this station receives.
+import bytes { Bytes }
 import ./assembly { Assembly, PieceCopy, Verdict }
 import ./patience
 import ./receipt { Answer }
 
 pub type Stage = collecting | released(subject: Text) | blocked(reason: Text)
 
-pub data Incoming {
-  serial: Int,
-  assembly: Assembly = Assembly.new(),
-  stage: Stage = :collecting,
-  answered: Moment? = none,  // when a receipt was sent, unless there has been news since
+pub type Incoming {
+  pub readonly serial: Int,
+  pub readonly assembly: Assembly = Assembly.new(),
+  pub readonly stage: Stage = :collecting,
+  // when a receipt was sent, unless there has been news since
+  pub readonly answered: Moment? = none,
+}
+  claim every method { @follows(old self) }
+
+pub Incoming is Bytes
+
+// A message keeps its number, and once it's released, blocked or canceled, it stays so.
+pub spec fn Incoming.follows(self, earlier: Incoming) -> Bool {
+  @serial == earlier.serial and (earlier.stage is :collecting or @stage == earlier.stage)
 }
 
+pub fn Incoming.new(serial: Int) -> Incoming { Incoming { serial } }
+
 pub fn Incoming.add(edit self, piece: PieceCopy) -> Verdict {
+  claim every earlier: List<PieceCopy> {
+    if (old @assembly).records(earlier) { @assembly.records(earlier + [piece]) }
+  }
+
+  // A conflict blocks a message that's being collected, and nothing else that arrives does.
+  claim if result is :conflicting and old @stage is :collecting {
+    @stage is :blocked(_)
+  } else {
+    @stage == old @stage
+  }
+
+  claim @answered is none
+
   // Even a repeat is answered, since it suggests that the last receipt was lost.
   @answered = none
   verdict = @assembly.add(piece)
   if verdict is :conflicting and @stage is :collecting { @stage = :blocked("its pieces conflict") }
   verdict
 }
+
+pub fn Incoming.is_ready(self) -> Bool {
+  claim every arrivals: List<PieceCopy> {
+    if @assembly.records(arrivals) {
+      result == (@stage is :collecting and assembly.is_whole(arrivals))
+    }
+  }
+
+  @stage is :collecting and @assembly.is_complete()
+}
+
+pub fn Incoming.mark_released(edit self, take subject: Text) {
+  proved require @is_ready()
+  claim @stage is :released(_)
+
+  @stage = :released(subject)
+  @answered = none
+}
+
+pub fn Incoming.block(edit self, take reason: Text) {
+  proved require @stage is :collecting
+  claim @stage is :blocked(_)
+
+  @stage = :blocked(reason)
+  @answered = none
+}
+
+pub fn Incoming.mark_answered(edit self, now: Moment) { @answered = now }
 
 // Returns what to tell the sender now, if anything.
 pub fn Incoming.due_answer(self, now: Moment) -> Answer? {

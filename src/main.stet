@@ -16,6 +16,12 @@ import ./station { Station }
 import ./status
 import ./store
 
+// A piece is recorded, and a message is released, in just one way.
+claim never uses Station.new except [store.create]
+claim never uses Station.add_piece except [receiving.take_in_piece]
+claim never uses Station.mark_released except [store.Store.stage_completed]
+claim never uses store.Store.stage except [store.Store.stage_batch, store.Store.stage_completed]
+
 // Sends and receives large emails in numbered pieces. STATION is the folder for this end of the
 // link.
 data Options {

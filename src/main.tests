@@ -410,6 +410,18 @@ test "either end can cancel a message" with scenarios {
   })
 }
 
+test "a canceled message isn't released when the rest of it arrives" with scenarios {
+  with_stations(() => {
+    queue_stock(2000)
+    mails = send("base", 1)
+    _ = deliver("port", mails[1..])
+    _ = succeed("port cancel 1")
+    expect deliver("port", mails) == CommandResult { stdout: "1 new, 4 repeated, 0 rejected\n" }
+    expect messages("port") == ["in 1: blocked, it was canceled"]
+      and files_in("port/completed") == []
+  })
+}
+
 test "an email from a mail program arrives with its own headers" with scenarios {
   with_stations(() => {
     list = "flour,5\n".repeat(100)

@@ -15,6 +15,9 @@ type Finding = new | repeated | rejected(reason: Text)
 
 // Takes in all that's in the incoming folder, and releases the messages that it completes.
 pub fn receive(take store: Store) -> Report {
+  // Releasing waits until every file has been seen, since the last one may be a conflicting copy.
+  claim before Station.add_piece { Store.stage_completed never called }
+
   var report = Report {}, findings = Map<Text, Finding>()
   for file in store.arrived_files() {
     findings[file] = take_in(edit store, store.read_arrived(file), edit report)
@@ -27,8 +30,7 @@ pub fn receive(take store: Store) -> Report {
     "{new} new, {repeated} repeated, {findings.size - new - repeated} rejected",
   )
 
-  // Releasing waits until every file has been seen, since the last one may be a conflicting copy.
-  for id in store.station.collecting_ids() { release_if_complete(edit store, id, edit report) }
+  for id in store.station.incoming.keys() { release_if_ready(edit store, id, edit report) }
   store.commit()
 
   // If a crash comes before a file is removed, the next run finds that it's a repeat.
@@ -74,15 +76,25 @@ fn take_in_receipt(edit station: Station, heard: Receipt, edit report: Report) -
 }
 
 fn take_in_piece(edit store: Store, piece: Piece, mail: [u8]) -> Finding {
-  id = message_id.from_header(piece.id)
-  if not store.station.incoming.has(id) {
-    store.station.incoming[id] = Incoming { serial: store.station.new_serial() }
+  // A piece goes into the history of its own message, as it came.
+  claim every earlier: List<PieceCopy> {
+    id = message_id.from_header(piece.id)
+    seen = PieceCopy {
+      number: piece.number,
+      total: piece.total,
+      digest: sha256.sha256(piece.fragment),
+    }
+
+    if (old store.station).records(id, earlier) { store.station.records(id, earlier + [seen]) }
   }
 
-  edit message = store.station.incoming.get(id) else panic("it was just added")
+  id = message_id.from_header(piece.id)
   digest = sha256.sha256(piece.fragment)
+  verdict =
+    store.station.add_piece(id, PieceCopy { number: piece.number, total: piece.total, digest })
+  message = store.station.incoming.get(id) else panic("it was just added")
   serial = message.serial
-  match message.add(PieceCopy { number: piece.number, total: piece.total, digest }) {
+  match verdict {
     :new => {
       if message.stage is :collecting { store.spool(serial, "{piece.number}", mail) }
       :new
@@ -100,23 +112,25 @@ fn take_in_piece(edit store: Store, piece: Piece, mail: [u8]) -> Finding {
   }
 }
 
-fn release_if_complete(edit store: Store, id: MessageId, edit report: Report) {
-  message = store.station.incoming.get(id) else panic("the id came from the station")
-  if not message.assembly.is_complete() { return }
+fn release_if_ready(edit store: Store, id: MessageId, edit report: Report) {
+  // A message that's whole is never left waiting.
+  claim if succeeds { not store.station.is_ready(id) }
 
+  if not store.station.is_ready(id) { return }
+
+  message = store.station.incoming.get(id) else panic("the message is ready")
   serial = message.serial
   joined = pieces.join(
     id,
     store.read_spool(serial, "1"),
     spooled_fragments(store, message),
   ) catch Malformed(e) {
-    store.station.set_stage(id, :blocked(e.reason))
+    store.station.block(id, e.reason)
     report.problems.push("message {serial} won't be released: {e.reason}")
     return
   }
 
   folder = store.stage_completed(id, joined)
-  store.station.set_stage(id, :released(joined.contents.subject))
   report.lines.push("released message {serial} \"{joined.contents.subject}\" to {folder}")
 }
 

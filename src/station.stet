@@ -2,22 +2,49 @@
 import bytes { Bytes }
 import time { Date }
 import ./allowance { Ledger }
+import ./assembly { PieceCopy, Verdict }
 import ./batch { Source }
-import ./incoming { Incoming, Stage }
+import ./incoming { Incoming }
 import ./link { Link }
 import ./message_id { MessageId }
 import ./outgoing { Outgoing }
 import ./refusal { Refusal }
 
-pub data Station {
-  link: Link,
+pub type Station {
+  pub link: Link,
   last_serial: Int = 0,  // Messages are numbered for the user, in one series for both directions.
-  outgoing: Map<Int, Outgoing> = Map(),  // by serial number
-  incoming: Map<MessageId, Incoming> = Map(),
-  ledger: Ledger = Ledger.new(),
+  pub outgoing: Map<Int, Outgoing> = Map(),  // by serial number
+  pub readonly incoming: Map<MessageId, Incoming> = Map(),
+  pub ledger: Ledger = Ledger.new(),
 }
+  // An incoming message is never forgotten, so late copies of its pieces can't start it again.
+  claim every method {
+    every id, earlier in old @incoming { @incoming.get(id) is some(now) and now.follows(earlier) }
+  }
+
+  // Only an arrival changes what's recorded about the arrivals.
+  claim every method except [add_piece] {
+    every id: MessageId {
+      identical(@incoming.get(id)?.assembly, (old @incoming).get(id)?.assembly)
+    }
+  }
 
 pub Station is Bytes
+
+// True if these are the copies that have come with this id, as far as the station can tell.
+pub spec fn Station.records(self, id: MessageId, arrivals: [PieceCopy]) -> Bool {
+  if @incoming.get(id) is some(message) {
+    message.assembly.records(arrivals)
+  } else {
+    arrivals.size == 0
+  }
+}
+
+pub fn Station.new(link: Link) -> Station {
+  claim every id: MessageId { result.records(id, []) }
+
+  Station { link }
+}
 
 pub fn Station.new_serial(edit self) -> Int {
   @last_serial += 1
@@ -46,13 +73,39 @@ pub fn Station.serial_of_outgoing(self, id: Str) -> Int? {
   none
 }
 
-pub fn Station.collecting_ids(self) -> List<MessageId> {
-  @incoming.keys().filter(id => @incoming.get(id)?.stage is some(:collecting))
+pub fn Station.add_piece(edit self, id: MessageId, piece: PieceCopy) -> Verdict {
+  claim every earlier: List<PieceCopy> {
+    if (old self).records(id, earlier) { @records(id, earlier + [piece]) }
+  }
+
+  claim every other: MessageId {
+    other == id or identical(@incoming.get(other), (old @incoming).get(other))
+  }
+
+  if not @incoming.has(id) { @incoming[id] = Incoming.new(@new_serial()) }
+  edit message = @incoming.get(id) else panic("it was just added")
+  message.add(piece)
 }
 
-pub fn Station.set_stage(edit self, id: MessageId, take stage: Stage) {
-  edit message = @incoming.get(id) else panic("the id came from the station")
-  message.stage = stage
+pub fn Station.is_ready(self, id: MessageId) -> Bool {
+  @incoming.get(id) is some(message) and message.is_ready()
+}
+
+pub fn Station.mark_released(edit self, id: MessageId, take subject: Text) {
+  proved require @is_ready(id)
+  claim @incoming.get(id)?.stage is some(:released(_))
+
+  edit message = @incoming.get(id) else panic("the message is ready")
+  message.mark_released(subject)
+}
+
+// For a message whose pieces are all here, but don't make a sound email.
+pub fn Station.block(edit self, id: MessageId, take reason: Text) {
+  proved require @is_ready(id)
+  claim @incoming.get(id)?.stage is some(:blocked(_))
+
+  edit message = @incoming.get(id) else panic("the message is ready")
+  message.block(reason)
 }
 
 pub fn Station.room_on(self, day: Date) -> Size { @ledger.room_on(day, @link.allowance) }
@@ -65,7 +118,7 @@ pub fn Station.mark_sent(edit self, source: Source, now: Moment) {
     }
     :receipt(_, id) => {
       edit message = @incoming.get(id) else panic("a candidate's message is in the station")
-      message.answered = now
+      message.mark_answered(now)
     }
   }
 }
@@ -79,8 +132,7 @@ pub fn Station.cancel(edit self, serial: Int) {
 
   for _, edit message in @incoming {
     if message.serial == serial and message.stage is :collecting {
-      message.stage = :blocked("it was canceled")
-      message.answered = none
+      message.block("it was canceled")
       return
     }
   }

@@ -5,6 +5,7 @@
 import bytes { Bytes }
 import io
 import time { Date }
+import ./assembly { PieceCopy }
 import ./batch { Candidate }
 import ./file_names
 import ./link { Link }
@@ -46,7 +47,7 @@ pub fn create(path: Path, link: Link) {
     folder.make_folders(name)
   }
 
-  folder.save(state_file, bytes.encode(Saved { station: Station { link } }))
+  folder.save(state_file, bytes.encode(Saved { station: Station.new(link) }))
 }
 
 pub fn open(path: Path) -> Store {
@@ -106,9 +107,18 @@ pub fn Store.stage_batch(edit self, day: Date, mails: [Candidate]) -> Text {
 // This is the only way into the completed folder. Returns where the message will be after the
 // commit.
 pub fn Store.stage_completed(edit self, id: MessageId, joined: Joined) -> Text {
-  proved require @station.incoming.get(id) is some(held) and held.assembly.is_complete()
+  proved require @station.is_ready(id)
 
-  message = @station.incoming.get(id) else panic("the message is complete")
+  // No piece is missing and no two copies conflict, among all that have ever arrived.
+  proved require every arrivals: List<PieceCopy> {
+    if @station.records(id, arrivals) { assembly.is_whole(arrivals) }
+  }
+
+  // It wasn't released, blocked or canceled before, and it can't be released again.
+  proved require @station.incoming.get(id)?.stage is some(:collecting)
+  claim if succeeds { @station.incoming.get(id)?.stage is some(:released(_)) }
+
+  message = @station.incoming.get(id) else panic("the message is ready")
   destination = @free_name("completed/{message.serial}")
   @stage(destination, "message.eml", joined.email)
   files = joined.contents.attachments
@@ -116,6 +126,7 @@ pub fn Store.stage_completed(edit self, id: MessageId, joined: Joined) -> Text {
     @stage("{destination}/attachments", name, files[index].contents)
   }
 
+  @station.mark_released(id, joined.contents.subject)
   @folder.name_of(destination)
 }
 

@@ -1,5 +1,6 @@
 // Sorts the pieces of one incoming message, however they're repeated or ordered.
 import bytes { Bytes }
+import sha256
 import ./mime { Number }
 import ./receipt { Gap, Request, no_end }
 
@@ -43,6 +44,15 @@ pub spec fn all_agree(arrivals: [PieceCopy]) -> Bool {
 pub spec fn is_whole(arrivals: [PieceCopy]) -> Bool {
   all_agree(arrivals) and any a in arrivals {
     a.total is some(total) and every n in 1..=total { has_arrived(n, arrivals) }
+  }
+}
+
+// There's a fragment for each piece, in order, and it's the one that each copy of that piece held.
+pub spec fn are_fragments_of(fragments: [List<u8>], arrivals: [PieceCopy]) -> Bool {
+  every seen in arrivals {
+    (seen.total is none or seen.total == fragments.size)
+      and seen.number <= fragments.size
+      and seen.digest == sha256.sha256_of(fragments[seen.number - 1])
   }
 }
 

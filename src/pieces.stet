@@ -8,7 +8,16 @@ import ./mime { Contents, Envelope, Malformed, Mime, Number, Piece }
 pub data Split { id: MessageId, mails: List<List<u8>> }
 
 // A whole email that has passed every check that its sender made possible.
-pub data Joined { email: List<u8>, contents: Contents }
+pub type Joined {
+  pub readonly id: Text,
+  pub readonly fragments: ProofOnly<List<List<u8>>>,  // what it was joined from
+  pub readonly email: List<u8>,
+  pub readonly contents: Contents,
+}
+  // An email that this program split is just its fragments, and has the checksum that it left with.
+  claim if message_id.promised_checksum(@id) is some(promised) {
+    @email == @fragments.flat_map(fragment => fragment) and message_id.checksum(@email) == promised
+  }
 
 // Fails with LineTooLong if the limit leaves no room for the headers and one of the email's lines.
 pub fn split(email: [u8], serial: Int, envelope: Envelope, limit: Size) -> Split {
@@ -47,33 +56,40 @@ fn cut_to_fit(email: [u8], id: Str, envelope: Envelope, limit: Size) -> List<cut
   }
 }
 
-// `fragments` are all of a message's fragments, end to end. Fails with Malformed if they're
-// damaged.
-pub fn join(id: Str, first_mail: [u8], take fragments: List<u8>) -> Joined {
-  // An email that this program split comes back only if it has the checksum that it left with.
-  claim if succeeds and message_id.promised_checksum(id) is some(promised) {
-    message_id.checksum(result.email) == promised
+// `fragments` are all of a message's fragments, in order. Fails with Malformed if they're damaged.
+pub fn join(id: Str, first_mail: [u8], take fragments: List<List<u8>>) -> Joined {
+  claim if succeeds { result.id == id and result.fragments == old fragments }
+  claim if succeeds {
+    last Mime.unpack(result.email) returned unpacked and unpacked == result.contents
+  }
+
+  sources: ProofOnly<List<List<u8>>> = proof_only(fragments)
+  var whole = List<u8>()
+  for at, fragment in take fragments {
+    invariant whole == sources[..at].flat_map(each => each)
+
+    whole.extend(fragment)
   }
 
   email = if message_id.promised_checksum(id) is some(promised) {
-    if message_id.checksum(fragments) != promised {
+    if message_id.checksum(whole) != promised {
       fail Malformed { reason: "it doesn't match its checksum" }
     }
 
-    fragments
+    whole
   } else {
-    Mime.merge_headers(first_mail, fragments)
+    Mime.merge_headers(first_mail, whole)
   }
 
-  Joined { contents: Mime.unpack(email), email }
+  Joined { id, fragments: sources, contents: Mime.unpack(email), email }
 }
 
 // Undoes `split`.
 pub fn rejoin(id: Str, mails: [List<u8>]) -> Joined {
-  var fragments = List<u8>()
+  var fragments = List<List<u8>>()
   for mail in mails {
     :piece(piece) = Mime.read_arrival(mail).body else fail Malformed { reason: "it isn't a piece" }
-    fragments.extend(piece.fragment)
+    fragments.push(piece.fragment)
   }
 
   join(id, mails[0], fragments)

@@ -13,11 +13,11 @@ fn email_with(file_size: Size) -> List<u8> {
   Mime.compose(envelope, Contents { subject: "Stock", attachments: [file] }, "")
 }
 
-fn fragments_of(mails: [List<u8>]) -> List<u8> {
-  var fragments = List<u8>()
+fn fragments_of(mails: [List<u8>]) -> List<List<u8>> {
+  var fragments = List<List<u8>>()
   for mail in mails {
     :piece(piece) = Mime.read_arrival(mail).body else panic("it's a piece")
-    fragments.extend(piece.fragment)
+    fragments.push(piece.fragment)
   }
 
   fragments
@@ -50,13 +50,13 @@ test "a limit that's smaller than the headers is refused" {
 
 test "one changed byte is noticed" (position: u16) {
   Split { id, mails } = split(email_with(500), 1, envelope, 600)
-  var fragments = fragments_of(mails)
+  var fragments = fragments_of(mails).join([])
   fragments[Int(position) % fragments.size] ^= 1
-  expect join(id, mails[0], fragments) fails Malformed { .. }
+  expect join(id, mails[0], [fragments]) fails Malformed { .. }
 }
 
 test "another program's message takes its sender from the first piece" {
-  joined = join("x@host", "From: b@host\n\n", copy "Subject: Flour\r\n\r\n5 sacks\r\n".bytes)
+  joined = join("x@host", "From: b@host\n\n", [copy "Subject: Flour\r\n\r\n5 sacks\r\n".bytes])
   expect joined.email == "From: b@host\r\nSubject: Flour\r\n\r\n5 sacks\r\n".bytes
   expect joined.contents == Contents { subject: "Flour", attachments: [] }
 }

@@ -135,13 +135,20 @@ fn release_if_ready(edit store: Store, id: MessageId, edit report: Report) {
 }
 
 // The pieces may have been on the disk for days, so each is checked against what arrived.
-fn spooled_fragments(store: Store, message: Incoming) -> List<u8> {
-  var fragments = List<u8>()
-  for number in 1..=message.assembly.held.size {
+fn spooled_fragments(store: Store, message: Incoming) -> List<List<u8>> {
+  claim if succeeds {
+    message.assembly.total == result.size and every index, fragment in result {
+      message.assembly.held.get(index + 1) == sha256.sha256(fragment)
+    }
+  }
+
+  total = message.assembly.total else panic("the message is complete")
+  var fragments = List<List<u8>>()
+  for number in 1..=total {
     body = Mime.read_arrival(store.read_spool(message.serial, "{number}")).body
     if body is :piece(piece)
         and message.assembly.held.get(number) == sha256.sha256(piece.fragment) {
-      fragments.extend(piece.fragment)
+      fragments.push(piece.fragment)
     } else {
       fail Malformed { reason: "piece {number} has changed on the disk" }
     }

@@ -114,6 +114,11 @@ pub fn Store.stage_completed(edit self, id: MessageId, joined: Joined) -> Text {
     if @station.records(id, arrivals) { assembly.is_whole(arrivals) }
   }
 
+  // The email was joined from this message's own pieces.
+  proved require joined.id == id and every arrivals: List<PieceCopy> {
+    if @station.records(id, arrivals) { assembly.are_fragments_of(joined.fragments, arrivals) }
+  }
+
   // It wasn't released, blocked or canceled before, and it can't be released again.
   proved require @station.incoming.get(id)?.stage is some(:collecting)
   claim if succeeds { @station.incoming.get(id)?.stage is some(:released(_)) }

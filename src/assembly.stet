@@ -128,10 +128,23 @@ pub fn Assembly.is_complete(self) -> Bool {
   not @has_conflict
 }
 
+// A request asks only for pieces that are missing, and acknowledges only those that are here.
+pub spec fn Assembly.bears_out(self, request: Request) -> Bool {
+  every n: Number {
+    if n > (@total else no_end) {
+      not request.asks_for(n)
+    } else if @held.has(n) {
+      not request.asks_for(n)
+    } else {
+      not request.acknowledges(n)
+    }
+  }
+}
+
 pub fn Assembly.request(self) -> Request {
   // It asks for every piece that's missing, and for no other.
   claim every n in 1..=(@total else no_end) { result.asks_for(n) == not @held.has(n) }
-  claim not result.has_more
+  claim @bears_out(result) and result.is_in_order() and not result.has_more
 
   numbers = @held.keys().sorted()
   var gaps = List<Gap>(), next = 1

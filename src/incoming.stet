@@ -73,8 +73,26 @@ pub fn Incoming.block(edit self, take reason: Text) {
 
 pub fn Incoming.mark_answered(edit self, now: Moment) { @answered = now }
 
+pub spec fn Incoming.bears_out(self, answer: Answer) -> Bool {
+  match answer {
+    :complete => @stage is :released(_)
+    :refused => @stage is :blocked(_)
+    :resend(request) =>
+      @stage is :collecting and @assembly.bears_out(request) and request.is_in_order()
+  }
+}
+
 // Returns what to tell the sender now, if anything.
 pub fn Incoming.due_answer(self, now: Moment) -> Answer? {
+  claim if result is some(answer) { @bears_out(answer) }
+
+  // News is always answered, and a request is repeated after a long silence.
+  claim if @answered is some(since) {
+    if @stage is :collecting and now - since >= 60h { result is not none }
+  } else {
+    result is not none
+  }
+
   if @answered is some(since) and not (@stage is :collecting and patience.has_run_out(since, now)) {
     return none
   }

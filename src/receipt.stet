@@ -22,11 +22,39 @@ pub fn Request.asks_for(self, number: Int) -> Bool {
 }
 
 pub fn Request.acknowledges(self, number: Int) -> Bool {
+  claim not (result and @asks_for(number))
+  claim if not @has_more { result or @asks_for(number) }
+
+  // A list that was cut short settles each piece up to the last that it asks for, and no later one.
+  claim if @has_more and @is_in_order() {
+    (result or @asks_for(number)) == (@gaps.last() is some(gap) and number <= gap.last)
+  }
+
   not @asks_for(number) and (not @has_more or @gaps.any(gap => number < gap.first))
+}
+
+pub spec fn Request.is_in_order(self) -> Bool {
+  every j, gap in @gaps {
+    gap.first <= gap.last and every i in 0..j { @gaps[i].last < gap.first }
+  }
 }
 
 // Keeps the first half of the gaps. Returns none if there's only one.
 pub fn Request.halved(self) -> Request? {
+  proved require @is_in_order()
+  claim (result is none) == (@gaps.size < 2)
+  claim if result is some(half) {
+    half.is_in_order() and 1 <= half.gaps.size < @gaps.size and half.gaps.is_prefix_of(@gaps)
+  }
+
+  // It neither asks for nor acknowledges any piece that the whole request didn't.
+  claim if result is some(half) {
+    every number: Int {
+      (@asks_for(number) or not half.asks_for(number))
+        and (@acknowledges(number) or not half.acknowledges(number))
+    }
+  }
+
   if @gaps.size < 2 { return none }
   Request { gaps: @gaps[..@gaps.size / 2], has_more: true }
 }

@@ -43,6 +43,11 @@ fn too_large(candidates: [Candidate], limit: Size) -> List<Text> {
 
 // Receipts go ahead of everything else. They're small, and the other end waits for them.
 fn due_receipts(station: Station, now: Moment) -> List<Candidate> {
+  // Each receipt tells the truth about the message that it names, however much it was shortened.
+  claim before Receipt.body(written) {
+    station.incoming.get(written.id) is some(message) and message.bears_out(written.answer)
+  }
+
   var candidates = List<Candidate>()
   for id, message in station.incoming {
     answer = message.due_answer(now) else continue
@@ -54,15 +59,16 @@ fn due_receipts(station: Station, now: Moment) -> List<Candidate> {
 }
 
 // A request with too many gaps for one mail asks for the first ones, and a later one for the rest.
-fn write_receipt(receipt: Receipt, link: Link) -> List<u8> {
-  mail = Mime.write_text(link.envelope(receipt.written), receipt.subject(), receipt.body())
-  if mail.size > link.largest_mail()
-      and receipt.answer is :resend(request)
-      and request.halved() is some(half) {
-    return write_receipt(Receipt { ..receipt, answer: :resend(half) }, link)
-  }
+fn write_receipt(take receipt: Receipt, link: Link) -> List<u8> {
+  proved require if receipt.answer is :resend(request) { request.is_in_order() }
 
-  mail
+  loop {
+    mail = Mime.write_text(link.envelope(receipt.written), receipt.subject(), receipt.body())
+    if mail.size <= link.largest_mail() { return mail }
+
+    :resend(request) = receipt.answer else return mail
+    receipt.answer = :resend(request.halved() else return mail)
+  }
 }
 
 fn due_pieces(store: Store, now: Moment) -> List<Candidate> {

@@ -1,4 +1,5 @@
 // A message that this station sends, and how far each of its pieces has got.
+import ./assembly { Assembly }
 import ./message_id { MessageId }
 import ./patience
 import ./receipt { Receipt, Request }
@@ -28,11 +29,48 @@ pub fn Outgoing.is_unfinished(self) -> Bool { @stage is :sending | :refused }
 
 // Returns false for a receipt that has been heard before.
 pub fn Outgoing.hear(edit self, receipt: Receipt) -> Bool {
+  claim result == not (old @heard).has(receipt) and @heard.has(receipt)
+  claim result or identical(self, old self)
+
   // A receipt makes a piece due again only by asking for it.
   claim @slots.size == (old @slots).size
   claim every index in 0..@slots.size {
     if @slots[index].progress is :due and (old @slots)[index].progress is not :due {
       receipt.answer is :resend(request) and request.asks_for(index + 1)
+    }
+  }
+
+  // A new request brings back each piece that it asks for, unless that piece has been sent or
+  // acknowledged since. It acknowledges the pieces that it says have arrived, and changes no
+  // others.
+  claim every index, slot in @slots {
+    was = (old @slots)[index].progress
+    if result and receipt.answer is :resend(request) and request.asks_for(index + 1) {
+      if is_newer(was, receipt.written) { slot.progress == was } else { slot.progress is :due }
+    } else if result and receipt.answer is :resend(request) and request.acknowledges(index + 1) {
+      slot.progress is :acknowledged(_)
+    } else {
+      slot.progress == was
+    }
+  }
+
+  // Whatever the other end holds, a true request never brings back a piece that has arrived there,
+  // or acknowledges one that hasn't. A total that's too low is left for the checksum to catch.
+  claim every far_end: Assembly {
+    if receipt.answer is :resend(request) and far_end.bears_out(request) {
+      every number in 1..=min(@slots.size, far_end.total else @slots.size) {
+        now = @slots[number - 1].progress
+        now == (old @slots)[number - 1].progress or (now is :due) != far_end.held.has(number)
+      }
+    }
+  }
+
+  // Only the other end's word stops a message, and nothing that it says starts one again.
+  claim if result {
+    match receipt.answer {
+      :complete => @stage is :delivered
+      :refused => if old @stage is :sending { @stage is :refused } else { @stage == old @stage }
+      :resend(_) => @stage == old @stage
     }
   }
 
@@ -48,6 +86,11 @@ pub fn Outgoing.hear(edit self, receipt: Receipt) -> Bool {
   }
 
   true
+}
+
+spec fn is_newer(progress: Progress, written: Moment) -> Bool {
+  (progress is :sent(at) and at > written)
+    or (progress is :acknowledged(since) and since >= written)
 }
 
 // Mail crosses and overtakes other mail, so a request can't undo what happened after it was
@@ -68,6 +111,25 @@ fn progress_after(progress: Progress, number: Int, request: Request, written: Mo
 
 // Returns the indexes of the slots to send now.
 pub fn Outgoing.due_indexes(self, now: Moment) -> List<Size> {
+  claim every index in result { index < @slots.size }
+  claim every at in 1..result.size { result[at - 1] < result[at] }
+  claim @stage is :sending or result.is_empty()
+
+  // Every piece that's due is offered. Any other goes alone, and only when none is due.
+  claim every index, slot in @slots {
+    if @stage is :sending and slot.progress is :due { result.has(index) }
+  }
+
+  claim every index in result {
+    @slots[index].progress is :due
+      or (result.size == 1 and every slot in @slots { slot.progress is not :due })
+  }
+
+  // A message is never left in silence for more than 60 hours after its last piece went.
+  claim if @stage is :sending and result.is_empty() {
+    any slot in @slots { slot.progress is :sent(at) and now - at < 60h }
+  }
+
   if @stage is not :sending { return [] }
 
   var due = List<Size>()

@@ -59,6 +59,11 @@ fn take_in(edit store: Store, mail: [u8], edit report: Report) -> Finding {
 }
 
 fn take_in_receipt(edit station: Station, heard: Receipt, edit report: Report) -> Finding {
+  // A receipt changes only the message that it names.
+  claim every serial, message in old station.outgoing {
+    message.id == heard.id or identical(station.outgoing.get(serial), message)
+  }
+
   serial = station.serial_of_outgoing(heard.id)
     else return :rejected("it's a receipt for a message that wasn't sent from here")
   edit message = station.outgoing.get(serial) else panic("the serial came from the station")

@@ -112,7 +112,10 @@ fn progress_after(progress: Progress, number: Int, request: Request, written: Mo
 // Returns the indexes of the slots to send now.
 pub fn Outgoing.due_indexes(self, now: Moment) -> List<Size> {
   claim every index in result { index < @slots.size }
-  claim every at in 1..result.size { result[at - 1] < result[at] }
+  claim every j in 0..result.size {
+    every i in 0..j { result[i] < result[j] }
+  }
+
   claim @stage is :sending or result.is_empty()
 
   // Every piece that's due is offered. Any other goes alone, and only when none is due.

@@ -10,6 +10,20 @@ import ./store { Store }
 
 // Writes as much as today's allowance has room for into a new folder.
 pub fn send(take store: Store, now: Moment) -> Report {
+  // The batch is chosen from all that's due, receipts first, and may use all of today's room.
+  claim before batch.fill(offered, size_limit, room) {
+    link = store.station.link
+    last due_receipts returned receipts
+      and last due_pieces returned pieces
+      and offered == receipts + pieces
+      and size_limit == link.size_limit
+      and room == max(link.allowance - store.station.ledger.spent_on(time.date(now)), 0)
+  }
+
+  claim before Store.stage_batch(_, day, mails) {
+    day == time.date(now) and last batch.fill returned mails
+  }
+
   today = time.date(now)
   candidates = due_receipts(store.station, now) + due_pieces(store, now)
   chosen = batch.fill(candidates, store.station.link.size_limit, store.station.room_on(today))
@@ -43,6 +57,9 @@ fn too_large(candidates: [Candidate], limit: Size) -> List<Text> {
 
 // Receipts go ahead of everything else. They're small, and the other end waits for them.
 fn due_receipts(station: Station, now: Moment) -> List<Candidate> {
+  claim result.all_distinct(each => each.source)
+  claim every each in result { each.source is :receipt(_, _) and each.urgency is :urgent }
+
   // Each receipt tells the truth about the message that it names, however much it was shortened.
   claim before Receipt.body(written) {
     station.incoming.get(written.id) is some(message) and message.bears_out(written.answer)
@@ -50,6 +67,9 @@ fn due_receipts(station: Station, now: Moment) -> List<Candidate> {
 
   var candidates = List<Candidate>()
   for id, message in station.incoming {
+    invariant candidates.all_distinct(each => each.source)
+    invariant every each in candidates { each.source is :receipt(_, done) and not _rest.has(done) }
+
     answer = message.due_answer(now) else continue
     mail = write_receipt(Receipt { id, written: now, answer }, station.link)
     candidates.push(Candidate { source: :receipt(message.serial, id), urgency: :urgent, mail })
@@ -72,13 +92,41 @@ fn write_receipt(take receipt: Receipt, link: Link) -> List<u8> {
 }
 
 fn due_pieces(store: Store, now: Moment) -> List<Candidate> {
+  claim if succeeds { result.all_distinct(each => each.source) }
+
+  // These are just the pieces that are due, each with its message's urgency.
+  claim if succeeds {
+    every each in result {
+      each.source is :piece(serial, index)
+        and store.station.outgoing.get(serial) is some(message)
+        and message.due_indexes(now).has(index)
+        and each.urgency == message.urgency
+    }
+  }
+
+  claim if succeeds {
+    every serial, message in store.station.outgoing {
+      every index in message.due_indexes(now) {
+        result.any(each => each.source == :piece(serial, index))
+      }
+    }
+  }
+
   var candidates = List<Candidate>()
   for serial, message in store.station.outgoing {
+    invariant candidates.all_distinct(each => each.source)
+    invariant every each in candidates { each.source is :piece(done, _) and not _rest.has(done) }
+
     due = message.due_indexes(now)
     if due.is_empty() { continue }
 
     mails = store.spooled_pieces(serial, message.slots)
-    for index in due {
+    for at, index in due {
+      invariant candidates.all_distinct(each => each.source)
+      invariant every each in candidates {
+        each.source is :piece(done, offered) and (done != serial or due[..at].has(offered))
+      }
+
       candidates.push(Candidate {
         source: :piece(serial, index),
         urgency: message.urgency,

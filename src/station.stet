@@ -15,7 +15,7 @@ pub type Station {
   last_serial: Int = 0,  // Messages are numbered for the user, in one series for both directions.
   pub outgoing: Map<Int, Outgoing> = Map(),  // by serial number
   pub readonly incoming: Map<MessageId, Incoming> = Map(),
-  pub ledger: Ledger = Ledger.new(),
+  pub readonly ledger: Ledger = Ledger.new(),
 }
   // An incoming message is never forgotten, so late copies of its pieces can't start it again.
   claim every method {
@@ -27,6 +27,11 @@ pub type Station {
     every id: MessageId {
       identical(@incoming.get(id)?.assembly, (old @incoming).get(id)?.assembly)
     }
+  }
+
+  // What was spent on a day is never forgotten.
+  claim every method {
+    every day: Date { @ledger.spent_on(day) >= (old @ledger).spent_on(day) }
   }
 
 pub Station is Bytes
@@ -109,6 +114,12 @@ pub fn Station.block(edit self, id: MessageId, take reason: Text) {
 }
 
 pub fn Station.room_on(self, day: Date) -> Size { @ledger.room_on(day, @link.allowance) }
+
+pub fn Station.charge(edit self, day: Date, size: Size) {
+  proved require size <= @room_on(day)
+
+  @ledger.charge(day, size, @link.allowance)
+}
 
 pub fn Station.mark_sent(edit self, source: Source, now: Moment) {
   match source {

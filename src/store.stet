@@ -93,8 +93,14 @@ pub fn Store.damaged(self, serial: Int) -> Refusal {
 pub fn Store.stage_batch(edit self, day: Date, mails: [Candidate]) -> Text {
   proved require every each in mails { each.mail.size <= @station.link.size_limit }
   proved require batch.total_size(mails) <= @station.room_on(day)
+  proved require mails.all_distinct(each => each.source)
 
-  @station.ledger.charge(day, mails.sum(each => each.mail.size), @station.link.allowance)
+  // Every byte is counted, and the day's count stays within the allowance.
+  claim @station.ledger.spent_on(day)
+    == (old @station).ledger.spent_on(day) + batch.total_size(mails)
+  claim batch.total_size(mails) == 0 or @station.ledger.spent_on(day) <= @station.link.allowance
+
+  @station.charge(day, mails.sum(each => each.mail.size))
   destination = @free_name("outgoing/{day}")
   digits = "{mails.size}".size
   for index, each in mails {

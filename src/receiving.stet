@@ -18,6 +18,10 @@ pub fn receive(take store: Store) -> Report {
   // Releasing waits until every file has been seen, since the last one may be a conflicting copy.
   claim before Station.add_piece { Store.stage_completed never called }
 
+  // Mail is removed only once what it brought has been saved.
+  claim before Store.remove_arrived { Store.commit returned _ }
+  claim before Station.add_piece { Store.commit never called }
+
   var report = Report {}, findings = Map<Text, Finding>()
   for file in store.arrived_files() {
     findings[file] = take_in(edit store, store.read_arrived(file), edit report)

@@ -1,8 +1,9 @@
 // These tests run the real main, and the real Python, on a simulated machine.
 import server/scenarios {
-  CommandResult, check_all_or_nothing, check_concurrent, main_host, remove_file, read_file,
-  run_command, write_file,
+  CommandResult, check_all_or_nothing, check_concurrent, remove_file, read_file, run_command,
+  write_file,
 }
+import ./helpers { altered, contents_of, deliver, files_in, messages, put_in, stock_list, succeed }
 import ./mime { Mime }
 
 const limits = "--size-limit 1000 --allowance 5000"
@@ -14,13 +15,6 @@ fn with_stations(scene: fn()) {
     _ = succeed("port init --address port@sea.example --peer base@ice.example {limits}")
     scene()
   })
-}
-
-// Returns what the command printed.
-fn succeed(command: Str) -> Text {
-  outcome = run_command(command)
-  expect outcome.stderr == "" and outcome.exit_code == 0
-  outcome.stdout
 }
 
 fn refused(reason: Str) -> CommandResult {
@@ -56,20 +50,9 @@ test "a missing or damaged state is never taken for an empty one" with scenarios
   })
 }
 
-// Has every byte value, and both kinds of line ending.
-fn stock_list(size: Size) -> List<u8> { List.filled_by(size, i => u8((i * 7 + i / 256) % 256)) }
-
 fn queue_stock(size: Size, options: Str = "") {
   write_file("stock.csv", stock_list(size))
   _ = succeed("base queue stock.csv --subject Stock {options}")
-}
-
-// The lines of the status that are about messages.
-fn messages(station: Str) -> List<Text> {
-  succeed("{station} status")
-    .lines()
-    .filter(line => line.starts_with("out ") or line.starts_with("in "))
-    .map(line => "{line}")
 }
 
 test "a queued message waits in pieces" with scenarios {
@@ -108,16 +91,6 @@ test "an email whose file Python renamed isn't queued" with scenarios {
     expect run_command("base queue stock.csv --subject Stock")
       == refused("the attachments wouldn't arrive unchanged")
   })
-}
-
-// The files below a folder, in order of their names.
-fn files_in(folder: Str) -> List<Text> {
-  main_host()
-    .edit_disk(disk => disk.files.keys().filter(name => name.starts_with("{folder}/")).sorted())
-}
-
-fn contents_of(file: Str) -> List<u8> {
-  scenarios.read_file_bytes(file) else panic("{file} is missing")
 }
 
 fn at(day: Int, hour: Int = 6) -> Text {
@@ -159,22 +132,6 @@ fn send(station: Str, day: Int, hour: Int = 6) -> List<List<u8>> {
   mails = files.map(file => contents_of(file))
   for file in files { remove_file(file) }
   mails
-}
-
-fn put_in(station: Str, mails: [List<u8>]) {
-  for index, mail in mails { write_file("{station}/incoming/{index.zero_pad(3)}", mail) }
-}
-
-fn deliver(station: Str, mails: [List<u8>]) -> CommandResult {
-  put_in(station, mails)
-  run_command("{station} receive")
-}
-
-// Changes one letter near the end of a piece's fragment.
-fn altered(mail: [u8]) -> List<u8> {
-  var changed = copy mail
-  changed[mail.size - 5] = if mail[mail.size - 5] == 'A' { 'B' } else { 'A' }
-  changed
 }
 
 test "a message is released once, when its last piece arrives" with scenarios {

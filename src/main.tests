@@ -5,6 +5,7 @@ import server/scenarios {
 }
 import ./helpers { altered, contents_of, deliver, files_in, messages, put_in, stock_list, succeed }
 import ./mime { Mime }
+import ./season { Limits, Order, Season, Turn }
 
 const limits = "--size-limit 1000 --allowance 5000"
 
@@ -453,6 +454,23 @@ test "over a bad link, messages cross both ways, once and unchanged" (
     expect contents_of("port/completed/2/attachments/stock.csv") == stock_list(sizes.0)
     expect contents_of("base/completed/2/attachments/order.csv") == stock_list(sizes.1)
     expect files_in("port/completed").size == 2 and files_in("base/completed").size == 2
+  })
+}
+
+test "whatever the link and the storekeepers do, both stations keep to the rules" (
+  first_limits: (Limits, Limits),
+  orders: [Order; 3],
+  turns: [Turn; 16],
+) with scenarios {
+  set_time_limit(120s)
+  scenarios.run(main, autostart: false, () => {
+    var season = Season.new(first_limits.0, first_limits.1)
+    for index, order in orders {
+      season.do_chore(if index < 2 { :base } else { :port }, :queue(order))
+    }
+
+    for turn in turns { season.play(turn) }
+    season.finish()
   })
 }
 

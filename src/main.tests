@@ -289,6 +289,40 @@ test "a request with very many gaps still fits the size limit" with scenarios {
   })
 }
 
+test "a request that's cut short leaves the later pieces to the next one" with scenarios {
+  with_stations(() => {
+    for station in ["base", "port"] {
+      _ = succeed("{station} limits --size-limit 512 --allowance 200000")
+    }
+
+    queue_stock(40_000)
+    mails = send("base", 1)
+    lost = mails.chunks(2).map(pair => pair[0])
+    _ = deliver("port", mails.filter(mail => not lost.has(mail)))
+
+    // Each request brings back the next of the lost pieces, and no others.
+    var resent = List<List<u8>>(), day = 1
+    while resent.size < lost.size {
+      [request] = send("port", day, 12) else panic("there's one request")
+      _ = deliver("base", [request])
+
+      // The rest is still in doubt.
+      if day == 1 { expect not messages("base")[0].contains(" 0 sent") }
+      day += 1
+      again = send("base", day)
+      resent.extend(again)
+      expect request.size <= 512
+        and not again.is_empty()
+        and resent == lost.first_items(resent.size)
+      expect request.contains(" more\r\n") == (resent.size < lost.size)
+      _ = deliver("port", again)
+    }
+
+    expect day > 2
+    expect contents_of("port/completed/1/attachments/stock.csv") == stock_list(40_000)
+  })
+}
+
 test "lost pieces are asked for, sent again and acknowledged" with scenarios {
   with_stations(() => {
     queue_stock(2000)

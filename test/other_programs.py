@@ -12,15 +12,18 @@ from pathlib import Path
 rng = random.Random(1)
 FILES = {"stock.csv": b"flour,5\nsugar,2\r\n" * 300, "photo.jpg": rng.randbytes(9000), "empty": b""}
 
+# The email package would change this name if it wrote it, so only satmail sends it.
+OUR_FILES = FILES | {"=?utf-8?q?x?=.csv": b"tea,1\n"}
+
 
 def satmail(*arguments):
     subprocess.run([os.environ["PROGRAM"], "base", *arguments], check=True)
 
 
 def another_program_joins_our_pieces():
-    for name, data in FILES.items():
+    for name, data in OUR_FILES.items():
         Path(name).write_bytes(data)
-    satmail("queue", *(f"./{name}" for name in FILES), "--subject", "Größe", "--note", "Hello")
+    satmail("queue", *(f"./{name}" for name in OUR_FILES), "--subject", "Größe", "--note", "Hello")
     satmail("send")
 
     fragments, ids, totals = {}, set(), set()
@@ -37,7 +40,7 @@ def another_program_joins_our_pieces():
     joined = b"".join(fragments[number + 1] for number in range(len(fragments)))
     whole = email.message_from_bytes(joined, policy=email.policy.default)
     assert whole["Subject"] == "Größe" and whole.get_body().get_content().strip() == "Hello"
-    assert {part.get_filename(): part.get_content() for part in whole.iter_attachments()} == FILES
+    assert {part.get_filename(): part.get_content() for part in whole.iter_attachments()} == OUR_FILES
 
 
 def we_join_another_programs_pieces():

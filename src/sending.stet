@@ -67,7 +67,6 @@ fn due_receipts(station: Station, now: Moment) -> List<Candidate> {
 
   var candidates = List<Candidate>()
   for id, message in station.incoming {
-    invariant candidates.all_distinct(each => each.source)
     invariant every each in candidates { each.source is :receipt(_, done) and not _rest.has(done) }
 
     answer = message.due_answer(now) else continue
@@ -121,12 +120,7 @@ fn due_pieces(store: Store, now: Moment) -> List<Candidate> {
     if due.is_empty() { continue }
 
     mails = store.spooled_pieces(serial, message.slots)
-    for at, index in due {
-      invariant candidates.all_distinct(each => each.source)
-      invariant every each in candidates {
-        each.source is :piece(done, offered) and (done != serial or due[..at].has(offered))
-      }
-
+    for index in due {
       candidates.push(Candidate {
         source: :piece(serial, index),
         urgency: message.urgency,

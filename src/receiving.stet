@@ -4,6 +4,7 @@ import ./assembly { PieceCopy }
 import ./incoming { Incoming }
 import ./message_id { MessageId }
 import ./mime { Malformed, Mime, Piece }
+import ./outgoing { Outgoing }
 import ./pieces
 import ./receipt { Receipt }
 import ./report { Report }
@@ -63,7 +64,11 @@ fn take_in(edit store: Store, mail: [u8], edit report: Report) -> Finding {
 }
 
 fn take_in_receipt(edit station: Station, heard: Receipt, edit report: Report) -> Finding {
-  // A receipt changes only the message that it names.
+  // A receipt reaches the message that it names, and changes no other.
+  claim every _, message in old station.outgoing {
+    if message.id == heard.id { Outgoing.hear(_, heard) called }
+  }
+
   claim every serial, message in old station.outgoing {
     message.id == heard.id or identical(station.outgoing.get(serial), message)
   }

@@ -85,6 +85,7 @@ pub spec fn Incoming.bears_out(self, answer: Answer) -> Bool {
 // Returns what to tell the sender now, if anything.
 pub fn Incoming.due_answer(self, now: Moment) -> Answer? {
   claim if result is some(answer) { @bears_out(answer) }
+  claim if result is some(:resend(request)) { not request.has_more }
 
   // News is always answered, and a request is repeated after a long silence.
   claim if @answered is some(since) {

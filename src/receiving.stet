@@ -102,6 +102,8 @@ fn take_in_piece(edit store: Store, piece: Piece, mail: [u8]) -> Finding {
     if (old store.station).records(id, earlier) { store.station.records(id, earlier + [seen]) }
   }
 
+  claim before Station.add_piece(_, id, _) { id == message_id.from_header(piece.id) }
+
   id = message_id.from_header(piece.id)
   digest = sha256.sha256(piece.fragment)
   verdict =

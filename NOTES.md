@@ -7,6 +7,8 @@
   right. That follows "never released" to the letter, at the price of sending the message again.
 - **What if the conflicting copy comes after the message was released?** It can't be taken back, so
   it stays released and the copy is reported.
+- **What if the link damages a piece's id?** It's taken for a piece of another message, which is asked
+  for until it's canceled. If that was the only piece, the message can be released under both ids.
 - **When does a day begin, and what counts against it?** A day is a UTC date. Every byte written to
   the outgoing folder counts, including receipts. Incoming mail doesn't, and nor do the headers that
   mail servers add later.
@@ -30,11 +32,14 @@ Sending
 - A limit is at least 512 bytes. Pieces are cut to the smaller of the two limits.
 - An email is refused if one of its lines can't fit in a piece.
 - An attachment's name is sent exactly, with any spaces at its ends. An email is refused if that
-  can't be done, as when a name has a line break.
+  can't be done, as when a name has a line break. But `queue` replaces bytes in a name that aren't
+  UTF-8.
+- A subject isn't kept exactly: it loses any spaces at its start, and `=?utf-8?q?x?=` in it is decoded.
 - `queue-email` drops Bcc, and re-encodes any part that mail servers could alter, which can break a
   signature. It refuses a part whose encoding is binary or unknown.
 - `retry` cancels the old message and queues a new one. The other end goes on asking for the old one,
-  if it had part of it, until it's canceled there too.
+  if it had part of it, until it's canceled there too. If it already had all of the old one, it
+  releases both.
 
 Acknowledgments
 - Any piece that arrives, even a repeat, is answered at the next `send`, with one receipt for its message.

@@ -53,27 +53,49 @@ failed or something needs your attention, and 2 for a wrong command line. NOTES.
 
 ## How sure it is
 
-**Proved**
-- No mail in a batch is over the size limit, headers included, and a batch fits in what's left of the
-  day's allowance. Keeping that count on the disk between runs is only tested.
-- A mail that's ready stays behind only if it's over the size limit, or wouldn't fit beside the mail
-  that was chosen and is at least as urgent. Finding the mail that's ready is only tested.
-- The cuts in an email fall at the ends of lines, and lose or repeat no byte.
-- A message is released only when every piece is recorded as held and no two copies have conflicted,
-  in whatever order they came. Copies are compared by SHA-256. Reading a piece's id and number, and
-  joining the pieces from the disk, are only tested.
-- The list for a resend request has exactly the missing pieces, and a receipt puts a piece back in the
-  queue only by asking for it. Shortening, writing and reading the request are only tested.
+**Proved,** with where each proof stops
+- No mail in a batch is over the size limit, headers included. Every byte of a batch is added to the
+  day's count, which it doesn't take past the allowance. Writing the batch's files, and keeping the
+  count on the disk between runs, are only tested.
+- A batch has no receipt or piece twice. It's in order of urgency, and equally urgent mail keeps the
+  order in which it was offered, with receipts first. A mail stays behind only if it's over the size
+  limit, or wouldn't fit beside the mail that's ahead of it.
+- Every piece that's due is offered, with its message's urgency, unless that message has been
+  delivered, refused or canceled. That older messages are offered first, that every receipt that's
+  due is offered, and reading the pieces from the disk and marking them as sent, are only tested.
+- The cuts in an email fall at the ends of lines, and lose or repeat no byte. That an email is refused
+  only for a line that can't fit is only tested.
+- `receive` releases a message only if, among all the copies that have ever been taken in for it, no
+  piece is missing and no two conflict. It takes in no more pieces once it has begun to release. A
+  message that has been released, blocked or canceled stays so, and isn't released again. The proof
+  goes one arrival at a time, so it relies on the state being read back as it was saved. That's only
+  tested, as are finding the pieces in incoming/, reading their ids and numbers, and that a sound
+  message is released and not blocked.
+- What's released was joined from that message's own pieces, in order. Copies are compared by SHA-256.
+  Writing the email and its attachments to completed/, and naming the files, are only tested.
+- A resend request asks only for pieces that are missing, even when it's shortened to fit a mail. Up
+  to the total that the pieces gave, it acknowledges only those that have arrived. Before it's
+  shortened, it lists every missing piece. "Complete" is said only of a released message, and
+  "refused" only of a blocked one. Writing a receipt as text and reading it back are only tested.
+- A new request brings back every piece that it asks for, unless that piece has been sent or
+  acknowledged since it was written. It brings back no other, and acknowledges just those that it
+  says have arrived.
 
 **Checked on every run,** since nothing is proved about the Python
 - Before an email is queued, its attachments are unpacked, and their names and bytes are compared with
   the originals. Each piece is measured and read back.
-- A message from another `satmail` is released only if it has the checksum that it left with. Other
+- Each piece that's read from the disk for a release is compared with the SHA-256 that it arrived with.
+- A message from another `satmail` is released only if it has the checksum that's in its id. Other
   programs send no checksum, so theirs are only checked for broken MIME.
 
 **Only tested**
-- Attachments come out byte for byte, up to 50 MB, and pieces can be exchanged with a separate script
-  that follows RFC 2046. No real mail program or server has been tried.
+- Attachments come out byte for byte, up to 50 MB, and under their own names, apart from the changes
+  in NOTES.md. Pieces can be exchanged with a separate script that follows RFC 2046. No real mail
+  program or server has been tried.
 - Messages get through once, over a link that loses, repeats, delays and reorders mail.
+- Both stations agree with a separate model (src/season.tests) over drawn runs of 16 turns. Those
+  have different limits and urgencies, damaged and conflicting copies, several sends in a day, a
+  clock that's set back, `retry`, `cancel` and `limits`. Once the link is good again, every message
+  that wasn't canceled gets through.
 - After a kill, a power cut or a disk failure, a command is either done or not done, and two commands
   on one station take turns.

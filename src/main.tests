@@ -552,3 +552,16 @@ test "a piece that was itself split isn't released as if it were a whole message
     expect messages("port") == ["in 1: blocked, it holds just a piece of a larger message"]
   })
 }
+
+test "another program's piece that's cut short blocks its message" with scenarios {
+  with_stations(() => {
+    head = "Content-Type: text/csv; name=a.csv\n\n"
+    (first, second) = each(("flour,5", "sugar,20\n"), ("flour,50\n", "sugar,2"))
+    _ = deliver("port", [
+      foreign_piece("number=1", head + first),
+      foreign_piece("number=2; total=2", second),
+    ])
+    expect files_in("port/completed") == []
+    expect messages("port") == ["in 1: blocked, one of its pieces is cut short"]
+  })
+}

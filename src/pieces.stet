@@ -19,6 +19,13 @@ pub type Joined {
     @email == @fragments.flat_map(fragment => fragment) and message_id.checksum(@email) == promised
   }
 
+  // Without a checksum to vouch for it, no line is made from the remains of two.
+  claim if message_id.promised_checksum(@id) is none {
+    every index, fragment in @fragments {
+      index == @fragments.size - 1 or (fragment.size > 0 and fragment[fragment.size - 1] == '\n')
+    }
+  }
+
 // Fails with LineTooLong if the limit leaves no room for the headers and one of the email's lines.
 pub fn split(email: [u8], serial: Int, envelope: Envelope, limit: Size) -> Split {
   claim if succeeds {

@@ -60,3 +60,24 @@ test "another program's message takes its sender from the first piece" {
   expect joined.email == "From: b@host\r\nSubject: Flour\r\n\r\n5 sacks\r\n".bytes
   expect joined.contents == Contents { subject: "Flour", attachments: [] }
 }
+
+test "another program's message is joined unless a piece stops inside a line" (
+  widths: [u8; 3],
+  position: u16,
+) {
+  lines = widths.map(width => "x".repeat(width) + "\r\n")
+  part = "Content-Type: text/csv; name=a.csv\r\n\r\n"
+  multipart = "Content-Type: multipart/mixed; boundary=b\r\n\r\n--b\r\n{part}"
+  (start, end) = each(("{part}", ""), (multipart, "\r\n--b--\r\n"), (multipart, "\r\n--b--"))
+  var fragments = [start + lines[0], lines[1], lines[2] + end].map(text => copy text.bytes)
+  expect join("x@host", "\n", fragments).contents.attachments[0].contents == lines.join("").bytes
+
+  edit damaged = fragments[each(0..3)]
+  damaged.truncate(Int(position) % damaged.size)
+
+  // Nothing shows a cut that falls just at the end of a line, and one after the closing boundary
+  // loses nothing.
+  if not damaged.ends_with("\n") and not damaged.ends_with("--b--") {
+    expect join("x@host", "\n", fragments) fails Malformed { .. }
+  }
+}

@@ -55,7 +55,8 @@ Receiving
   dot. Save a file under such a name until it's whole.
 - Pieces also conflict if they disagree about the total, or one's number is beyond it.
 - A message is also blocked if it fails its checksum, its MIME is broken, or it's itself a piece of a
-  larger one. So a gateway that adds a footer or a blank line to pieces blocks their message.
+  larger one. So a gateway that adds a footer or a blank line to satmail's pieces blocks their message.
+- Another program's message is blocked if a piece stops inside a line, other than at a closing boundary.
 - An attachment is saved under another name only if its own is empty, a path, hidden, unprintable, over
   230 bytes or like one that's already taken. Case, and spaces at the ends, don't tell names apart.
 - A forwarded email inside a message stays in message.eml. Only its own attachments are saved as files.

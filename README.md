@@ -86,7 +86,8 @@ failed or something needs your attention, and 2 for a wrong command line. NOTES.
   the originals. Each piece is measured and read back.
 - Each piece that's read from the disk for a release is compared with the SHA-256 that it arrived with.
 - A message from another `satmail` is released only if it has the checksum that's in its id. Other
-  programs send no checksum, so theirs are only checked for broken MIME.
+  programs send no checksum, so theirs are only checked for broken MIME, and for a piece that stops
+  inside a line. Other damage to them, such as a line that's lost or added, can go unnoticed.
 
 **Only tested**
 - Attachments come out byte for byte, up to 50 MB, and under their own names, apart from the changes

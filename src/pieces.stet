@@ -70,6 +70,10 @@ pub fn join(id: Str, first_mail: [u8], take fragments: List<List<u8>>) -> Joined
     last Mime.unpack(result.email) returned unpacked and unpacked == result.contents
   }
 
+  if message_id.promised_checksum(id) is none and is_cut_short(fragments) {
+    fail Malformed { reason: "one of its pieces is cut short" }
+  }
+
   sources: ProofOnly<List<List<u8>>> = proof_only(fragments)
   var whole = List<u8>()
   for at, fragment in take fragments {
@@ -89,6 +93,19 @@ pub fn join(id: Str, first_mail: [u8], take fragments: List<List<u8>>) -> Joined
   }
 
   Joined { id, fragments: sources, contents: Mime.unpack(email), email }
+}
+
+// RFC 2046 ends each fragment at the end of a line. The last may stop at a closing boundary.
+fn is_cut_short(fragments: [List<u8>]) -> Bool {
+  claim result
+    or every index, fragment in fragments { index == fragments.size - 1 or fragment.last() == '\n' }
+
+  for index, fragment in fragments {
+    is_closed = index == fragments.size - 1 and fragment.ends_with("--")
+    if fragment.last() != '\n' and not is_closed { return true }
+  }
+
+  false
 }
 
 // Undoes `split`.

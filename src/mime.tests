@@ -166,3 +166,15 @@ test "an email that's already safe to mail isn't changed" {
   email = Mime.compose(envelope, Contents { subject: "Stock", attachments: [file] }, "Hello")
   expect Mime.make_mailable(email) == email
 }
+
+test "spaces that a gateway adds to quoted-printable lines aren't part of the file" {
+  email = one_part("quoted-printable", "flour,5=  \r\n0 \r\n")
+  expect Mime.unpack(email).attachments[0].contents == "flour,50\r\n".bytes
+}
+
+test "a forwarded email that's encoded comes out as a file" {
+  email = one_part("quoted-printable", "Content-Type: text/csv; name=3Da.csv\r\n\r\nflour=3D5")
+    .replace("application/pdf", "message/global; name=order.eml")
+  contents = copy "Content-Type: text/csv; name=a.csv\r\n\r\nflour=5".bytes
+  expect Mime.unpack(email).attachments == [Attachment { name: "order.eml", contents }]
+}

@@ -1,3 +1,5 @@
+import codec
+
 const envelope = Envelope {
   sender: "stores@base.example",
   recipient: "depot@port.example",
@@ -177,4 +179,25 @@ test "a forwarded email that's encoded comes out as a file" {
     .replace("application/pdf", "message/global; name=order.eml")
   contents = copy "Content-Type: text/csv; name=a.csv\r\n\r\nflour=5".bytes
   expect Mime.unpack(email).attachments == [Attachment { name: "order.eml", contents }]
+}
+
+// Spells a file in lines of 12 bytes, by RFC 2045.
+fn encoded(file: [u8], encoding: Str, padding: Str) -> Text {
+  lines = file.chunks(12).map(chunk => if encoding == "base64" {
+    "{codec.base64(chunk)}\r\n"
+  } else {
+    "{chunk.map(byte => "={codec.hex([byte]).upper_ascii()}").join("")}={padding}\r\n"
+  })
+
+  lines.join("")
+}
+
+test "an encoded part of any type comes out as the file that went in" (file: List<u8>) {
+  kind = each("application/pdf", "text/csv", "message/rfc822", "message/delivery-status")
+  encoding = each("base64", "quoted-printable")
+  email = one_part(encoding, encoded(file, encoding, each("", " \t")))
+    .replace("application/pdf", "{kind}; name=a")
+  expected: List<Attachment> = [Attachment { name: "a", contents: file }]
+  expect Mime.unpack(email).attachments == expected
+  expect Mime.unpack(Mime.make_mailable(email)).attachments == expected
 }

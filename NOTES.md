@@ -60,4 +60,5 @@ Receiving
 - An attachment is saved under another name only if its own is empty, a path, hidden, unprintable, over
   230 bytes or like one that's already taken. Case, and spaces at the ends, don't tell names apart.
 - A forwarded email inside a message stays in message.eml. Only its own attachments are saved as files.
+  But if it's encoded as a whole, in base64 or quoted-printable, it's saved as one file.
 - A folder in outgoing/ or completed/ appears whole. If its name is taken, it gets `.2`, `.3` and so on.

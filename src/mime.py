@@ -2,6 +2,7 @@
 
 import base64
 import functools
+import quopri
 import re
 from email import errors, policy, utils
 from email.message import EmailMessage, Message
@@ -29,6 +30,9 @@ KNOWN_ENCODINGS = ("7bit", "8bit", "base64", "quoted-printable")
 # What a mail server may change or refuse: 8-bit bytes, a lone CR, a long line, a space at the end
 # of a line, or a line that looks like the start of the next mail in a mailbox.
 FRAGILE = re.compile(r"[^\x01-\x7f]|\r(?!\n)|^[^\r\n]{79}|[ \t]\r?$|^From ", re.MULTILINE)
+
+# In quoted-printable, spaces at the end of a line were added on the way, and aren't data.
+PADDING = re.compile(rb"(?<![ \t])[ \t]++(?=\r?$)", re.MULTILINE)
 
 
 def refuses_bad_mail(function):
@@ -96,6 +100,17 @@ def set_transfer_encoding(part, encoding):
     part["Content-Transfer-Encoding"] = encoding
 
 
+class Part(EmailMessage):
+    """The parser would read an enclosed email without decoding it, so an encoded one counts as a file."""
+
+    def get_content_type(self):
+        content_type = super().get_content_type()
+        is_enclosed = content_type.startswith("message/") and content_type != "message/partial"
+        if is_enclosed and transfer_encoding(self) in ("base64", "quoted-printable"):
+            return "application/octet-stream"
+        return content_type
+
+
 def check_intact(part):
     for defect in part.defects:
         if not isinstance(defect, HARMLESS_DEFECTS):
@@ -106,6 +121,9 @@ def decoded_body(part):
     encoding = transfer_encoding(part)
     if encoding not in KNOWN_ENCODINGS:
         raise Malformed(f"part of it has the encoding {valid_text(encoding)}")
+    if encoding == "quoted-printable":
+        set_transfer_encoding(part, "8bit")  # This gives the bytes as they are.
+        return quopri.decodestring(PADDING.sub(b"", part.get_payload(decode=True)))
     # The decoder doesn't know the name if there are spaces after it, and would decode nothing.
     set_transfer_encoding(part, encoding)
     return part.get_payload(decode=True)
@@ -125,7 +143,7 @@ def is_attachment(part):
 
 @refuses_bad_mail
 def unpack(email):
-    message = BytesParser(policy=policy.default).parsebytes(email)
+    message = BytesParser(Part, policy=policy.default).parsebytes(email)
     attachments = []
     for part in message.walk():
         if part.get_content_type() == "message/partial":
@@ -151,7 +169,7 @@ def needs_base64(part, is_whole_email):
 
 @refuses_bad_mail
 def make_mailable(email):
-    message = BytesParser(policy=SEVEN_BIT).parsebytes(email)
+    message = BytesParser(Part, policy=SEVEN_BIT).parsebytes(email)
     del message["Bcc"]
     for part in message.walk():
         if not part.is_multipart() and needs_base64(part, part is message):

@@ -565,3 +565,25 @@ test "another program's piece that's cut short blocks its message" with scenario
     expect messages("port") == ["in 1: blocked, one of its pieces is cut short"]
   })
 }
+
+test "a mailbox of several mails is moved aside, and doesn't spoil its message" with scenarios {
+  with_stations(() => {
+    queue_stock(2000)
+    mails = send("base", 1)
+    mailbox = mails.flat_map(mail => concat(["From base Fri Jan  1 06:00:00 2027\n", mail, "\n"]))
+    expect deliver("port", [mailbox]).stderr
+      == "satmail: port/rejected/000: it's a mailbox, so save each of its mails as a file\n"
+    expect contents_of("port/rejected/000") == mailbox
+
+    _ = deliver("port", mails)
+    expect contents_of("port/completed/1/attachments/stock.csv") == stock_list(2000)
+  })
+}
+
+test "a file with no headers can't be queued as an email" with scenarios {
+  with_stations(() => {
+    write_file("saved.eml", each("", "\nflour,5\n"))
+    expect run_command("base queue-email saved.eml")
+      == refused("the email can't be sent: it isn't an email")
+  })
+}

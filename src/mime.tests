@@ -201,3 +201,21 @@ test "an encoded part of any type comes out as the file that went in" (file: Lis
   expect Mime.unpack(email).attachments == expected
   expect Mime.unpack(Mime.make_mailable(email)).attachments == expected
 }
+
+table SavedMail | text: Str {
+  piece         | "From: a@b\nContent-Type: message/partial; id=a; number=1\n\nFrom: a@b\n\nx\n"
+  letter        | "From: a@b\n\nHello\n\nFrom the galley, 2027\nflour: 5\n"
+  bare          | "Subject: Flour\n\n"
+}
+
+test "a file is taken for an email only if it holds just one" (mails: List<SavedMail>) {
+  separator = "From {each("a@b", "-")} Thu Jan  7 06:00:00 2027\n"
+  file = mails.map(mail => "{separator}{mail.text}\n").join("").replace("\n", each("\n", "\r\n"))
+  if mails.size == 1 {
+    _ = Mime.read_arrival(file)
+    _ = Mime.make_mailable(file)
+  } else {
+    expect Mime.read_arrival(file) fails Malformed { .. }
+    expect Mime.make_mailable(file) fails Malformed { .. }
+  }
+}

@@ -53,6 +53,7 @@ Receiving
 - Mail is rejected unless its From address is the peer's. That catches mix-ups, but not forgery.
 - `receive` reads the plain files in incoming/ and its subfolders, apart from names that start with a
   dot. Save a file under such a name until it's whole.
+- A file holds one mail. An mbox file of several is rejected, and `queue-email` refuses it too.
 - Pieces also conflict if they disagree about the total, or one's number is beyond it.
 - A message is also blocked if it fails its checksum, its MIME is broken, or it's itself a piece of a
   larger one. So a gateway that adds a footer or a blank line to satmail's pieces blocks their message.

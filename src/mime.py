@@ -31,6 +31,9 @@ KNOWN_ENCODINGS = ("7bit", "8bit", "base64", "quoted-printable")
 # of a line, or a line that looks like the start of the next mail in a mailbox.
 FRAGILE = re.compile(r"[^\x01-\x7f]|\r(?!\n)|^[^\r\n]{79}|[ \t]\r?$|^From ", re.MULTILINE)
 
+# The line that starts each mail in an mbox file gives a sender and a time.
+MAILBOX_LINE = re.compile(rb"^From \S+ +\w{3} \w{3} +\d+ \d\d:\d\d", re.MULTILINE)
+
 # In quoted-printable, spaces at the end of a line were added on the way, and aren't data.
 PADDING = re.compile(rb"(?<![ \t])[ \t]++(?=\r?$)", re.MULTILINE)
 
@@ -167,9 +170,17 @@ def needs_base64(part, is_whole_email):
     return is_attachment(part) and bool(is_changed)
 
 
+def check_not_mailbox(file):
+    if MAILBOX_LINE.match(file) and MAILBOX_LINE.search(file, 1):
+        raise Malformed("it's a mailbox, so save each of its mails as a file")
+
+
 @refuses_bad_mail
 def make_mailable(email):
+    check_not_mailbox(email)
     message = BytesParser(Part, policy=SEVEN_BIT).parsebytes(email)
+    if not message.keys():
+        raise Malformed("it isn't an email")
     del message["Bcc"]
     for part in message.walk():
         if not part.is_multipart() and needs_base64(part, part is message):
@@ -248,6 +259,7 @@ def intact_body(message):
 
 @refuses_bad_mail
 def read_arrival(mail):
+    check_not_mailbox(mail)
     mail = with_crlf(mail)
     if b"\r\n\r\n" not in mail:
         raise Malformed("it isn't an email, or it's cut short")

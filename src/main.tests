@@ -587,3 +587,18 @@ test "a file with no headers can't be queued as an email" with scenarios {
       == refused("the email can't be sent: it isn't an email")
   })
 }
+
+test "a subject that looks encoded arrives as it was typed" with scenarios {
+  with_stations(() => {
+    subject = each("=?utf-8?q?a=0Ab?=", "=?utf-8?q?a=0D=0ABcc:_spy@x?=")
+    _ = succeed("base queue --subject '{subject}'")
+    expect deliver("port", send("base", 1)).stdout.contains("released message 1 \"{subject}\"")
+  })
+}
+
+test "a subject that ends in a line break is refused" with scenarios {
+  with_stations(() => {
+    expect run_command("base queue --subject 'Stock{each("\r", "\n")}' --note Hello")
+      == refused("the email can't be written: its subject has a line break")
+  })
+}

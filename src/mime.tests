@@ -219,3 +219,18 @@ test "a file is taken for an email only if it holds just one" (mails: List<Saved
     expect Mime.make_mailable(file) fails Malformed { .. }
   }
 }
+
+test "any subject reads back as it was written, or is refused for a line break" (
+  parts: List<NamePart>,
+  text: Text,
+) {
+  subject = parts.map(part => part.text).join("") + each("", "\r", "=?utf-8?q?=0A?=", text[..])
+  contents = Contents { subject, attachments: [Attachment { name: "a", contents: [1] }] }
+  if subject.has('\r') or subject.has('\n') {
+    expect Mime.compose(envelope, contents, "") fails Malformed { .. }
+  } else {
+    email = Mime.compose(envelope, contents, "")
+    expect is_safe_to_mail(email)
+    expect Mime.unpack(email) == contents
+  }
+}

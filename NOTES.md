@@ -34,7 +34,7 @@ Sending
 - An attachment's name is sent exactly, with any spaces at its ends. An email is refused if that
   can't be done, as when a name has a line break. But `queue` replaces bytes in a name that aren't
   UTF-8.
-- A subject isn't kept exactly: it loses any spaces at its start, and `=?utf-8?q?x?=` in it is decoded.
+- `queue` sends a subject exactly, and refuses one that has a line break.
 - `queue-email` drops Bcc, and re-encodes any part that mail servers could alter, which can break a
   signature. It refuses a part whose encoding is binary or unknown.
 - `retry` cancels the old message and queues a new one. The other end goes on asking for the old one,

@@ -2,9 +2,11 @@
 
 import base64
 import functools
+import itertools
 import quopri
 import re
 from email import errors, policy, utils
+from email.charset import Charset
 from email.message import EmailMessage, Message
 from email.parser import BytesParser
 from urllib.parse import quote
@@ -81,11 +83,22 @@ def attach(message, name, data):
         part.set_raw("Content-Disposition", encoded_disposition(name))
 
 
+def spelled_subject(subject):
+    """The email package would decode what looks like an encoded word, and write any line break in it."""
+    if re.search(r"[\r\n]", subject):
+        raise Malformed("its subject has a line break")
+    room = 76 - len("Subject: ")  # RFC 2047 limits a line to 76.
+    if len(subject) <= room and re.fullmatch(r"[!-~]+( [!-~]+)*", subject) and "=?" not in subject:
+        return subject
+    return "\n ".join(Charset("utf-8").header_encode_lines(subject, itertools.repeat(room)))
+
+
 @refuses_bad_mail
 def compose(envelope, contents, note):
     message = EmailMessage(SEVEN_BIT)
     add_envelope(message, envelope)
-    message["Subject"] = contents.subject
+    if contents.subject:
+        message.set_raw("Subject", spelled_subject(contents.subject))
     message.set_content(note, cte="base64")
     for name, data in contents.attachments:
         attach(message, name, data)

@@ -234,3 +234,19 @@ test "any subject reads back as it was written, or is refused for a line break" 
     expect Mime.unpack(email) == contents
   }
 }
+
+fn unfolded(email: [u8]) -> Text { email.utf8_lossy().replace("\r\n ", " ") }
+
+test "a saved email's long headers keep their meaning" {
+  id = "<AM6PR08MB4184A1B2C3D4E5F60718293A4B5C6D7E8F9@AM6PR08MB4184.eurprd08.mail.example>"
+  header = each(
+    `To: "Smith, John (Stores and Logistics, Main Research Station, Adelaide Island, Antarctica)" <j@x>`,
+    "In-Reply-To: {id}",
+    "Content-ID: {id}",
+  )
+  expect unfolded(Mime.make_mailable("{header}\n\nHello\n")) == "{header}\r\n\r\nHello\r\n"
+}
+
+test "a saved email's header can't add another" {
+  expect Mime.make_mailable("Subject: é a =?utf-8?q?b=0ABcc:_spy@x?=\n\n") fails Malformed { .. }
+}

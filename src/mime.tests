@@ -250,3 +250,15 @@ test "a saved email's long headers keep their meaning" {
 test "a saved email's header can't add another" {
   expect Mime.make_mailable("Subject: é a =?utf-8?q?b=0ABcc:_spy@x?=\n\n") fails Malformed { .. }
 }
+
+test "any header in ASCII is only folded" (first: NamePart, rest: List<NamePart>) {
+  words = ([first] + rest).map(part => part.text).filter(word => word.is_ascii() and word != " ")
+  header = "{each("To", "Subject", "References")}: x {words.join(" ")} y"
+  mailable = Mime.make_mailable("{header}\n\nHello\n")
+  expect is_safe_to_mail(mailable) and unfolded(mailable) == "{header}\r\n\r\nHello\r\n"
+}
+
+test "a word in a header that's too long for a piece is encoded, so that it can be folded" {
+  mailable = Mime.make_mailable("Subject: {"x".repeat(1200)}\n\nHello\n")
+  expect is_safe_to_mail(mailable) and Mime.unpack(mailable).subject == "x".repeat(1200)
+}

@@ -37,7 +37,9 @@ Sending
 - `queue` sends a subject exactly, and refuses one that has a line break.
 - `queue-email` drops Bcc, and re-encodes any part that mail servers could alter, which can break a
   signature. It refuses a part whose encoding is binary or unknown.
-- `retry` cancels the old message and queues a new one. The other end goes on asking for the old one,
+- `queue-email` only folds a header, unless it has 8-bit text or a line that can't be folded to 256
+  bytes. Such a header is encoded anew, which can garble an address in it.
+ the old message and queues a new one. The other end goes on asking for the old one,
   if it had part of it, until it's canceled there too. If it already had all of the old one, it
   releases both.
 

@@ -20,6 +20,9 @@ UNFOLDED = policy.compat32.clone(linesep="\r\n", max_line_length=None)
 
 MAX_NUMBER = 1 << 48  # as in mime.stet
 
+# This is half of the smallest size limit, and leaves the rest for a piece's own headers.
+LONGEST_HEADER_LINE = 256
+
 # No line of base64 can look like this.
 BOUNDARY = "=_satmail"
 
@@ -183,6 +186,35 @@ def needs_base64(part, is_whole_email):
     return is_attachment(part) and bool(is_changed)
 
 
+def folded_lines(name, value, width):
+    """Breaks a header before spaces, which doesn't change what it means."""
+    lines = []
+    for line in re.split(r"\r\n|\r|\n", value):
+        first, *words = re.split(r"(?<=\S)(?=[ \t]+\S)", line)
+        lines.append(first if lines else f"{name}: {first}")
+        for word in words:
+            if width and len(lines[-1]) + len(word) > width:
+                lines.append(word)
+            else:
+                lines[-1] += word
+    return lines
+
+
+class SavedEmailPolicy(policy.EmailPolicy):
+    def fold_binary(self, name, value):
+        """The email package folds a header by rewriting it, so that's a last resort."""
+        lines = folded_lines(name, value, self.max_line_length)
+        if all(line.isascii() and len(line) <= LONGEST_HEADER_LINE for line in lines):
+            return "".join(f"{line}\r\n" for line in lines).encode()
+        rewritten = super().fold_binary(name, value)
+        if not re.fullmatch(rb"[^\r\n]*(\r\n[ \t][^\r\n]*)*\r\n", rewritten):
+            raise Malformed(f"its {name} header holds a line break")
+        return rewritten
+
+
+SAVED_EMAIL = SavedEmailPolicy(linesep="\r\n", cte_type="7bit")
+
+
 def check_not_mailbox(file):
     if MAILBOX_LINE.match(file) and MAILBOX_LINE.search(file, 1):
         raise Malformed("it's a mailbox, so save each of its mails as a file")
@@ -191,7 +223,7 @@ def check_not_mailbox(file):
 @refuses_bad_mail
 def make_mailable(email):
     check_not_mailbox(email)
-    message = BytesParser(Part, policy=SEVEN_BIT).parsebytes(email)
+    message = BytesParser(Part, policy=SAVED_EMAIL).parsebytes(email)
     if not message.keys():
         raise Malformed("it isn't an email")
     del message["Bcc"]

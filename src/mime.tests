@@ -262,3 +262,9 @@ test "a word in a header that's too long for a piece is encoded, so that it can 
   mailable = Mime.make_mailable("Subject: {"x".repeat(1200)}\n\nHello\n")
   expect is_safe_to_mail(mailable) and Mime.unpack(mailable).subject == "x".repeat(1200)
 }
+
+test "a piece's sender and id may be folded inside their quotes" {
+  mail = partial("number=1; id=\"a\r\n b\"").replace("Bill", "\"Bill,\r\n stores\"")
+  piece = Piece { id: "a b", number: 1, total: none, fragment: copy "x\r\n".bytes }
+  expect Mime.read_arrival(mail) == Arrival { sender: "bill@host.example", body: :piece(piece) }
+}

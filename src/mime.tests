@@ -268,3 +268,14 @@ test "a piece's sender and id may be folded inside their quotes" {
   piece = Piece { id: "a b", number: 1, total: none, fragment: copy "x\r\n".bytes }
   expect Mime.read_arrival(mail) == Arrival { sender: "bill@host.example", body: :piece(piece) }
 }
+
+test "a piece reads the same wherever its headers are folded" (folds: [Bool; 10]) {
+  mail = partial(`id="a b"; number=1; total=2`).replace("Bill", `"Bill, stores" (the depot)`)
+  words = mail.split(' ').list()
+  var folded = "{words[0]}"
+  for index, word in words[1..] {
+    folded.add("{if folds[index] { "\r\n" } else { "" }} {word}")
+  }
+
+  expect Mime.read_arrival(folded) == Mime.read_arrival(mail)
+}

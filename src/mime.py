@@ -265,9 +265,16 @@ def with_crlf(data):
     return re.sub(rb"\r?\n", b"\r\n", data)
 
 
+class PiecePolicy(policy.Compat32):
+    """This older policy keeps an id such as a@b whole without quotes, but doesn't unfold headers."""
+
+    def header_fetch_parse(self, name, value):
+        return super().header_fetch_parse(name, value.replace("\r\n", ""))
+
+
 def parse_headers(mail):
     """A full parse would take a fragment for a whole email, and change it."""
-    message = BytesParser().parsebytes(mail, headersonly=True)
+    message = BytesParser(policy=PiecePolicy()).parsebytes(mail, headersonly=True)
     if any(isinstance(defect, errors.MissingHeaderBodySeparatorDefect) for defect in message.defects):
         raise Malformed("it isn't an email")
     return message

@@ -279,3 +279,9 @@ test "a piece reads the same wherever its headers are folded" (folds: [Bool; 10]
 
   expect Mime.read_arrival(folded) == Mime.read_arrival(mail)
 }
+
+test "a name without quotes is read to its end" {
+  name = each("Bob's.csv", "stock list.csv")
+  email = "Content-Disposition: attachment; filename={name}\r\n\r\nflour"
+  expect Mime.unpack(email).attachments[0].name == name
+}

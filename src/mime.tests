@@ -285,3 +285,14 @@ test "a name without quotes is read to its end" {
   email = "Content-Disposition: attachment; filename={name}\r\n\r\nflour"
   expect Mime.unpack(email).attachments[0].name == name
 }
+
+test "a name means the same with or without quotes" (choices: [u8; 4]) {
+  parts = ["'", "*", "%", " ", "(1)", "[", "@", ",", "=", "é", " =?utf-8?q?x?= "]
+  name = "a{choices.map(choice => parts[Int(choice) % parts.size]).join("")}.csv"
+  start = each("Content-Disposition: attachment; filename", "Content-Type: text/csv;\r\n NAME")
+  end = each("", "; size=7", " (a comment)", `; note="a; name=b"`) + "\r\n\r\nflour\r\n"
+  expected = Mime.unpack("{start}=\"{name}\"{end}")
+  expect expected.attachments.size == 1
+  expect Mime.unpack("{start}={name}{end}") == expected
+  expect Mime.unpack(Mime.make_mailable("{start}={name}{end}")) == expected
+}

@@ -39,6 +39,11 @@ FRAGILE = re.compile(r"[^\x01-\x7f]|\r(?!\n)|^[^\r\n]{79}|[ \t]\r?$|^From ", re.
 # The line that starts each mail in an mbox file gives a sender and a time.
 MAILBOX_LINE = re.compile(rb"^From \S+ +\w{3} \w{3} +\d+ \d\d:\d\d", re.MULTILINE)
 
+# A file's name that has no quotes. Quoted text matches too, so that nothing inside it is taken for one.
+BARE_NAME = re.compile(
+    r'"(?:\\.|[^"\\])*"|(?P<key>;\s*(?:file)?name\s*=\s*)(?P<name>[^\s";(][^";]*+)(?!")', re.IGNORECASE
+)
+
 # In quoted-printable, spaces at the end of a line were added on the way, and aren't data.
 PADDING = re.compile(rb"(?<![ \t])[ \t]++(?=\r?$)", re.MULTILINE)
 
@@ -162,7 +167,7 @@ def is_attachment(part):
 
 @refuses_bad_mail
 def unpack(email):
-    message = BytesParser(Part, policy=policy.default).parsebytes(email)
+    message = parse_email(email)
     attachments = []
     for part in message.walk():
         if part.get_content_type() == "message/partial":
@@ -200,19 +205,38 @@ def folded_lines(name, value, width):
     return lines
 
 
-class SavedEmailPolicy(policy.EmailPolicy):
+def with_quoted_names(header, value):
+    """Without quotes, a file's name would be cut at a space, or dropped for an apostrophe."""
+
+    def quoted(match):
+        if match["key"] is None:
+            return match[0]
+        name = re.sub(r"\([^()]*\)$", "", match["name"].rstrip()).rstrip()  # A comment may follow it.
+        return f'{match["key"]}"{utils.quote(name)}"'
+
+    is_naming = header.lower() in ("content-type", "content-disposition")
+    return BARE_NAME.sub(quoted, value) if is_naming else value
+
+
+class WholeEmailPolicy(policy.EmailPolicy):
+    """Reads and rewrites a whole email without changing what its headers say."""
+
+    def header_fetch_parse(self, name, value):
+        return super().header_fetch_parse(name, with_quoted_names(name, value))
+
     def fold_binary(self, name, value):
         """The email package folds a header by rewriting it, so that's a last resort."""
         lines = folded_lines(name, value, self.max_line_length)
         if all(line.isascii() and len(line) <= LONGEST_HEADER_LINE for line in lines):
             return "".join(f"{line}\r\n" for line in lines).encode()
-        rewritten = super().fold_binary(name, value)
+        rewritten = super().fold_binary(name, with_quoted_names(name, value))
         if not re.fullmatch(rb"[^\r\n]*(\r\n[ \t][^\r\n]*)*\r\n", rewritten):
             raise Malformed(f"its {name} header holds a line break")
         return rewritten
 
 
-SAVED_EMAIL = SavedEmailPolicy(linesep="\r\n", cte_type="7bit")
+def parse_email(email):
+    return BytesParser(Part, policy=WholeEmailPolicy(linesep="\r\n", cte_type="7bit")).parsebytes(email)
 
 
 def check_not_mailbox(file):
@@ -223,7 +247,7 @@ def check_not_mailbox(file):
 @refuses_bad_mail
 def make_mailable(email):
     check_not_mailbox(email)
-    message = BytesParser(Part, policy=SAVED_EMAIL).parsebytes(email)
+    message = parse_email(email)
     if not message.keys():
         raise Malformed("it isn't an email")
     del message["Bcc"]

@@ -282,8 +282,9 @@ test "a piece reads the same wherever its headers are folded" (folds: [Bool; 10]
 
 test "a name without quotes is read to its end" {
   name = each("Bob's.csv", "stock list.csv")
-  email = "Content-Disposition: attachment; filename={name}\r\n\r\nflour"
+  email = "Content-Disposition: attachment; filename={name}\r\n\r\nflour\r\n"
   expect Mime.unpack(email).attachments[0].name == name
+  expect Mime.make_mailable(email) == email.bytes  // Adding quotes would break a signature.
 }
 
 test "a name means the same with or without quotes" (choices: [u8; 4]) {

@@ -70,6 +70,12 @@ pub fn join(id: Str, first_mail: [u8], take fragments: List<List<u8>>) -> Joined
     last Mime.unpack(result.email) returned unpacked and unpacked == result.contents
   }
 
+  // Another program's email is all of its fragments, in order, with their headers merged.
+  claim before Mime.merge_headers(_, joined) { joined == (old fragments).flat_map(each => each) }
+  claim if succeeds and message_id.promised_checksum(id) is none {
+    last Mime.merge_headers returned merged and merged == result.email
+  }
+
   if message_id.promised_checksum(id) is none and is_cut_short(fragments) {
     fail Malformed { reason: "one of its pieces is cut short" }
   }

@@ -2,13 +2,31 @@
 
 ## Open questions
 
+- **May receipts hold up urgent mail for good?** They go first, so a piece that takes nearly the whole
+  allowance waits for a day with no receipt. With both limits at 1,000 bytes, and requests going out
+  for three messages that their sender had canceled, that day never came, and `send` didn't warn. For
+  now, cancel at both ends, and keep the allowance several times the size limit. The alternatives are
+  to cut smaller pieces, which costs more headers, or to mail the other end a notice of a cancel.
+- **Should a blocked message's pieces be kept?** They're deleted, apart from a conflicting copy, so
+  the sender has to send it again. Moving them to rejected/ would let a person salvage it.
+- **Is a forwarded email an attachment, to be kept byte for byte?** Here it isn't. `queue-email` may
+  re-encode its parts and keeps its Bcc, and it gets no file of its own. Sending it as a file would
+  keep it exact, but its own attachments would no longer be unpacked. `queue FILE.eml` does that today.
+- **Should `retry` be able to deliver a message twice?** It does if the first had arrived and its
+  receipt hadn't come back. The receiver could skip an email that it has already released, but then
+  one that's sent again on purpose would be skipped too.
+- **Can the two clocks be trusted?** A request is compared with the time at which a piece was sent.
+  With the receiver's clock a year behind, or one `send` a year ahead, 20 lost pieces took about 20
+  days and not one. Ignoring the times would resend pieces that are still on their way.
 - **Is a damaged copy of a piece a conflicting copy?** Here it is. Any two copies that differ, other
   than in CR LF against LF, block the message for good, even where the checksum could tell which is
   right. That follows "never released" to the letter, at the price of sending the message again.
+  That goes for a copy that's plainly cut short too, which could be set aside and asked for again.
 - **What if the conflicting copy comes after the message was released?** It can't be taken back, so
   it stays released and the copy is reported.
 - **What if the link damages a piece's id?** It's taken for a piece of another message, which is asked
   for until it's canceled. If that was the only piece, the message can be released under both ids.
+  A check word in the id would catch most of that, but both ends would have to be upgraded together.
 - **When does a day begin, and what counts against it?** A day is a UTC date. Every byte written to
   the outgoing folder counts, including receipts. Incoming mail doesn't, and nor do the headers that
   mail servers add later.
@@ -35,8 +53,9 @@ Sending
   can't be done, as when a name has a line break. But `queue` replaces bytes in a name that aren't
   UTF-8.
 - `queue` sends a subject exactly, and refuses one that has a line break.
-- `queue-email` drops Bcc, and re-encodes any part that mail servers could alter, which can break a
-  signature. It refuses a part whose encoding is binary or unknown.
+- `queue-email` drops Bcc, though not Resent-Bcc, and re-encodes any part that mail servers could alter,
+  which can break a signature. It refuses a file with no headers, and a part whose encoding is binary
+  or unknown.
 - `queue-email` only folds a header, unless it has 8-bit text or a line that can't be folded to 256
   bytes. Such a header is encoded anew, which can garble an address in it.
  the old message and queues a new one. The other end goes on asking for the old one,
@@ -55,13 +74,21 @@ Receiving
 - Mail is rejected unless its From address is the peer's. That catches mix-ups, but not forgery.
 - `receive` reads the plain files in incoming/ and its subfolders, apart from names that start with a
   dot. Save a file under such a name until it's whole.
-- A file holds one mail. An mbox file of several is rejected, and `queue-email` refuses it too.
+- A file holds one mail. An mbox file of several is rejected, and `queue-email` refuses it too. In an
+  mbox file of one, the blank line at the end counts as added to the piece.
+- A piece is rejected if its type or number has a comment, as in `number=1 (first)`.
 - Pieces also conflict if they disagree about the total, or one's number is beyond it.
 - A message is also blocked if it fails its checksum, its MIME is broken, or it's itself a piece of a
   larger one. So a gateway that adds a footer or a blank line to satmail's pieces blocks their message.
 - Another program's message is blocked if a piece stops inside a line, other than at a closing boundary.
 - An attachment is saved under another name only if its own is empty, a path, hidden, unprintable, over
   230 bytes or like one that's already taken. Case, and spaces at the ends, don't tell names apart.
+- A text part that has no name and isn't marked as an attachment stays in message.eml.
 - A forwarded email inside a message stays in message.eml. Only its own attachments are saved as files.
   But if it's encoded as a whole, in base64 or quoted-printable, it's saved as one file.
 - A folder in outgoing/ or completed/ appears whole. If its name is taken, it gets `.2`, `.3` and so on.
+
+The station's folder
+- Its folders can't be symbolic links.
+- If a message's file in .satmail/spool is lost, `send` or `receive` fails when it needs that file,
+  until it's restored or the message is canceled. `send` doesn't notice if bytes there have changed.

@@ -72,14 +72,15 @@ failed or something needs your attention, and 2 for a wrong command line. NOTES.
   tested, as are finding the pieces in incoming/, reading their ids and numbers, and that a sound
   message is released and not blocked.
 - What's released was joined from that message's own pieces, in order. Copies are compared by SHA-256.
-  Writing the email and its attachments to completed/, and naming the files, are only tested.
+  Merging the headers of another program's message, writing the email and its attachments to
+  completed/, and naming the files, are only tested.
 - A resend request asks only for pieces that are missing, even when it's shortened to fit a mail. Up
   to the total that the pieces gave, it acknowledges only those that have arrived. Before it's
   shortened, it lists every missing piece. "Complete" is said only of a released message, and
   "refused" only of a blocked one. Writing a receipt as text and reading it back are only tested.
 - A new request brings back every piece that it asks for, unless that piece has been sent or
   acknowledged since it was written. It brings back no other, and acknowledges just those that it
-  says have arrived.
+  says have arrived. "Since" goes by the two stations' clocks, so a wrong one slows resending.
 
 **Checked on every run,** since nothing is proved about the Python
 - Before an email is queued, its attachments are unpacked, and their names and bytes are compared with
@@ -96,7 +97,7 @@ failed or something needs your attention, and 2 for a wrong command line. NOTES.
 - Messages get through once, over a link that loses, repeats, delays and reorders mail.
 - Both stations agree with a separate model (src/season.tests) over drawn runs of 16 turns. Those
   have different limits and urgencies, damaged and conflicting copies, several sends in a day, a
-  clock that's set back, `retry`, `cancel` and `limits`. Once the link is good again, every message
-  that wasn't canceled gets through.
+  clock that's set back, `retry`, `cancel` and `limits`. Once the link is good again, and the allowance
+  is several times the size limit, every message that wasn't canceled gets through.
 - After a kill, a power cut or a disk failure, a command is either done or not done, and two commands
   on one station take turns.

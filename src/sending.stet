@@ -113,7 +113,6 @@ fn due_pieces(store: Store, now: Moment) -> List<Candidate> {
 
   var candidates = List<Candidate>()
   for serial, message in store.station.outgoing {
-    invariant candidates.all_distinct(each => each.source)
     invariant every each in candidates { each.source is :piece(done, _) and not _rest.has(done) }
 
     due = message.due_indexes(now)

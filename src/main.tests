@@ -602,3 +602,22 @@ test "a subject that ends in a line break is refused" with scenarios {
       == refused("the email can't be written: its subject has a line break")
   })
 }
+
+test "an urgent piece that a receipt has kept back leaves on the next day" with scenarios {
+  with_stations(() => {
+    for station in ["base", "port"] {
+      _ = succeed("{station} limits --size-limit 20000 --allowance 20000")
+    }
+
+    queue_stock(14_050, "--urgency urgent")
+    write_file("catalog.csv", stock_list(395_000))
+    _ = succeed("port queue catalog.csv --subject Catalog --urgency low")
+    for day in 1..=2 {
+      _ = deliver("base", send("port", day))
+      _ = deliver("port", send("base", day, 12))
+      expect messages("port").has(`in 2 "Stock": released`) == (day == 2)
+    }
+
+    expect answers(send("base", 3)) == ["resend 3-28"]
+  })
+}

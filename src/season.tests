@@ -1,7 +1,8 @@
 // Plays a season of turns at both stations, and checks all that they do against a model.
 //
 // The model is written from SPEC.md and NOTES.md, and shares no code with the program. It sees only
-// the commands and the mail, and knows which copies the link has damaged.
+// the commands, the mail and the sizes of queued pieces, and knows which copies the link has
+// damaged.
 import server/scenarios { remove_file, run_command, write_file }
 import ./helpers { altered, contents_of, deliver, files_in, messages, stock_list, succeed }
 
@@ -49,23 +50,27 @@ type Content = piece(number: Int) | complete | refused | resend(numbers: List<In
 data Mail { message: Size, content: Content, written: Moment, bytes: List<u8> }
 data Flight { to: Side, mail: Mail, is_damaged: Bool, is_late: Bool }
 
+// A mail that's ready to go. A receipt's size is the most that it could be.
+data Due { rank: Rank, size: Int }
+type Rank = (Int, Int, Int)
+
 // One message, as each end should see it.
 data Message {
   from: Side,
   number: Int,
   urgency: Urgency,
   file: List<u8>,
-  total: Int,
-  cut_to: Int,
+  sizes: List<Int>,  // of its pieces
   stage: Stage = :sending,
   last_sent: Map<Int, Mail> = Map(),  // by piece number
-  may_send: Set<Int>,                 // new, or asked for since it was last sent
-  must_send: Set<Int>,                // new, or asked for by a request that didn't cross it
+  wanted: Set<Int>,                   // new, or asked for by a request that didn't cross it
+  acknowledged: Map<Int, Moment> = Map(),
   heard: Set<List<u8>> = Set(),
   number_there: Int = 0,
   outcome: Outcome = :unseen,
   first_copies: Map<Int, Bool> = Map(),  // whether each piece's first copy was damaged
   is_owed_an_answer: Bool = false,
+  last_answered: Moment? = none,
 }
 
 type Stage = sending | delivered | refused | canceled
@@ -87,7 +92,8 @@ fn Side.other(self) -> Side {
 fn Limits.options(self) -> Text { "--size-limit {@size_limit} --allowance {@allowance}" }
 fn Limits.largest(self) -> Int { min(@size_limit, @allowance) }
 fn Message.is_unfinished(self) -> Bool { @stage is :sending | :refused }
-fn Message.missing(self) -> List<Int> { numbers(1, @total).filter(n => not @first_copies.has(n)) }
+fn Message.pieces(self) -> List<Int> { numbers(1, @sizes.size) }
+fn Message.missing(self) -> List<Int> { @pieces().filter(n => not @first_copies.has(n)) }
 fn numbers(first: Int, last: Int) -> List<Int> { List.filled_by(last - first + 1, i => first + i) }
 
 fn number_after(text: Str, label: Str) -> Int {
@@ -175,19 +181,18 @@ pub fn Season.do_chore(edit self, side: Side, chore: Chore) {
 
 fn Season.add_message(edit self, from: Side, urgency: Urgency, file: [u8], printed: Str) {
   number = @new_number(from)
-  total = number_after(printed, "queued message {number}: ")
-  all = Set.of(numbers(1, total))
-  cut_to = @ends[Int(from)].limits.largest()
-  @messages.push(Message {
-    from,
-    number,
-    urgency,
-    file,
-    total,
-    cut_to,
-    may_send: all,
-    must_send: all,
-  })
+  sizes = piece_sizes(from, number)
+  expect sizes.size == number_after(printed, "queued message {number}: ")
+  expect sizes.all(size => size <= @ends[Int(from)].limits.largest())
+  wanted = Set.of(numbers(1, sizes.size))
+  @messages.push(Message { from, number, urgency, file, sizes, wanted })
+}
+
+// A message's pieces are spooled end to end, and all start with the same headers.
+fn piece_sizes(side: Side, number: Int) -> List<Int> {
+  spooled = contents_of("{side}/.satmail/spool/{number}/pieces").utf8_lossy()
+  start = "{spooled.cut_text("Subject: Piece").0}Subject: Piece"
+  spooled.trim_prefix(start).split_text(start).map(rest => start.size + rest.size)
 }
 
 fn Season.retry(edit self, side: Side, number: Int) {
@@ -281,10 +286,17 @@ fn Message.take_receipt(edit self, mail: Mail) -> Bool {
   }
 
   if mail.content is :resend(asked) {
-    for number in asked {
-      @may_send.add(number)
-      if @last_sent.get(number) is some(sent) and sent.written <= mail.written {
-        @must_send.add(number)
+    for number in @pieces() {
+      if not asked.has(number) {
+        _ = @wanted.swap_remove(number)
+        _ = @acknowledged.get_or_insert(number, mail.written)
+      } else if @acknowledged.get(number) is some(since) {
+        if since < mail.written {
+          _ = @acknowledged.swap_remove(number)
+          @wanted.add(number)
+        }
+      } else if @last_sent.get(number) is some(sent) and sent.written <= mail.written {
+        @wanted.add(number)
       }
     }
   }
@@ -316,7 +328,7 @@ fn read_answer(text: Str) -> Content {
 }
 
 // Receipts go first. Then come the more urgent pieces, and the older ones.
-fn Message.rank(self, content: Content) -> (Int, Int, Int) {
+fn Message.rank(self, content: Content) -> Rank {
   if content is :piece(number) {
     (1 + Int(@urgency), @number, number)
   } else {
@@ -341,64 +353,70 @@ fn Season.send(edit self, side: Side) -> List<Mail> {
   expect outcome.exit_code == if outcome.stderr == "" { 0 } else { 1 }
   for warning in outcome.stderr.lines() {
     index = @find(side, number_after(warning, "satmail: message ")) else panic("it was queued")
-    expect @messages[index].cut_to > limits.largest()
+    expect @messages[index].sizes.any(piece_size => piece_size > limits.largest())
   }
 
   // The ranks rise strictly, so no mail is there twice.
   ranks = mails.map(mail => @messages[mail.message].rank(mail.content))
   for at in 1..ranks.size { expect ranks[at - 1] < ranks[at] }
 
-  for mail in mails {
-    is_alone = mails.count(other => other.message == mail.message) == 1
-    @messages[mail.message].check_sent(mail, is_alone)
-  }
+  due = @messages.flat_map(message => message.due_at(side, @now))
+  expect ranks.all(rank => due.any(each => each.rank == rank))
 
   // Whatever stayed behind wouldn't have fit beside the mail that's ahead of it.
-  for message in @messages {
-    for (content, most_bytes) in message.waiting_at(side) {
-      ahead =
-        mails.filter(mail => @messages[mail.message].rank(mail.content) < message.rank(content))
-      expect most_bytes > min(limits.size_limit, room - ahead.sum(mail => mail.bytes.size))
-    }
+  for waiting in due.filter(each => not ranks.has(each.rank)) {
+    ahead = mails.filter(mail => @messages[mail.message].rank(mail.content) < waiting.rank)
+    expect waiting.size > min(limits.size_limit, room - ahead.sum(mail => mail.bytes.size))
   }
 
+  for mail in mails { @messages[mail.message].check_sent(mail) }
   mails
 }
 
-fn Message.check_sent(edit self, mail: Mail, is_alone: Bool) {
+fn Message.check_sent(edit self, mail: Mail) {
   match mail.content {
     :complete => expect @outcome == :released
     :refused => expect @outcome == :blocked
     :resend(asked) => expect @outcome == :collecting and asked == @missing()
     :piece(number) => {
-      expect @stage == :sending
-
-      // A piece that wasn't asked for goes only by itself, after a long silence.
-      if @last_sent.get(number) is some(earlier) {
-        expect earlier.bytes == mail.bytes
-        is_overdue = mail.written - earlier.written >= 60h or earlier.written - mail.written >= 60h
-        expect @may_send.has(number) or (is_alone and is_overdue)
-      }
+      expect mail.bytes.size == @sizes[number - 1]
+      if @last_sent.get(number) is some(earlier) { expect earlier.bytes == mail.bytes }
 
       @last_sent[number] = mail
-      _ = @may_send.swap_remove(number)
-      _ = @must_send.swap_remove(number)
+      _ = @wanted.swap_remove(number)
+      _ = @acknowledged.swap_remove(number)
       return
     }
   }
 
   @is_owed_an_answer = false
+  @last_answered = mail.written
 }
 
-// The mail that a side still has to send, each with the most bytes that it could have.
-fn Message.waiting_at(self, side: Side) -> List<(Content, Int)> {
-  if @from != side {
-    return if @is_owed_an_answer { [(Content.complete, 400)] } else { [] }
+fn is_long_silence(since: Moment, now: Moment) -> Bool { now - since >= 60h or since - now >= 60h }
+
+fn Message.due_at(self, side: Side, now: Moment) -> List<Due> {
+  if @from == side {
+    return @due_pieces(now)
+      .map(number => Due { rank: @rank(:piece(number)), size: @sizes[number - 1] })
   }
 
-  if @stage is not :sending { return [] }
+  asks_again =
+    @outcome is :collecting and @last_answered is some(since) and is_long_silence(since, now)
+  if @is_owed_an_answer or asks_again { [Due { rank: @rank(:complete), size: 400 }] } else { [] }
+}
 
-  @missing()
-    .filter(number => @must_send.has(number))
-    .map(number => (Content.piece(number), @last_sent.get(number)?.bytes.size else @cut_to))
+fn Message.due_pieces(self, now: Moment) -> List<Int> {
+  if @stage is not :sending { return [] }
+  if not @wanted.is_empty() { return @wanted.keys() }
+
+  // A piece that wasn't asked for goes only by itself, after a long silence.
+  unanswered = @last_sent.filter_map((number, sent) => if @acknowledged.has(number) {
+    none
+  } else {
+    (sent.written, number)
+  })
+
+  if unanswered.any(((since, _)) => not is_long_silence(since, now)) { return [] }
+  [unanswered.min().map(oldest => oldest.1) else 1]
 }

@@ -5,7 +5,7 @@ import server/scenarios {
 }
 import ./helpers { altered, contents_of, deliver, files_in, messages, put_in, stock_list, succeed }
 import ./mime { Mime }
-import ./season { Limits, Order, Season, Turn }
+import ./season { Limits, Order, Season, SizeLimit, Turn }
 
 const limits = "--size-limit 1000 --allowance 5000"
 
@@ -491,12 +491,7 @@ test "over a bad link, messages cross both ways, once and unchanged" (
   })
 }
 
-test "whatever the link and the storekeepers do, both stations keep to the rules" (
-  first_limits: (Limits, Limits),
-  orders: [Order; 3],
-  turns: [Turn; 16],
-) with scenarios {
-  set_time_limit(120s)
+fn play_season(first_limits: (Limits, Limits), orders: [Order], turns: [Turn]) {
   scenarios.run(main, autostart: false, () => {
     var season = Season.new(first_limits.0, first_limits.1)
     for index, order in orders {
@@ -505,6 +500,56 @@ test "whatever the link and the storekeepers do, both stations keep to the rules
 
     for turn in turns { season.play(turn) }
     season.finish()
+  })
+}
+
+test "whatever the link and the storekeepers do, both stations keep to the rules" (
+  first_limits: (Limits, Limits),
+  orders: [Order; 3],
+  turns: [Turn; 16],
+) with scenarios {
+  set_time_limit(120s)
+  play_season(first_limits, orders, turns)
+}
+
+test "both stations keep to the rules when one piece fills a day" (
+  limit: SizeLimit,
+  orders: [Order; 3],
+  turns: [Turn; 16],
+) with scenarios {
+  set_time_limit(120s)
+  tight = Limits { size_limit: limit, allowance: limit }
+  play_season((tight, tight), orders, turns)
+}
+
+type FewMails = Int where 1 <= it <= 8
+
+test "however much mail comes in, neither pieces nor receipts wait two days running" (
+  size_limit: SizeLimit,
+  allowance: SizeLimit,
+  arrivals: [FewMails; 6],
+) with scenarios {
+  with_stations(() => {
+    _ = succeed("port limits --size-limit {size_limit} --allowance {allowance}")
+    write_file("order.csv", stock_list(8000))
+    _ = succeed("port queue order.csv --subject Order")
+
+    var batches = List<List<u8>>()
+    for day, count in arrivals {
+      piece = foreign_piece("number=1", "x\n")
+      _ = deliver("port", List.filled_by(count, i => piece.replace("a b", "{i}")))
+      batches.push(send("port", day + 1).join([]))
+    }
+
+    for day in 1..batches.size {
+      earlier = batches[..day - 1].join([])
+      var next = 1
+      while earlier.contains("Subject: Piece {next} of") { next += 1 }
+
+      both_days = batches[day - 1] + batches[day]
+      expect both_days.contains("Subject: Piece {next} of")
+      expect both_days.contains("Subject: Please resend")
+    }
   })
 }
 

@@ -10,7 +10,7 @@ pub type Side = base | port
 type Urgency = urgent | normal | low
 
 type FileSize = Int where 0 <= it <= 2500
-type SizeLimit = Int where 512 <= it <= 1500
+pub type SizeLimit = Int where 512 <= it <= 1500
 type Allowance = Int where 512 <= it <= 8000
 pub data Limits { size_limit: SizeLimit, allowance: Allowance }
 pub data Order { urgency: Urgency, size: FileSize }
@@ -76,7 +76,12 @@ data Message {
 type Stage = sending | delivered | refused | canceled
 type Outcome = unseen | collecting | released | blocked
 
-data End { limits: Limits, last_number: Int = 0, spent: Map<Int, Int> = Map() }
+data End {
+  limits: Limits,
+  last_number: Int = 0,
+  spent: Map<Int, Int> = Map(),
+  pieces_have_the_turn: Bool = false,
+}
 
 pub type Season {
   now: Moment = Moment.from_seconds(1_798_783_200),
@@ -336,6 +341,8 @@ fn Message.rank(self, content: Content) -> Rank {
   }
 }
 
+fn Season.rank(self, mail: Mail) -> Rank { @messages[mail.message].rank(mail.content) }
+
 fn Season.send(edit self, side: Side) -> List<Mail> {
   outcome = run_command("{side} send --at {@now}")
   files = files_in("{side}/outgoing")
@@ -357,15 +364,28 @@ fn Season.send(edit self, side: Side) -> List<Mail> {
   }
 
   // The ranks rise strictly, so no mail is there twice.
-  ranks = mails.map(mail => @messages[mail.message].rank(mail.content))
+  ranks = mails.map(mail => @rank(mail))
   for at in 1..ranks.size { expect ranks[at - 1] < ranks[at] }
 
   due = @messages.flat_map(message => message.due_at(side, @now))
   expect ranks.all(rank => due.any(each => each.rank == rank))
 
+  // On the pieces' turn, the first piece goes if it can, and has its room before any receipt.
+  var favored: Rank? = none
+  sendable_pieces = due.filter(each => each.rank.0 > 0 and each.size <= limits.largest())
+  if sendable_pieces.min_by(each => each.rank) is some(first) and first.size <= room {
+    edit end = @ends[Int(side)]
+    if end.pieces_have_the_turn {
+      expect ranks.has(first.rank)
+      favored = first.rank
+    }
+
+    end.pieces_have_the_turn = not ranks.has(first.rank)
+  }
+
   // Whatever stayed behind wouldn't have fit beside the mail that's ahead of it.
   for waiting in due.filter(each => not ranks.has(each.rank)) {
-    ahead = mails.filter(mail => @messages[mail.message].rank(mail.content) < waiting.rank)
+    ahead = mails.filter(mail => @rank(mail) < waiting.rank or @rank(mail) == favored)
     expect waiting.size > min(limits.size_limit, room - ahead.sum(mail => mail.bytes.size))
   }
 

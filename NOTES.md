@@ -2,11 +2,6 @@
 
 ## Open questions
 
-- **May receipts hold up urgent mail for good?** They go first, so a piece that takes nearly the whole
-  allowance waits for a day with no receipt. With both limits at 1,000 bytes, and requests going out
-  for three messages that their sender had canceled, that day never came, and `send` didn't warn. For
-  now, cancel at both ends, and keep the allowance several times the size limit. The alternatives are
-  to cut smaller pieces, which costs more headers, or to mail the other end a notice of a cancel.
 - **Should a blocked message's pieces be kept?** They're deleted, apart from a conflicting copy, so
   the sender has to send it again. Moving them to rejected/ would let a person salvage it.
 - **Is a forwarded email an attachment, to be kept byte for byte?** Here it isn't. `queue-email` may
@@ -35,11 +30,13 @@
 
 1. No mail that I send is larger than the size limit, headers included.
 2. What I send in a day never exceeds the allowance, however often I run the command.
-3. Less urgent mail never takes room that more urgent mail could have used.
+3. A less urgent piece never takes room that a more urgent one could have used.
 4. The attachments that come out are the ones that went in, byte for byte.
 5. A message with a missing piece, or two conflicting copies of one, is never released.
 6. A resend request asks only for pieces that are missing.
 7. Lost, repeated or reordered mail, or a power cut, never loses a message or releases it twice.
+8. Once a batch's receipts keep the first piece back, a first piece goes by the next fresh day's `send`.
+   Receipts then go first again.
 
 ## Other rules
 
@@ -47,6 +44,12 @@ Sending
 - A station has one peer. Every piece goes to it, whatever a saved email's To header says.
 - Receipts and requests go first, then urgent, normal and low pieces, with the oldest message first.
   A mail that doesn't fit is passed over, and a smaller one may use the room.
+- A `send`'s first piece is the due piece that comes first in that order, among those within both limits.
+  If it stays behind, but would have fitted without the batch's receipts, the pieces have the turn. They
+  keep it until a `send` writes whichever piece is then first, even through a time with none due.
+- On their turn, `send` keeps room for the first piece, if it fits in what's left of the day. Other mail
+  shares the rest in the usual order, and receipts are still written first. A receipt that doesn't fit
+  stays due, and counts as waiting.
 - A limit is at least 512 bytes. Pieces are cut to the smaller of the two limits.
 - An email is refused if one of its lines can't fit in a piece.
 - An attachment's name is sent exactly, with any spaces at its ends. An email is refused if that

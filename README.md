@@ -41,7 +41,7 @@ Each day, save the new mail in incoming/, run `receive` and then `send`, and mai
 | `init` | Makes a station. Both limits are in bytes. Leave some margin for the headers that mail servers add. |
 | `queue FILE… --subject TEXT` | Writes an email with those files, and queues it. It takes `--note TEXT`, and `--urgency` with urgent, normal or low. |
 | `queue-email FILE` | Queues an email that a mail program has saved. It takes `--urgency` too. |
-| `send` | Writes receipts, resend requests and pieces to a new folder in outgoing/, as far as the day's allowance goes. |
+| `send` | Writes receipts, resend requests and pieces to a new folder in outgoing/, as far as the day's allowance goes. If there isn't room for both, receipts and pieces take turns. |
 | `receive` | Takes in the files in incoming/, and removes them. A whole message appears in completed/, as message.eml and attachments/. Mail that it can't use is moved to rejected/. |
 | `status` | Shows the limits, and each message's number and progress. |
 | `retry N` | Sends message N afresh, after the other end refused it or a limit was lowered. |
@@ -59,7 +59,10 @@ failed or something needs your attention, and 2 for a wrong command line. NOTES.
   count on the disk between runs, are only tested.
 - A batch has no receipt or piece twice. It's in order of urgency, and equally urgent mail keeps the
   order in which it was offered, with receipts first. A mail stays behind only if it's over the size
-  limit, or wouldn't fit beside the mail that's ahead of it.
+  limit, or wouldn't fit beside the mail that's ahead of it and, on the pieces' turn, the first piece.
+- If receipts keep back the first piece that's within both limits, the pieces get the turn. On their
+  turn the first piece goes if it fits in what's left of the day, and only that gives the turn back to
+  the receipts. Keeping the turn on the disk between runs is only tested.
 - Every piece that's due is offered, with its message's urgency, unless that message has been
   delivered, refused or canceled. That older messages are offered first, that every receipt that's
   due is offered, and reading the pieces from the disk and marking them as sent, are only tested.
@@ -95,6 +98,7 @@ failed or something needs your attention, and 2 for a wrong command line. NOTES.
   in NOTES.md. Pieces can be exchanged with a separate script that follows RFC 2046. No real mail
   program or server has been tried.
 - Messages get through once, over a link that loses, repeats, delays and reorders mail.
+- With a small allowance and mail coming in every day, neither pieces nor receipts wait two days running.
 - Both stations agree with a separate model (src/season.tests) over drawn runs of 16 turns. Those
   have different limits and urgencies, damaged and conflicting copies, several sends in a day, a
   clock that's set back, `retry`, `cancel` and `limits`. Once the link is good again, and the allowance

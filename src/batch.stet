@@ -74,7 +74,7 @@ pub fn fill(candidates: [Candidate], size_limit: Size, room: Size) -> List<Candi
 pub spec fn total_size(batch: [Candidate]) -> Int { batch.sum(chosen => chosen.mail.size) }
 
 // It's more urgent, or it's as urgent and was given first.
-spec fn is_ahead(a: Candidate, b: Candidate, candidates: [Candidate]) -> Bool {
+pub spec fn is_ahead(a: Candidate, b: Candidate, candidates: [Candidate]) -> Bool {
   Int(a.urgency) < Int(b.urgency) or (a.urgency == b.urgency and appears_before(candidates, a, b))
 }
 

@@ -7,26 +7,36 @@ import ./receipt { Receipt }
 import ./report { Report }
 import ./station { Station }
 import ./store { Store }
+import ./turns
 
 // Writes as much as today's allowance has room for into a new folder.
 pub fn send(take store: Store, now: Moment) -> Report {
-  // The batch is chosen from all that's due, receipts first, and may use all of today's room.
-  claim before batch.fill(offered, size_limit, room) {
-    link = store.station.link
+  // The batch is chosen from all that's due, by whose turn it is, and may use all of today's room.
+  claim before turns.choose(receipts, pieces, turn, link, room) {
     last due_receipts returned receipts
       and last due_pieces returned pieces
-      and offered == receipts + pieces
-      and size_limit == link.size_limit
+      and turn == (old store.station).turn
+      and link == store.station.link
       and room == max(link.allowance - store.station.ledger.spent_on(time.date(now)), 0)
   }
 
   claim before Store.stage_batch(_, day, mails) {
-    day == time.date(now) and last batch.fill returned mails
+    day == time.date(now)
+      and last turns.choose returned choice
+      and mails == choice.receipts + choice.pieces
+  }
+
+  claim before Store.commit(saved) {
+    last turns.choose returned choice and saved.station.turn == choice.next_turn
   }
 
   today = time.date(now)
-  candidates = due_receipts(store.station, now) + due_pieces(store, now)
-  chosen = batch.fill(candidates, store.station.link.size_limit, store.station.room_on(today))
+  receipts = due_receipts(store.station, now)
+  pieces = due_pieces(store, now)
+  room = store.station.room_on(today)
+  choice = turns.choose(receipts, pieces, store.station.turn, store.station.link, room)
+  candidates = receipts + pieces
+  chosen = choice.receipts + choice.pieces
 
   var lines = List<Text>()
   if chosen.is_empty() {
@@ -34,6 +44,7 @@ pub fn send(take store: Store, now: Moment) -> Report {
   } else {
     folder = store.stage_batch(today, chosen)
     for sent in chosen { store.station.mark_sent(sent.source, now) }
+    store.station.turn = choice.next_turn
     store.commit()
     size = chosen.sum(sent => sent.mail.size)
     lines.push("wrote {chosen.size.with_noun("mail", "mails")}, {size} bytes, to {folder}")
@@ -55,7 +66,6 @@ fn too_large(candidates: [Candidate], limit: Size) -> List<Text> {
   Set.of(warnings).keys()
 }
 
-// Receipts go ahead of everything else. They're small, and the other end waits for them.
 fn due_receipts(station: Station, now: Moment) -> List<Candidate> {
   claim result.all_distinct(each => each.source)
   claim every each in result { each.source is :receipt(_, _) and each.urgency is :urgent }

@@ -9,6 +9,7 @@ import ./link { Link }
 import ./message_id { MessageId }
 import ./outgoing { Outgoing }
 import ./refusal { Refusal }
+import ./turns { Turn }
 
 pub type Station {
   pub link: Link,
@@ -16,6 +17,7 @@ pub type Station {
   pub outgoing: Map<Int, Outgoing> = Map(),  // by serial number
   pub readonly incoming: Map<MessageId, Incoming> = Map(),
   pub readonly ledger: Ledger = Ledger.new(),
+  pub turn: Turn = :receipts,
 }
   // An incoming message is never forgotten, so late copies of its pieces can't start it again.
   claim every method {

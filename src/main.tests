@@ -666,3 +666,60 @@ test "an urgent piece that a receipt has kept back leaves on the next day" with 
     expect answers(send("base", 3)) == ["resend 3-28"]
   })
 }
+
+test "an order whose receipt was lost isn't released again by a retry" with scenarios {
+  with_stations(() => {
+    queue_stock(100)
+    _ = deliver("port", send("base", 1))
+    _ = send("port", 1)
+    _ = succeed("base retry 1")
+    expect deliver("port", send("base", 2)) == CommandResult {
+      stdout: "1 new, 0 repeated, 0 rejected\nmessage 2 was already released as message 1\n",
+    }
+
+    expect files_in("port/completed/2") == []
+    expect deliver("base", send("port", 2)).stdout.ends_with("message 2 was delivered\n")
+  })
+}
+
+test "an order that's queued again is released, and its retry is only answered" with scenarios {
+  scenarios.run(main, autostart: false, () => {
+    _ = succeed("a init --address a@x.example --peer b@x.example {limits}")
+    _ = succeed(
+      "b init --address b@x.example --peer a@x.example --size-limit 1000 --allowance 1000"
+    )
+    write_file("parts.csv", List.filled_by(200, i => "{i + 1}\n").join(""))
+    expect succeed("b queue parts.csv --subject Parts --urgency urgent {at(8, 12)}")
+      == "queued message 1: 2 pieces, 1841 bytes\n"
+
+    write_file("o.csv", "flour,50\n")
+    _ = succeed("a queue o.csv --subject Order {at(8)}")
+    put_in("b", send("a", 8))
+    expect succeed("b receive")
+      == "1 new, 0 repeated, 0 rejected\nreleased message 2 \"Order\" to b/completed/2\n"
+    expect succeed("b send {at(8, 18)}")
+      == "wrote 1 mail, 216 bytes, to b/outgoing/2027-01-08\n2 waiting, 784 bytes left for 2027-01-08\n"
+
+    _ = succeed("a queue o.csv --subject Order {at(8)}")
+    _ = succeed("a retry 1 {at(8)}")
+    put_in("b", send("a", 9))
+    expect succeed("b receive").lines() == [
+      "2 new, 0 repeated, 0 rejected",
+      `released message 3 "Order" to b/completed/3`,
+      "message 4 was already released as message 2",
+    ]
+    expect succeed("b send {at(9, 18)}")
+      == "wrote 1 mail, 964 bytes, to b/outgoing/2027-01-09\n3 waiting, 36 bytes left for 2027-01-09\n"
+    expect succeed("b send {at(10, 18)}")
+      == "wrote 2 mails, 434 bytes, to b/outgoing/2027-01-10\n1 waiting, 566 bytes left for 2027-01-10\n"
+    expect succeed("b status {at(10, 19)}").lines() == [
+      "b@x.example to a@x.example",
+      "size limit 1000 bytes, allowance 1000 bytes a day",
+      "434 bytes sent on 2027-01-10",
+      `out 1 "Parts" (urgent): 1 to send, 1 sent, 0 acknowledged`,
+      `in 2 "Order": released`,
+      `in 3 "Order": released`,
+      `in 4 "Order": released as message 2`,
+    ]
+  })
+}

@@ -723,3 +723,36 @@ test "an order that's queued again is released, and its retry is only answered" 
     ]
   })
 }
+
+// Queues a message and retries it. Returns the pieces of each sending, cut to these limits in turn.
+fn sendings(size_limits: [SizeLimit]) -> List<List<List<u8>>> {
+  var sent = List<List<List<u8>>>()
+  for index, size_limit in size_limits {
+    _ = succeed("base limits --size-limit {size_limit}")
+    if index == 0 { queue_stock(500) } else { _ = succeed("base retry {index}") }
+    sent.push(send("base", index + 1))
+  }
+
+  sent
+}
+
+test "a retried message is released once, as soon as all of one sending has arrived" (
+  size_limits: [SizeLimit; 4],
+  deliveries: [[u8; 4]; 4],
+) with scenarios {
+  with_stations(() => {
+    sent = sendings(size_limits)
+    mails = sent.flat_map(sending => sending)
+    var arrived = List<List<u8>>()
+    for delivery in deliveries.map(picks => picks.map(pick => mails[Int(pick) % mails.size]))
+        + [mails] {
+      expect deliver("port", delivery).exit_code == 0
+      arrived.extend(delivery)
+
+      is_whole = sent.any(sending => sending.all(mail => arrived.has(mail)))
+      copies = files_in("port/completed").filter(file => file.ends_with("/stock.csv"))
+      expect copies.size == if is_whole { 1 } else { 0 }
+      expect copies.all(file => contents_of(file) == stock_list(500))
+    }
+  })
+}

@@ -54,10 +54,11 @@ data Flight { to: Side, mail: Mail, is_damaged: Bool, is_late: Bool }
 data Due { rank: Rank, size: Int }
 type Rank = (Int, Int, Int)
 
-// One message, as each end should see it.
+// One sending of a message, as each end should see it.
 data Message {
   from: Side,
   number: Int,
+  first_number: Int,
   urgency: Urgency,
   file: List<u8>,
   sizes: List<Int>,  // of its pieces
@@ -74,7 +75,7 @@ data Message {
 }
 
 type Stage = sending | delivered | refused | canceled
-type Outcome = unseen | collecting | released | blocked
+type Outcome = unseen | collecting | released | blocked | closed(released_as: Int)
 
 data End {
   limits: Limits,
@@ -101,8 +102,12 @@ fn Message.pieces(self) -> List<Int> { numbers(1, @sizes.size) }
 fn Message.missing(self) -> List<Int> { @pieces().filter(n => not @first_copies.has(n)) }
 fn numbers(first: Int, last: Int) -> List<Int> { List.filled_by(last - first + 1, i => first + i) }
 
+fn text_after(text: Str, label: Str) -> Str {
+  text.cut_text(label).1 else panic("{label} is missing")
+}
+
 fn number_after(text: Str, label: Str) -> Int {
-  rest = text.cut_text(label).1 else panic("{label} is missing")
+  rest = text_after(text, label)
   rest[..rest.skip(0, ascii_set("0123456789"))].to_int() else panic("a number follows {label}")
 }
 
@@ -150,7 +155,7 @@ pub fn Season.finish(edit self) {
   }
 
   for message in @messages {
-    expect message.stage is :canceled or message.outcome is :released
+    expect message.stage is :canceled or message.outcome is :released | :closed(_)
     expect messages("{message.from}")
       .has("out {message.number} \"Stock\" ({message.urgency}): {message.stage}")
   }
@@ -173,7 +178,7 @@ pub fn Season.do_chore(edit self, side: Side, chore: Chore) {
       file = concat([stock_list(size), "{@messages.size}"])  // No two files are the same.
       write_file("stock.csv", file)
       printed = succeed("{side} queue stock.csv --subject Stock --urgency {urgency} --at {@now}")
-      @add_message(side, urgency, file, printed)
+      @add_message(side, urgency, file, printed, none)
     }
     :retry(age) => @retry(side, max(newest - age, 1))
     :cancel(age) => @cancel(side, max(newest - age, 1))
@@ -184,13 +189,21 @@ pub fn Season.do_chore(edit self, side: Side, chore: Chore) {
   }
 }
 
-fn Season.add_message(edit self, from: Side, urgency: Urgency, file: [u8], printed: Str) {
+fn Season.add_message(
+  edit self,
+  from: Side,
+  urgency: Urgency,
+  file: [u8],
+  printed: Str,
+  retry_of: Int?,
+) {
   number = @new_number(from)
+  first_number = retry_of else number
   sizes = piece_sizes(from, number)
   expect sizes.size == number_after(printed, "queued message {number}: ")
   expect sizes.all(size => size <= @ends[Int(from)].limits.largest())
   wanted = Set.of(numbers(1, sizes.size))
-  @messages.push(Message { from, number, urgency, file, sizes, wanted })
+  @messages.push(Message { from, number, first_number, urgency, file, sizes, wanted })
 }
 
 // A message's pieces are spooled end to end, and all start with the same headers.
@@ -206,7 +219,8 @@ fn Season.retry(edit self, side: Side, number: Int) {
   if index is some(at) and @messages[at].is_unfinished() {
     expect outcome.exit_code == 0
     @messages[at].stage = :canceled
-    @add_message(side, @messages[at].urgency, @messages[at].file, outcome.stdout)
+    retried = @messages[at]
+    @add_message(side, retried.urgency, retried.file, outcome.stdout, retried.first_number)
   } else {
     expect outcome.exit_code == 1
   }
@@ -238,37 +252,75 @@ fn Season.receive(edit self, side: Side) {
     if flight.to == side { flight.is_late = false }
   }
 
-  var needs_attention = false
+  reported = @closing_lines(side)
+  var needs_attention = false, lines = List<Text>()
   for flight in arriving {
     index = flight.mail.message
     if flight.mail.content is :piece(number) {
       if @messages[index].outcome is :unseen { @messages[index].number_there = @new_number(side) }
       if not @messages[index].take_piece(number, flight.is_damaged) { needs_attention = true }
+      @close_sendings()
     } else if flight.is_damaged or not @messages[index].take_receipt(flight.mail) {
       needs_attention = true
     }
   }
 
-  for edit message in @messages {
-    if message.outcome is :collecting and message.missing().is_empty() {
-      is_damaged = message.first_copies.values().has(true)
-      message.outcome = if is_damaged { :blocked } else { :released }
-      if is_damaged { needs_attention = true }
+  for index in numbers(0, @messages.size - 1).sorted_by(at => @messages[at].number_there) {
+    edit message = @messages[index]
+    if message.outcome is not :collecting or not message.missing().is_empty() { continue }
+
+    if message.first_copies.values().has(true) {
+      message.outcome = :blocked
+      needs_attention = true
+    } else {
+      message.outcome = :released
+      number = message.number_there
+      lines.push("released message {number} \"Stock\" to {side}/completed/{number}")
+      @close_sendings()
     }
   }
 
+  lines.extend(@closing_lines(side).filter(line => not reported.has(line)))
+
   mails =
     arriving.map(each => if each.is_damaged { altered(each.mail.bytes) } else { each.mail.bytes })
-  expect deliver("{side}", mails).exit_code == if needs_attention { 1 } else { 0 }
+  outcome = deliver("{side}", mails)
+  expect outcome.exit_code == if needs_attention { 1 } else { 0 }
+  expect outcome.stdout.lines().filter(line => line.contains("released")).join("\n")
+    == lines.join("\n")
   expect files_in("{side}/incoming") == []
 
   // Just the messages that are whole have come out, once each and unchanged.
   released = @messages.filter(message => message.from != side and message.outcome is :released)
   expect files_in("{side}/completed").size == 2 * released.size
+  expect Set.of(released.map(message => message.file)).size == released.size
   for message in released {
     expect contents_of("{side}/completed/{message.number_there}/attachments/stock.csv")
       == message.file
   }
+}
+
+// Once one sending of a message is released, no other is collected.
+fn Season.close_sendings(edit self) {
+  for released in @messages.filter(message => message.outcome is :released) {
+    for edit other in @messages {
+      if other.file == released.file and other.outcome is :collecting {
+        other.outcome = :closed(released.number_there)
+        other.is_owed_an_answer = true
+      }
+    }
+  }
+}
+
+fn Season.closing_lines(self, side: Side) -> List<Text> {
+  var lines = List<Text>()
+  for message in @messages.sorted_by(each => each.number_there) {
+    if message.from != side and message.outcome is :closed(released_as) {
+      lines.push("message {message.number_there} was already released as message {released_as}")
+    }
+  }
+
+  lines
 }
 
 // Returns false for a conflicting copy.
@@ -311,13 +363,16 @@ fn Message.take_receipt(edit self, mail: Mail) -> Bool {
 
 fn Season.read_mail(self, side: Side, take bytes: List<u8>) -> Mail {
   text = bytes.utf8_lossy()
-  (from, serial, content) = if text.contains("message/partial") {
-    (side, number_after(text, `id="`), Content.piece(number_after(text, `number="`)))
+  (from, id, content) = if text.contains("message/partial") {
+    (side, text_after(text, `id="`), Content.piece(number_after(text, `number="`)))
   } else {
-    (side.other(), number_after(text, "satmail message "), read_answer(text))
+    (side.other(), text_after(text, "satmail message "), read_answer(text))
   }
 
-  message = @find(from, serial) else panic("it's about a message that was queued")
+  number = number_after(id, "")
+  message = @find(from, number) else panic("it's about a message that was queued")
+  first = @messages[message].first_number
+  expect id.cut('.').0 == if first == number { "{number}" } else { "{number}-{first}" }
   Mail { message, content, written: @now, bytes }
 }
 
@@ -395,7 +450,7 @@ fn Season.send(edit self, side: Side) -> List<Mail> {
 
 fn Message.check_sent(edit self, mail: Mail) {
   match mail.content {
-    :complete => expect @outcome == :released
+    :complete => expect @outcome is :released | :closed(_)
     :refused => expect @outcome == :blocked
     :resend(asked) => expect @outcome == :collecting and asked == @missing()
     :piece(number) => {

@@ -7,9 +7,6 @@
 - **Is a forwarded email an attachment, to be kept byte for byte?** Here it isn't. `queue-email` may
   re-encode its parts and keeps its Bcc, and it gets no file of its own. Sending it as a file would
   keep it exact, but its own attachments would no longer be unpacked. `queue FILE.eml` does that today.
-- **Should `retry` be able to deliver a message twice?** It does if the first had arrived and its
-  receipt hadn't come back. The receiver could skip an email that it has already released, but then
-  one that's sent again on purpose would be skipped too.
 - **Can the two clocks be trusted?** A request is compared with the time at which a piece was sent.
   With the receiver's clock a year behind, or one `send` a year ahead, 20 lost pieces took about 20
   days and not one. Ignoring the times would resend pieces that are still on their way.
@@ -37,6 +34,8 @@
 7. Lost, repeated or reordered mail, or a power cut, never loses a message or releases it twice.
 8. Once a batch's receipts keep the first piece back, a first piece goes by the next fresh day's `send`.
    Receipts then go first again.
+9. However often I retry a message, and however its mail is lost, repeated or reordered, it's released
+   at most once.
 
 ## Other rules
 
@@ -61,9 +60,10 @@ Sending
   or unknown.
 - `queue-email` only folds a header, unless it has 8-bit text or a line that can't be folded to 256
   bytes. Such a header is encoded anew, which can garble an address in it.
- the old message and queues a new one. The other end goes on asking for the old one,
-  if it had part of it, until it's canceled there too. If it already had all of the old one, it
-  releases both.
+- `retry` cancels the old number and queues the email under a new one, cut to the current limits. Its id
+  is `NEW-FIRST.CHECKSUM@satmail`, where FIRST is the number under which the email was first queued.
+  If the other end had part of the old one, it goes on asking for it until it releases the message, or
+  the old one is canceled there too.
 
 Acknowledgments
 - Any piece that arrives, even a repeat, is answered at the next `send`, with one receipt for its message.
@@ -90,6 +90,18 @@ Receiving
 - A forwarded email inside a message stays in message.eml. Only its own attachments are saved as files.
   But if it's encoded as a whole, in base64 or quoted-printable, it's saved as one file.
 - A folder in outgoing/ or completed/ appears whole. If its name is taken, it gets `.2`, `.3` and so on.
+
+Sendings
+- Ids with the same first number and checksum, the original included, are sendings of one message. An
+  email that's queued again is a new message, and so is a retry from a version whose ids had no FIRST.
+- Each sending has its own number at the receiver, and collects only its own pieces. A blocked or
+  canceled one stays so, and doesn't stop another.
+- The first sending that's whole and sound is released. If one `receive` completes several, it's the one
+  with the receiver's lowest number.
+- Any other that's still collecting, or that arrives later, is closed at once and answered "complete".
+  Its pieces are counted as a released message's are.
+- `receive` reports each closed sending once, after any "released" lines, as `message 4 was already
+  released as message 2`. That leaves the exit code 0. `status` shows `in 4 "Order": released as message 2`.
 
 The station's folder
 - Its folders can't be symbolic links.

@@ -44,7 +44,7 @@ Each day, save the new mail in incoming/, run `receive` and then `send`, and mai
 | `send` | Writes receipts, resend requests and pieces to a new folder in outgoing/, as far as the day's allowance goes. If there isn't room for both, receipts and pieces take turns. |
 | `receive` | Takes in the files in incoming/, and removes them. A whole message appears in completed/, as message.eml and attachments/. Mail that it can't use is moved to rejected/. |
 | `status` | Shows the limits, and each message's number and progress. |
-| `retry N` | Sends message N afresh, after the other end refused it or a limit was lowered. |
+| `retry N` | Sends message N afresh, after the other end refused it or a limit was lowered. If it had already arrived, it isn't released again. |
 | `cancel N` | Gives up on message N, in either direction. |
 | `limits` | Changes `--size-limit` or `--allowance`. |
 
@@ -74,13 +74,16 @@ failed or something needs your attention, and 2 for a wrong command line. NOTES.
   goes one arrival at a time, so it relies on the state being read back as it was saved. That's only
   tested, as are finding the pieces in incoming/, reading their ids and numbers, and that a sound
   message is released and not blocked.
+- No sending of a message is released once another has been. One is closed only if another has been
+  released, and it names that one. That a retry's id marks it as a sending of the same message is only
+  tested, as are which sending wins a tie, and closing and reporting those that were still collecting.
 - What's released was joined from that message's own pieces, in order. Copies are compared by SHA-256.
   Merging the headers of another program's message, writing the email and its attachments to
   completed/, and naming the files, are only tested.
 - A resend request asks only for pieces that are missing, even when it's shortened to fit a mail. Up
   to the total that the pieces gave, it acknowledges only those that have arrived. Before it's
-  shortened, it lists every missing piece. "Complete" is said only of a released message, and
-  "refused" only of a blocked one. Writing a receipt as text and reading it back are only tested.
+  shortened, it lists every missing piece. "Complete" is said only of a released or closed sending,
+  and "refused" only of a blocked one. Writing a receipt as text and reading it back are only tested.
 - A new request brings back every piece that it asks for, unless that piece has been sent or
   acknowledged since it was written. It brings back no other, and acknowledges just those that it
   says have arrived. "Since" goes by the two stations' clocks, so a wrong one slows resending.

@@ -1,10 +1,16 @@
-// A message that this station receives.
+// One sending of a message that this station receives.
 import bytes { Bytes }
 import ./assembly { Assembly, PieceCopy, Verdict }
 import ./patience
 import ./receipt { Answer }
 
-pub type Stage = collecting | released(subject: Text) | blocked(reason: Text)
+pub type Stage =
+  | collecting
+  | released(subject: Text)
+  | blocked(reason: Text)
+  | closed(Release)  // Another sending of its message was released.
+
+pub data Release { serial: Int, subject: Text }
 
 pub type Incoming {
   pub readonly serial: Int,
@@ -17,7 +23,7 @@ pub type Incoming {
 
 pub Incoming is Bytes
 
-// A message keeps its number, and once it's released, blocked or canceled, it stays so.
+// A message keeps its number, and once it's released, closed, blocked or canceled, it stays so.
 pub spec fn Incoming.follows(self, earlier: Incoming) -> Bool {
   @serial == earlier.serial and (earlier.stage is :collecting or @stage == earlier.stage)
 }
@@ -71,11 +77,19 @@ pub fn Incoming.block(edit self, take reason: Text) {
   @answered = none
 }
 
+pub fn Incoming.close(edit self, take release: Release) {
+  proved require @stage is :collecting
+  claim @stage == :closed(old release) and @answered is none
+
+  @stage = :closed(release)
+  @answered = none
+}
+
 pub fn Incoming.mark_answered(edit self, now: Moment) { @answered = now }
 
 pub spec fn Incoming.bears_out(self, answer: Answer) -> Bool {
   match answer {
-    :complete => @stage is :released(_)
+    :complete => @stage is :released(_) | :closed(_)
     :refused => @stage is :blocked(_)
     :resend(request) =>
       @stage is :collecting and @assembly.bears_out(request) and request.is_in_order()
@@ -100,7 +114,7 @@ pub fn Incoming.due_answer(self, now: Moment) -> Answer? {
 
   match @stage {
     :collecting => :resend(@assembly.request())
-    :released(_) => :complete
+    :released(_) | :closed(_) => :complete
     :blocked(_) => :refused
   }
 }

@@ -756,3 +756,41 @@ test "a retried message is released once, as soon as all of one sending has arri
     }
   })
 }
+
+test "of two whole sendings the lower number is released, and a partial one is closed too"
+    with scenarios {
+  with_stations(() => {
+    [first, second, third] = sendings([700, 700, 700]) else panic("there are three")
+    _ = deliver("port", first[..1])
+    _ = send("port", 4)
+    expect deliver("port", third[..1] + second + third[1..]).stdout.lines()[1..] == [
+      `released message 2 "Stock" to port/completed/2`,
+      "message 1 was already released as message 2",
+      "message 3 was already released as message 2",
+    ]
+    expect answers(send("port", 4)) == ["complete", "complete", "complete"]
+    expect send("port", 9) == []
+
+    expect deliver("port", first) == CommandResult { stdout: "2 new, 1 repeated, 0 rejected\n" }
+    expect answers(send("port", 9)) == ["complete"] and files_in("port/.satmail/spool") == []
+    expect run_command("port cancel 1") == refused("no unfinished message has the number 1")
+  })
+}
+
+test "a blocked sending stays blocked, and a closed one can't be blocked" with scenarios {
+  with_stations(() => {
+    [first, second, third, fourth] = sendings([700, 700, 700, 700]) else panic("there are four")
+    _ = deliver("port", first[..1])
+    _ = succeed("port cancel 1")
+    _ = deliver("port", [altered(second[0])] + second[1..] + third)
+    expect deliver("port", [fourth[0], altered(fourth[0])]).stderr
+      .ends_with("message 4, which was already released\n")
+    expect messages("port") == [
+      "in 1: blocked, it was canceled",
+      "in 2: blocked, it doesn't match its checksum",
+      `in 3 "Stock": released`,
+      `in 4 "Stock": released as message 3`,
+    ]
+    expect answers(send("port", 5)) == ["refused", "refused", "complete", "complete"]
+  })
+}

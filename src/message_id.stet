@@ -1,4 +1,4 @@
-// The id that all the pieces of one message share.
+// The id that all the pieces of one sending share. Each retry of a message is another sending.
 //
 // An id that this program makes holds a checksum of the whole email. It goes there and not in a
 // header of its own, because gateways on slow links strip the headers that they don't know.
@@ -18,8 +18,11 @@ fn is_plain(text: Str) -> Bool {
 // The first 128 bits of SHA-256, in hexadecimal.
 pub fn checksum(contents: [u8]) -> Text { codec.hex(sha256.sha256(contents)[..16]) }
 
-// The serial number keeps two sendings of one email apart.
-pub fn for_email(serial: Int, email: [u8]) -> MessageId { "{serial}.{checksum(email)}{own_suffix}" }
+// A retry also gives the number under which its email was first queued.
+pub fn for_email(serial: Int, email: [u8], first_serial: Int? = none) -> MessageId {
+  serials = if first_serial is some(first) { "{serial}-{first}" } else { "{serial}" }
+  "{serials}.{checksum(email)}{own_suffix}"
+}
 
 // Another program's id may be any text. One that isn't plain is known here by its checksum.
 pub fn from_header(text: Str) -> MessageId {
@@ -29,8 +32,28 @@ pub fn from_header(text: Str) -> MessageId {
 // Returns none for another program's id.
 pub fn promised_checksum(id: Str) -> Str? { (try id.strip_suffix(own_suffix)).cut('.').1 }
 
+// Returns none for an id that this program wouldn't make.
+pub fn first_serial_of(id: Str) -> Int? {
+  (own, first) = (try id.strip_suffix(own_suffix)).cut('.').0.cut('-')
+  serial = try own.parse_digits(10)
+  if first is some(digits) { digits.parse_digits(10) } else { serial }
+}
+
+pub fn is_same_message(a: Str, b: Str) -> Bool {
+  first = first_serial_of(a) else return false
+  promised = promised_checksum(a) else return false
+  first_serial_of(b) == first and promised_checksum(b) == promised
+}
+
+expect for_email(9, "abc", 7) == "9-7.ba7816bf8f01cfea414140de5dae2223@satmail"
 expect for_email(7, "abc") == "7.ba7816bf8f01cfea414140de5dae2223@satmail"
 expect promised_checksum(for_email(Int.max_value(), "abc")) == checksum("abc")
 expect promised_checksum("oc.1@host.example") is none
 expect from_header("oc=1@host.example") == "oc=1@host.example"
 expect from_header("two words") == checksum("two words")
+expect is_same_message("3-1.c@satmail", each("1.c@satmail", "2-1.c@satmail"))
+
+expect not is_same_message(
+  "3-1.c@satmail",
+  each("3.c@satmail", "4-3.c@satmail", "11.c@satmail", "1.d@satmail", "x-1.c@satmail", "1.c@host"),
+)

@@ -27,12 +27,18 @@ pub type Joined {
   }
 
 // Fails with LineTooLong if the limit leaves no room for the headers and one of the email's lines.
-pub fn split(email: [u8], serial: Int, envelope: Envelope, limit: Size) -> Split {
+pub fn split(
+  email: [u8],
+  serial: Int,
+  envelope: Envelope,
+  limit: Size,
+  first_serial: Int? = none,
+) -> Split {
   claim if succeeds {
     every mail in result.mails { mail.size <= limit }
   }
 
-  id = message_id.for_email(serial, email)
+  id = message_id.for_email(serial, email, first_serial)
   spans = cut_to_fit(email, id, envelope, limit)
   var mails = List<List<u8>>()
   for index, span in spans {

@@ -1,5 +1,6 @@
 // The commands that put a message in the queue.
 import ./cutting { LineTooLong }
+import ./message_id
 import ./mime { Contents, Malformed, Mime }
 import ./outgoing { Outgoing, Urgency }
 import ./pieces
@@ -38,7 +39,8 @@ pub fn retry(take store: Store, serial: Int, now: Moment) -> Text {
   if store.station.outgoing.get(serial) is some(message) and message.is_unfinished() {
     mails = store.spooled_pieces(serial, message.slots)
     joined = pieces.rejoin(message.id, mails) catch Malformed(_) { fail store.damaged(serial) }
-    line = enqueue(edit store, joined.email, joined.contents, message.urgency, now)
+    first = message_id.first_serial_of(message.id) else panic("this station made the id")
+    line = enqueue(edit store, joined.email, joined.contents, message.urgency, now, first)
     store.station.cancel(serial)
     store.commit()
     return line
@@ -54,9 +56,10 @@ fn enqueue(
   contents: Contents,
   urgency: Urgency,
   now: Moment,
+  first_serial: Int? = none,  // for a retry
 ) -> Text {
   // What's cut up is the very email that was unpacked and compared.
-  claim before pieces.split(cut, _, _, _) {
+  claim before pieces.split(cut, _, _, _, _) {
     last Mime.unpack(cut) returned unpacked and unpacked.attachments == contents.attachments
   }
 
@@ -71,6 +74,7 @@ fn enqueue(
     serial,
     link.envelope(now),
     link.largest_mail(),
+    first_serial,
   ) catch LineTooLong(_) {
     fail Refusal {
       reason: "{link.largest_mail()} bytes can't hold a piece's headers and a line of the email",

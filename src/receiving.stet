@@ -23,6 +23,7 @@ pub fn receive(take store: Store) -> Report {
   claim before Store.remove_arrived { Store.commit returned _ }
   claim before Station.add_piece { Store.commit never called }
 
+  closed_before = closed_sendings(store.station)
   var report = Report {}, findings = Map<Text, Finding>()
   for file in store.arrived_files() {
     findings[file] = take_in(edit store, store.read_arrived(file), edit report)
@@ -35,7 +36,16 @@ pub fn receive(take store: Store) -> Report {
     "{new} new, {repeated} repeated, {findings.size - new - repeated} rejected",
   )
 
-  for id in store.station.incoming.keys() { release_if_ready(edit store, id, edit report) }
+  // These are in order of their numbers, so of two sendings that are whole, the lower is released.
+  ids = store.station.incoming.keys()
+  for id in ids { release_if_ready(edit store, id, edit report) }
+  for id in ids { store.station.close_if_released(id) }
+  for serial, released_as in closed_sendings(store.station) {
+    if not closed_before.has(serial) {
+      report.lines.push("message {serial} was already released as message {released_as}")
+    }
+  }
+
   store.commit()
 
   // If a crash comes before a file is removed, the next run finds that it's a repeat.
@@ -48,6 +58,16 @@ pub fn receive(take store: Store) -> Report {
   }
 
   report
+}
+
+// Maps each closed sending's number to the one that its message was released under.
+fn closed_sendings(station: Station) -> Map<Int, Int> {
+  var closed = Map<Int, Int>()
+  for _, sending in station.incoming {
+    if sending.stage is :closed(release) { closed[sending.serial] = release.serial }
+  }
+
+  closed
 }
 
 fn take_in(edit store: Store, mail: [u8], edit report: Report) -> Finding {
@@ -117,7 +137,7 @@ fn take_in_piece(edit store: Store, piece: Piece, mail: [u8]) -> Finding {
     }
     :repeated => :repeated
     :conflicting => {
-      effect = if message.stage is :released(_) {
+      effect = if message.stage is :released(_) | :closed(_) {
         "was already released"
       } else {
         "won't be released"

@@ -4,7 +4,7 @@ import time { Date }
 import ./allowance { Ledger }
 import ./assembly { PieceCopy, Verdict }
 import ./batch { Source }
-import ./incoming { Incoming }
+import ./incoming { Incoming, Release }
 import ./link { Link }
 import ./message_id { MessageId }
 import ./outgoing { Outgoing }
@@ -22,6 +22,33 @@ pub type Station {
   // An incoming message is never forgotten, so late copies of its pieces can't start it again.
   claim every method {
     every id, earlier in old @incoming { @incoming.get(id) is some(now) and now.follows(earlier) }
+  }
+
+  // No sending is released beside another of its message. This is said of each change and not of
+  // the state, because an older version may have released two, and its stations have to open.
+  claim every method {
+    every id, sending in @incoming {
+      if sending.stage is :released(_) and (old @incoming).get(id)?.stage != sending.stage {
+        every other, rival in @incoming {
+          other == id
+            or rival.stage is not :released(_)
+            or not message_id.is_same_message(id, other)
+        }
+      }
+    }
+  }
+
+  // A sending is closed only if another of its message has been released, and it names that one.
+  claim every method {
+    every id, sending in @incoming {
+      if sending.stage is :closed(release) and (old @incoming).get(id)?.stage != sending.stage {
+        any other, released in @incoming {
+          message_id.is_same_message(id, other)
+            and released.serial == release.serial
+            and released.stage == :released(release.subject)
+        }
+      }
+    }
   }
 
   // Only an arrival changes what's recorded about the arrivals.
@@ -89,13 +116,46 @@ pub fn Station.add_piece(edit self, id: MessageId, piece: PieceCopy) -> Verdict 
     other == id or identical(@incoming.get(other), (old @incoming).get(other))
   }
 
-  if not @incoming.has(id) { @incoming[id] = Incoming.new(@new_serial()) }
+  // A sending that comes after its message was released is closed at once.
+  claim if not (old @incoming).has(id) and (old self).release_of(id) is not none {
+    @incoming.get(id)?.stage is some(:closed(_))
+  }
+
+  if not @incoming.has(id) {
+    var sending = Incoming.new(@new_serial())
+    if @release_of(id) is some(release) { sending.close(release) }
+    @incoming[id] = sending
+  }
+
   edit message = @incoming.get(id) else panic("it was just added")
   message.add(piece)
 }
 
+// Finds the release of any sending of this id's message.
+pub fn Station.release_of(self, id: MessageId) -> Release? {
+  for other, sending in @incoming {
+    if sending.stage is :released(subject) and message_id.is_same_message(id, other) {
+      return Release { serial: sending.serial, subject }
+    }
+  }
+
+  none
+}
+
+// Stops collecting a sending if another of its message has been released.
+pub fn Station.close_if_released(edit self, id: MessageId) {
+  claim if (old self).release_of(id) is not none {
+    @incoming.get(id)?.stage is not some(:collecting)
+  }
+
+  if @incoming.get(id)?.stage is some(:collecting) and @release_of(id) is some(release) {
+    edit sending = @incoming.get(id) else panic("it's being collected")
+    sending.close(release)
+  }
+}
+
 pub fn Station.is_ready(self, id: MessageId) -> Bool {
-  @incoming.get(id) is some(message) and message.is_ready()
+  @incoming.get(id) is some(message) and message.is_ready() and @release_of(id) is none
 }
 
 pub fn Station.mark_released(edit self, id: MessageId, take subject: Text) {

@@ -36,6 +36,7 @@ fn sending_progress(message: Outgoing) -> Text {
 fn receiving_progress(message: Incoming) -> Text {
   match message.stage {
     :released(subject) => " \"{subject}\": released"
+    :closed(release) => " \"{release.subject}\": released as message {release.serial}"
     :blocked(reason) => ": blocked, {reason}"
     :collecting => {
       total = message.assembly.total.map(known => "{known}") else "an unknown number of"

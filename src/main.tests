@@ -1,4 +1,5 @@
 // These tests run the real main, and the real Python, on a simulated machine.
+import codec
 import server/scenarios {
   CommandResult, check_all_or_nothing, check_concurrent, remove_file, read_file, run_command,
   write_file,
@@ -792,5 +793,36 @@ test "a blocked sending stays blocked, and a closed one can't be blocked" with s
       `in 4 "Stock": released as message 3`,
     ]
     expect answers(send("port", 5)) == ["refused", "refused", "complete", "complete"]
+  })
+}
+
+// The version before turns and sendings saved this, after it had released an order and its first
+// retry, and had half of the second.
+const old_state = """
+  gjYExIIChQMIsgvmTfTo8PJmWCoxLjE5OTU1MjNkOWMyY2FiMWFmN2NjZmUzYjQ0OWI2YzVlQHNhdG1haWyEdxK0Fr+e3ujB
+  +rJFT3JkZXIBgy2WD6CjzQJkAVggWNwoOZjDTR2/PL10yzfpJqgAXN82cSs4KZegOUwr+MMCWCC5YYweopsvbxs871ZVJvCZ
+  kHkvac82r8TBbR8f5fcr1wAeAPip2ftjBlgsMi0xLjE5OTU1MjNkOWMyY2FiMWFmN2NjZmUzYjQ0OWI2YzVlQHNhdG1haWyE
+  dxK0Fr+e3ujB+rJFT3JkZXICgy2WD6CjzQJkAVggWNwoOZjDTR2/PL10yzfpJqgAXN82cSs4KZegOUwr+MMCWCC5YYweopsv
+  bxs871ZVJvCZkHkvac82r8TBbR8f5fcr1wAeAPip2ftjBlgsMy0xLjE5OTU1MjNkOWMyY2FiMWFmN2NjZmUzYjQ0OWI2YzVl
+  QHNhdG1haWyEdxK0Fr+e3ujAhPwDgy2WD6CjzQJiAVggWNwoOZjDTR2/PL10yzfpJqgAXN82cSs4KZegOUwr+MMAHgD4qdn7
+  YwaEOQUtely3TPpQcG9ydEBzZWEuZXhhbXBsZRmIE1BiYXNlQGljZS5leGFtcGxlGegDYAOBlidiGVNRGa8C
+  """
+
+test "an older version's station opens, and doesn't release an order yet again" with scenarios {
+  with_stations(() => {
+    state = codec.from_base64(old_state.replace("\n", "")) else panic("it's base64")
+    write_file("port/.satmail/state", state)
+    last_pieces = ["3-1", "4-1"].map(serials => {
+      id = "{serials}.1995523d9c2cab1af7ccfe3b449b6c5e@satmail"
+      foreign_piece("number=2; total=2", "flour\n").replace("a b", id)
+    })
+
+    expect deliver("port", last_pieces).exit_code == 0 and files_in("port/completed") == []
+    expect messages("port") == [
+      `in 1 "Order": released`,
+      `in 2 "Order": released`,
+      `in 3 "Order": released as message 1`,
+      `in 4 "Order": released as message 1`,
+    ]
   })
 }

@@ -74,9 +74,12 @@ failed or something needs your attention, and 2 for a wrong command line. NOTES.
   goes one arrival at a time, so it relies on the state being read back as it was saved. That's only
   tested, as are finding the pieces in incoming/, reading their ids and numbers, and that a sound
   message is released and not blocked.
-- No sending of a message is released once another has been. One is closed only if another has been
-  released, and it names that one. That a retry's id marks it as a sending of the same message is only
-  tested, as are which sending wins a tie, and closing and reporting those that were still collecting.
+- Of a message and its retries, which are its sendings, none is released once another has been. One is
+  closed only if another has been released, and it names that one.
+- A retry's id has the first number and the checksum of the id that it replaces, and two ids of one
+  email are of the same message just if their first numbers agree. That an email which is queued again
+  gets a new first number is only tested, as are which sending wins a tie, closing those that were
+  still collecting, and reporting them.
 - What's released was joined from that message's own pieces, in order. Copies are compared by SHA-256.
   Merging the headers of another program's message, writing the email and its attachments to
   completed/, and naming the files, are only tested.

@@ -20,6 +20,11 @@ pub fn checksum(contents: [u8]) -> Text { codec.hex(sha256.sha256(contents)[..16
 
 // A retry also gives the number under which its email was first queued.
 pub fn for_email(serial: Int, email: [u8], first_serial: Int? = none) -> MessageId {
+  claim if serial >= 0 and (first_serial else 0) >= 0 {
+    first_serial_of(result) == (first_serial else serial)
+      and promised_checksum(result) == checksum(email)
+  }
+
   serials = if first_serial is some(first) { "{serial}-{first}" } else { "{serial}" }
   "{serials}.{checksum(email)}{own_suffix}"
 }
@@ -34,15 +39,22 @@ pub fn promised_checksum(id: Str) -> Str? { (try id.strip_suffix(own_suffix)).cu
 
 // Returns none for an id that this program wouldn't make.
 pub fn first_serial_of(id: Str) -> Int? {
-  (own, first) = (try id.strip_suffix(own_suffix)).cut('.').0.cut('-')
+  (serials, some(_)) = (try id.strip_suffix(own_suffix)).cut('.') else return none
+  (own, first) = serials.cut('-')
   serial = try own.parse_digits(10)
   if first is some(digits) { digits.parse_digits(10) } else { serial }
 }
 
 pub fn is_same_message(a: Str, b: Str) -> Bool {
   first = first_serial_of(a) else return false
-  promised = promised_checksum(a) else return false
-  first_serial_of(b) == first and promised_checksum(b) == promised
+  first_serial_of(b) == first and promised_checksum(b) == promised_checksum(a)
+}
+
+// Two sendings of an email are of one message just if they go back to the same queueing of it.
+pub proof fn first_serial_decides(email: [u8], a: Size, a_first: Size?, b: Size, b_first: Size?) {
+  claim if for_email(a, email, a_first) returns one and for_email(b, email, b_first) returns other {
+    is_same_message(one, other) == ((a_first else a) == (b_first else b))
+  }
 }
 
 expect for_email(9, "abc", 7) == "9-7.ba7816bf8f01cfea414140de5dae2223@satmail"

@@ -38,6 +38,10 @@ pub fn split(
     every mail in result.mails { mail.size <= limit }
   }
 
+  claim if succeeds {
+    result.id == message_id.for_email(serial, email, first_serial)
+  }
+
   id = message_id.for_email(serial, email, first_serial)
   spans = cut_to_fit(email, id, envelope, limit)
   var mails = List<List<u8>>()

@@ -36,6 +36,14 @@ pub fn queue_email(take store: Store, original: [u8], urgency: Urgency, now: Mom
 
 // Queues an unfinished message afresh, with a new number and id, and cut to the current limits.
 pub fn retry(take store: Store, serial: Int, now: Moment) -> Text {
+  // The new id is made with the old one's first number and checksum.
+  claim before pieces.split(email, _, _, _, first) {
+    (old store.station).outgoing.get(serial) is some(retried)
+      and first is not none
+      and first == message_id.first_serial_of(retried.id)
+      and message_id.promised_checksum(retried.id) == message_id.checksum(email)
+  }
+
   if store.station.outgoing.get(serial) is some(message) and message.is_unfinished() {
     mails = store.spooled_pieces(serial, message.slots)
     joined = pieces.rejoin(message.id, mails) catch Malformed(_) { fail store.damaged(serial) }

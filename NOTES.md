@@ -2,26 +2,10 @@
 
 ## Open questions
 
-- **Should a blocked message's pieces be kept?** They're deleted, apart from a conflicting copy, so
-  the sender has to send it again. Moving them to rejected/ would let a person salvage it.
-- **Is a forwarded email an attachment, to be kept byte for byte?** Here it isn't. `queue-email` may
-  re-encode its parts and keeps its Bcc, and it gets no file of its own. Sending it as a file would
-  keep it exact, but its own attachments would no longer be unpacked. `queue FILE.eml` does that today.
-- **Can the two clocks be trusted?** A request is compared with the time at which a piece was sent.
-  With the receiver's clock a year behind, or one `send` a year ahead, 20 lost pieces took about 20
-  days and not one. Ignoring the times would resend pieces that are still on their way.
-- **Is a damaged copy of a piece a conflicting copy?** Here it is. Any two copies that differ, other
-  than in CR LF against LF, block the message for good, even where the checksum could tell which is
-  right. That follows "never released" to the letter, at the price of sending the message again.
-  That goes for a copy that's plainly cut short too, which could be set aside and asked for again.
-- **What if the conflicting copy comes after the message was released?** It can't be taken back, so
-  it stays released and the copy is reported.
-- **What if the link damages a piece's id?** It's taken for a piece of another message, which is asked
-  for until it's canceled. If that was the only piece, the message can be released under both ids.
-  A check word in the id would catch most of that, but both ends would have to be upgraded together.
-- **When does a day begin, and what counts against it?** A day is a UTC date. Every byte written to
-  the outgoing folder counts, including receipts. Incoming mail doesn't, and nor do the headers that
-  mail servers add later.
+- **May old requests hold up newer receipts for good?** Receipts go in order of their numbers, and a
+  message that's canceled only at its sender is asked for every 60 hours. With both limits at 1,000
+  bytes and one `send` a day, twelve of those leave no room for a later message's receipt. For now,
+  cancel at both ends. The alternative is to send first the receipt that has waited longest.
 
 ## Rules that must always hold
 
@@ -49,6 +33,8 @@ Sending
 - On their turn, `send` keeps room for the first piece, if it fits in what's left of the day. Other mail
   shares the rest in the usual order, and receipts are still written first. A receipt that doesn't fit
   stays due, and counts as waiting.
+- A day is a UTC date. Every byte written to outgoing/ counts against it, including receipts. Incoming
+  mail doesn't, and nor do the headers that mail servers add later.
 - A limit is at least 512 bytes. Pieces are cut to the smaller of the two limits.
 - An email is refused if one of its lines can't fit in a piece.
 - An attachment's name is sent exactly, with any spaces at its ends. An email is refused if that
@@ -64,6 +50,7 @@ Sending
   is `NEW-FIRST.CHECKSUM@satmail`, where FIRST is the number under which the email was first queued.
   If the other end had part of the old one, it goes on asking for it until it releases the message, or
   the old one is canceled there too.
+- A retry's id is a few bytes longer, so it can take more pieces, or be refused if a line only just fitted.
 
 Acknowledgments
 - Any piece that arrives, even a repeat, is answered at the next `send`, with one receipt for its message.
@@ -80,6 +67,9 @@ Receiving
 - A file holds one mail. An mbox file of several is rejected, and `queue-email` refuses it too. In an
   mbox file of one, the blank line at the end counts as added to the piece.
 - A piece is rejected if its type or number has a comment, as in `number=1 (first)`.
+- Any two copies of a piece that differ, other than in CR LF against LF, block their sending for good,
+  even if one is plainly damaged. A blocked sending's pieces are deleted, apart from a conflicting copy.
+- A conflicting copy that comes after its sending was released or closed is only reported.
 - Pieces also conflict if they disagree about the total, or one's number is beyond it.
 - A message is also blocked if it fails its checksum, its MIME is broken, or it's itself a piece of a
   larger one. So a gateway that adds a footer or a blank line to satmail's pieces blocks their message.
@@ -105,5 +95,6 @@ Sendings
 
 The station's folder
 - Its folders can't be symbolic links.
+- An older version's station opens, but once this version has changed it, the older one can't open it.
 - If a message's file in .satmail/spool is lost, `send` or `receive` fails when it needs that file,
   until it's restored or the message is canceled. `send` doesn't notice if bytes there have changed.

@@ -51,6 +51,16 @@ Each day, save the new mail in incoming/, run `receive` and then `send`, and mai
 `--at 2027-01-08T06:00:00Z` runs a command as if at that time. The exit code is 1 if a command
 failed or something needs your attention, and 2 for a wrong command line. NOTES.md has the finer rules.
 
+## Limits
+
+- A piece whose id is damaged on the way is taken for another message's, which is asked for until it's
+  canceled. If it was the only piece, its message can be released twice.
+- A retry can be released twice if either end still runs a version from before retries named their
+  first number, or if the retry was made by one.
+- Both stations' clocks must be roughly right, or lost pieces are resent slowly.
+- A forwarded email inside a saved one isn't kept byte for byte: `queue-email` may re-encode its parts,
+  and keeps its Bcc. To send one exactly, use `queue FILE.eml`.
+
 ## How sure it is
 
 **Proved,** with where each proof stops
@@ -70,7 +80,7 @@ failed or something needs your attention, and 2 for a wrong command line. NOTES.
   only for a line that can't fit is only tested.
 - `receive` releases a message only if, among all the copies that have ever been taken in for it, no
   piece is missing and no two conflict. It takes in no more pieces once it has begun to release. A
-  message that has been released, blocked or canceled stays so, and isn't released again. The proof
+  sending that's released, closed, blocked or canceled stays so, and isn't released again. The proof
   goes one arrival at a time, so it relies on the state being read back as it was saved. That's only
   tested, as are finding the pieces in incoming/, reading their ids and numbers, and that a sound
   message is released and not blocked.
@@ -104,10 +114,12 @@ failed or something needs your attention, and 2 for a wrong command line. NOTES.
   in NOTES.md. Pieces can be exchanged with a separate script that follows RFC 2046. No real mail
   program or server has been tried.
 - Messages get through once, over a link that loses, repeats, delays and reorders mail.
-- With a small allowance and mail coming in every day, neither pieces nor receipts wait two days running.
+- With a small allowance and mail coming in every day, a first piece and a receipt each go at least
+  every other day.
 - Both stations agree with a separate model (src/season.tests) over drawn runs of 16 turns. Those
   have different limits and urgencies, damaged and conflicting copies, several sends in a day, a
   clock that's set back, `retry`, `cancel` and `limits`. Once the link is good again, and the allowance
   is several times the size limit, every message that wasn't canceled gets through.
+- A station that the previous version saved still opens.
 - After a kill, a power cut or a disk failure, a command is either done or not done, and two commands
   on one station take turns.

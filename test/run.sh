@@ -1,5 +1,5 @@
 #!/bin/sh
-# Sends a 50 MB file through the built program, $PROGRAM, and loses some pieces on the way.
+# Sends a 50 MB file through the built program, $PROGRAM, loses some pieces, and retries it.
 set -eu
 
 limits='--size-limit 10000 --allowance 50000000'
@@ -24,6 +24,13 @@ test -z "$(ls port/completed)"
 
 carry base port 2027-01-02T06:00:00Z nothing > second_day
 grep -q ' 0 repeated' second_day
+"$PROGRAM" base retry 1
 carry port base 2027-01-02T12:00:00Z nothing
 cmp stock.bin port/completed/1/attachments/stock.bin
 "$PROGRAM" base status | grep -q 'delivered$'
+
+carry base port 2027-01-03T06:00:00Z nothing > third_day
+grep -qx 'message 2 was already released as message 1' third_day
+carry port base 2027-01-03T12:00:00Z nothing
+test "$(ls port/completed)" = 1
+"$PROGRAM" base status | grep -q '^out 2 .*delivered$'

@@ -2,10 +2,11 @@
 
 ## Open questions
 
-- **May old requests hold up newer receipts for good?** Receipts go in order of their numbers, and a
-  message that's canceled only at its sender is asked for every 60 hours. With both limits at 1,000
-  bytes and one `send` a day, twelve of those leave no room for a later message's receipt. For now,
-  cancel at both ends. The alternative is to send first the receipt that has waited longest.
+- **Is a canceled edition a base again if "complete" then arrives for it?** For now it is, since `status`
+  then shows it as delivered, and the other end is known to have it. The alternative is that it stays
+  canceled, and the next edition is changed from an older one.
+- **Should there be a limit on an edition's size?** There's none, so a forged mail whose changes copy
+  the base over and over can run `receive` out of memory, until it's taken out of incoming/.
 
 ## Rules that must always hold
 
@@ -20,6 +21,9 @@
    Receipts then go first again.
 9. However often I retry a message, and however its mail is lost, repeated or reordered, it's released
    at most once.
+10. A released edition is byte for byte the file that I queued, whatever was lost, repeated, replaced,
+    retried or canceled.
+11. No edition is released twice, or after a newer one of its list.
 
 ## Other rules
 
@@ -27,6 +31,8 @@ Sending
 - A station has one peer. Every piece goes to it, whatever a saved email's To header says.
 - Receipts and requests go first, then urgent, normal and low pieces, with the oldest message first.
   A mail that doesn't fit is passed over, and a smaller one may use the room.
+- A request that's only being repeated after silence goes after the other receipts. Each group is in
+  order of number.
 - A `send`'s first piece is the due piece that comes first in that order, among those within both limits.
   If it stays behind, but would have fitted without the batch's receipts, the pieces have the turn. They
   keep it until a `send` writes whichever piece is then first, even through a time with none due.
@@ -41,9 +47,9 @@ Sending
   can't be done, as when a name has a line break. But `queue` replaces bytes in a name that aren't
   UTF-8.
 - `queue` sends a subject exactly, and refuses one that has a line break.
-- `queue-email` drops Bcc, though not Resent-Bcc, and re-encodes any part that mail servers could alter,
-  which can break a signature. It refuses a file with no headers, and a part whose encoding is binary
-  or unknown.
+- `queue-email` drops Satmail-List and Bcc, though not Resent-Bcc, and re-encodes any part that mail
+  servers could alter, which can break a signature. It refuses a file with no headers, and a part whose
+  encoding is binary or unknown.
 - `queue-email` only folds a header, unless it has 8-bit text or a line that can't be folded to 256
   bytes. Such a header is encoded anew, which can garble an address in it.
 - `retry` cancels the old number and queues the email under a new one, cut to the current limits. Its id
@@ -92,6 +98,34 @@ Sendings
   Its pieces are counted as a released message's are.
 - `receive` reports each closed sending once, after any "released" lines, as `message 4 was already
   released as message 2`. That leaves the exit code 0. `status` shows `in 4 "Order": released as message 2`.
+
+Sending editions
+- Each direction has its own lists. Editions count from 1, and a replaced or canceled one keeps its number.
+- An edition has begun once a piece of any of its sendings has been sent. Its base is the newest earlier
+  edition that has begun and isn't canceled. A refused one still counts, and `retry` cancels no edition.
+- It goes as changes only if that makes a smaller email. It goes whole if this station's copy of its base
+  is lost or damaged.
+- A new edition replaces an unfinished one of its list that hasn't begun.
+- Whole or not, an edition waits until any sending of its base is delivered. Meanwhile the base's pieces
+  go at the more urgent of their two urgencies, though `status` shows each one's own. `send` doesn't
+  count the waiting edition's pieces, since they aren't due.
+- Canceling a base cancels the edition that's waiting for it. `retry` sends the same email as the same
+  edition, and prints which, as `queue` did. Whatever waited still waits.
+- The email's first line is `Satmail-List: stock 1` if it's whole, or `Satmail-List: stock 3 1 SUM` for
+  edition 3 changed from 1. SUM is the new file's checksum, made as in ids.
+- For changes, the attachment's name gains `.changes`. It holds instructions that each end in LF:
+  `copy 5-9` copies those lines of the base, and `add 12` adds the 12 bytes that follow. A line includes
+  its LF. Every line that the base has is copied, in as few instructions as possible.
+- The sender keeps at most three files of a list: its newest delivered edition, and the two newest
+  after it that are unfinished or have begun.
+
+Receiving editions
+- Only a message with satmail's id, and with that header as its first line, is an edition.
+- The receiver keeps its own copies of each list's three newest released editions.
+- An edition is blocked if it isn't newer than every released edition of its list, its base isn't kept,
+  its header or changes are malformed, it hasn't exactly one attachment, or the result fails SUM.
+- If one `receive` completes several editions, they're judged in order of the receiver's numbers.
+- An edition's file is saved under the name that it was queued with, by the same rules as any attachment.
 
 The station's folder
 - Its folders can't be symbolic links.

@@ -87,6 +87,9 @@ pub fn Incoming.close(edit self, take release: Release) {
 
 pub fn Incoming.mark_answered(edit self, now: Moment) { @answered = now }
 
+// With no news since the last receipt, all that can be due is a request that's repeated.
+pub fn Incoming.has_news(self) -> Bool { @answered is none }
+
 pub spec fn Incoming.bears_out(self, answer: Answer) -> Bool {
   match answer {
     :complete => @stage is :released(_) | :closed(_)

@@ -826,3 +826,20 @@ test "an older version's station opens, and doesn't release an order yet again" 
     ]
   })
 }
+
+test "old requests go after a newer receipt, and each group is in order of number" with scenarios {
+  with_stations(() => {
+    piece = foreign_piece("number=1", "x\n")
+    _ = deliver("port", List.filled_by(12, i => piece.replace("a b", "{i + 1}")))
+    expect send("port", 1).size == 12
+
+    queue_stock(100)
+    _ = deliver("port", send("base", 4) + [piece.replace("a b", "7")])
+    _ = succeed("port limits --allowance 1000")
+    _ = succeed("port send {at(4)}")
+    expect files_in("port/outgoing").map(file => file.trim_prefix("port/outgoing/2027-01-04/")) == [
+      "1-receipt-7.eml", "2-receipt-13.eml", "3-receipt-1.eml", "4-receipt-2.eml",
+      "5-receipt-3.eml",
+    ]
+  })
+}

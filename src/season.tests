@@ -387,12 +387,13 @@ fn read_answer(text: Str) -> Content {
   }))
 }
 
-// Receipts go first. Then come the more urgent pieces, and the older ones.
+// Receipts go first, with repeated requests last among them. Then come the more urgent pieces, and
+// the older ones.
 fn Message.rank(self, content: Content) -> Rank {
   if content is :piece(number) {
     (1 + Int(@urgency), @number, number)
   } else {
-    (0, @number_there, 0)
+    (0, if @is_owed_an_answer { 0 } else { 1 }, @number_there)
   }
 }
 

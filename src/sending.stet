@@ -75,6 +75,13 @@ fn due_receipts(station: Station, now: Moment) -> List<Candidate> {
     station.incoming.get(written.id) is some(message) and message.bears_out(written.answer)
   }
 
+  // A request that's only being repeated never goes before a receipt that has news.
+  claim every j in 0..result.size {
+    every i in 0..j {
+      is_repeat(result[j], station) or not is_repeat(result[i], station)
+    }
+  }
+
   var candidates = List<Candidate>()
   for id, message in station.incoming {
     invariant every each in candidates { each.source is :receipt(_, done) and not _rest.has(done) }
@@ -84,7 +91,13 @@ fn due_receipts(station: Station, now: Moment) -> List<Candidate> {
     candidates.push(Candidate { source: :receipt(message.serial, id), urgency: :urgent, mail })
   }
 
-  candidates
+  candidates.sorted_by(each => is_repeat(each, station))
+}
+
+fn is_repeat(candidate: Candidate, station: Station) -> Bool {
+  candidate.source is :receipt(_, id)
+    and station.incoming.get(id) is some(message)
+    and not message.has_news()
 }
 
 // A request with too many gaps for one mail asks for the first ones, and a later one for the rest.

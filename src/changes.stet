@@ -1,5 +1,51 @@
 // The instructions that make a file from its base, `copy 5-9` and `add 12`. NOTES.md has the
 // format.
+import ./runs { RunFinder }
+
+// Copies every line that the base has. Each copy is as long as it can be, so there are as few as
+// possible, however the lines repeat.
+pub fn between(base: [u8], file: [u8]) -> List<u8> {
+  claim apply(base, result) == file
+
+  var ids = Map<List<u8>, Size>()
+  finder = RunFinder.new(line_ids(base, line_bounds(base), edit ids))
+  bounds = line_bounds(file)
+  lines = line_ids(file, bounds, edit ids)
+
+  var changes = List<u8>(), done = 0, at = 0
+  while at < lines.size {
+    if finder.longest_run(lines[at..]) is some(run) {
+      put_add(edit changes, file[bounds[done]..bounds[at]])
+      changes.extend("copy {run.start + 1}-{run.start + run.size}\n")
+      at += run.size
+      done = at
+    } else {
+      at += 1
+    }
+  }
+
+  put_add(edit changes, file[bounds[done]..])
+  if apply(base, changes) != file { panic("the changes don't make the file") }
+  changes
+}
+
+fn put_add(edit changes: List<u8>, added: [u8]) {
+  if added.is_empty() { return }
+
+  changes.extend("add {added.size}\n")
+  changes.extend(added)
+}
+
+// Equal lines get the same id.
+fn line_ids(file: [u8], bounds: [Size], edit ids: Map<List<u8>, Size>) -> List<Size> {
+  var lines = List<Size>()
+  for number in 1..bounds.size {
+    unused = ids.size
+    lines.push(ids.get_or_insert(file[bounds[number - 1]..bounds[number]], unused))
+  }
+
+  lines
+}
 
 // Returns none if the changes are malformed, or copy a line that the base doesn't have.
 pub fn apply(base: [u8], changes: [u8]) -> List<u8>? {

@@ -5,6 +5,7 @@ import cli
 import io
 import printf
 import time
+import ./edition { ListName }
 import ./link { Address, ByteLimit, Link }
 import ./mime { Attachment, Contents }
 import ./outgoing { Urgency }
@@ -28,6 +29,10 @@ data Options {
   station: cli.File,
   at: Time?,  // use this time and not the clock's, as in 2027-01-08T06:00:00Z
   command: Command,
+} where has_file_for_list(command), "--list takes exactly one file"
+
+fn has_file_for_list(command: Command) -> Bool {
+  if command is :queue(files, options) { options.list is none or files.size == 1 } else { true }
 }
 
 type Time = time.Timestamp where it.moment() >= Moment.epoch(), "can't be before 1970"
@@ -75,10 +80,11 @@ data QueueOptions {
   subject: Text,
   note: Text = "",  // the text of the email
   urgency: Urgency = :normal,
+  list: ListName?,  // send the file as this list's next edition
 }
 
 QueueOptions is cli.Cli {
-  subject as "--subject TEXT", note as "--note TEXT", urgency as "--urgency"
+  subject as "--subject TEXT", note as "--note TEXT", urgency as "--urgency", list as "--list NAME"
 }
 
 data EmailOptions { urgency: Urgency = :normal }
@@ -105,9 +111,14 @@ fn run(options: Options) -> Report {
       store.create(folder, Link { address, peer, size_limit, allowance })
       Report {}
     }
-    :queue(files, QueueOptions { subject, note, urgency }) => {
+    :queue(files, QueueOptions { subject, note, urgency, list }) => {
       contents = Contents { subject, attachments: files.map(file => read_attachment(file)) }
-      Report { lines: [queueing.queue_files(store.open(folder), contents, note, urgency, now)] }
+      opened = store.open(folder)
+      if list is some(name) {
+        Report { lines: queueing.queue_edition(opened, name, contents, note, urgency, now) }
+      } else {
+        Report { lines: [queueing.queue_files(opened, contents, note, urgency, now)] }
+      }
     }
     :queue_email(file, EmailOptions { urgency }) => {
       email = io.read(file.path())

@@ -843,3 +843,68 @@ test "old requests go after a newer receipt, and each group is in order of numbe
     ]
   })
 }
+
+// Has 120 lines, and takes three pieces. Only line 50 depends on the week.
+fn stock_in(week: Int) -> Text {
+  List.filled_by(120, i => "item{i + 1},{if i == 49 { week } else { 3 * (i + 1) }}\n").join("")
+}
+
+// Returns what the command printed.
+fn queue_week(week: Int, options: Str = "--list stock") -> Text {
+  write_file("stock.csv", stock_in(week))
+  succeed("base queue stock.csv --subject Stock {options} {at(1)}")
+}
+
+test "each list counts its own editions, in each direction" with scenarios {
+  with_stations(() => {
+    expect queue_week(1).contains(" bytes, as edition 1 of stock\n")
+    expect queue_week(1, "--list -0123456789-fuel-az-")
+      .contains(", as edition 1 of -0123456789-fuel-az-\n")
+    _ = succeed("base cancel 1")
+    expect queue_week(2).contains(", as edition 2 of stock\n")
+    expect succeed("base retry 3").ends_with(", as edition 2 of stock\n")
+    expect succeed("port queue stock.csv --subject S --list stock").contains("edition 1 of stock\n")
+  })
+}
+
+test "an edition takes one file and a plain name" with scenarios {
+  with_stations(() => {
+    write_file("a", "flour,5\n")
+    arguments = each(
+      "--list stock",
+      "a a --list stock",
+      "a lost --list stock",
+      "a --list ''",
+      "a --list Stock",
+      "a --list a_b",
+      "a --list ../a",
+      "a --list é",
+      "a --list {"a".repeat(21)}",
+    )
+    expect run_command("base queue --subject Stock {arguments}").exit_code == 2
+    expect messages("base") == []
+  })
+}
+
+test "a whole edition is the usual email, after one more line" with scenarios {
+  with_stations(() => {
+    _ = queue_week(1, "")
+    _ = deliver("port", send("base", 1))
+    _ = queue_week(1)
+    _ = deliver("port", send("base", 2))
+    expect contents_of("port/completed/2/message.eml")
+      == concat(["Satmail-List: stock 1\r\n", contents_of("port/completed/1/message.eml")])
+  })
+}
+
+test "a saved email isn't queued as an edition" with scenarios {
+  with_stations(() => {
+    write_file(
+      "saved.eml",
+      "Satmail-List: stock 1\nSubject: Hi\nsatmail-list: stock\n 2\n\nHello\n",
+    )
+    _ = succeed("base queue-email saved.eml")
+    expect deliver("port", send("base", 1)).stdout.ends_with("to port/completed/1\n")
+    expect read_file("port/completed/1/message.eml") == "Subject: Hi\r\n\r\nHello\r\n"
+  })
+}

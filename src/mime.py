@@ -251,6 +251,7 @@ def make_mailable(email):
     if not message.keys():
         raise Malformed("it isn't an email")
     del message["Bcc"]
+    del message["Satmail-List"]  # The other end would take the email for an edition.
     for part in message.walk():
         if not part.is_multipart() and needs_base64(part, part is message):
             part.set_payload(base64.encodebytes(decoded_body(part)).decode("ascii"))

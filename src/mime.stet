@@ -22,7 +22,7 @@ pub port Mime {
   // Writes an email of 7-bit lines that end in CR LF, as message/partial requires.
   compose(envelope: Envelope, contents: Contents, note: Str) readonly -> List<u8> fails Malformed
 
-  // Rewrites another program's email in that form too, and drops its Bcc header.
+  // Rewrites another program's email in that form too, and drops its Bcc and Satmail-List headers.
   make_mailable(email: [u8]) readonly -> List<u8> fails Malformed
 
   // Fails if any part is cut short or can't be decoded exactly.

@@ -1,5 +1,6 @@
 // A message that this station sends, and how far each of its pieces has got.
 import ./assembly { Assembly }
+import ./edition { Edition }
 import ./message_id { MessageId }
 import ./patience
 import ./receipt { Receipt, Request }
@@ -15,6 +16,9 @@ pub data Slot { offset: Size, size: Size, progress: Progress = :due }
 
 pub type Stage = sending | delivered | refused | canceled
 
+// What a message that's an edition has besides. A retry takes it over.
+pub data Listing { edition: Edition }
+
 pub data Outgoing {
   id: MessageId,
   subject: Text,
@@ -22,6 +26,12 @@ pub data Outgoing {
   slots: List<Slot>,  // The piece with the number n is `slots[n - 1]`.
   stage: Stage = :sending,
   heard: List<Receipt> = [],
+  listing: Listing? = none,
+}
+
+pub fn Outgoing.number_in(self, list: Str) -> Int? {
+  edition = (try @listing).edition
+  if edition.list == list { edition.number } else { none }
 }
 
 // A refused message is kept, so that it can be retried.

@@ -1,8 +1,10 @@
 // The commands that put a message in the queue.
 import ./cutting { LineTooLong }
+import ./edition { Header, ListName }
+import ./lists
 import ./message_id
 import ./mime { Contents, Malformed, Mime }
-import ./outgoing { Outgoing, Urgency }
+import ./outgoing { Listing, Outgoing, Urgency }
 import ./pieces
 import ./refusal { Refusal }
 import ./store { Store }
@@ -14,13 +16,32 @@ pub fn queue_files(
   urgency: Urgency,
   now: Moment,
 ) -> Text {
-  email = Mime.compose(store.station.link.envelope(now), contents, note) catch e {
-    fail Refusal { reason: "the email can't be written: {e.reason}" }
-  }
-
+  email = compose(store, contents, note, now)
   line = enqueue(edit store, email, contents, urgency, now)
   store.commit()
   line
+}
+
+// Queues a list's next edition. `contents` has just its file.
+pub fn queue_edition(
+  take store: Store,
+  list: ListName,
+  contents: Contents,
+  note: Str,
+  urgency: Urgency,
+  now: Moment,
+) -> List<Text> {
+  edition = lists.next_edition(store.station.outgoing, list)
+  email = concat([Header { edition }.line(), compose(store, contents, note, now)])
+  line = enqueue(edit store, email, contents, urgency, now, Listing { edition })
+  store.commit()
+  [line]
+}
+
+fn compose(store: Store, contents: Contents, note: Str, now: Moment) -> List<u8> {
+  Mime.compose(store.station.link.envelope(now), contents, note) catch e {
+    fail Refusal { reason: "the email can't be written: {e.reason}" }
+  }
 }
 
 // Queues an email that another program wrote.
@@ -48,7 +69,15 @@ pub fn retry(take store: Store, serial: Int, now: Moment) -> Text {
     mails = store.spooled_pieces(serial, message.slots)
     joined = pieces.rejoin(message.id, mails) catch Malformed(_) { fail store.damaged(serial) }
     first = message_id.first_serial_of(message.id) else panic("this station made the id")
-    line = enqueue(edit store, joined.email, joined.contents, message.urgency, now, first)
+    line = enqueue(
+      edit store,
+      joined.email,
+      joined.contents,
+      message.urgency,
+      now,
+      message.listing,
+      first,
+    )
     store.station.cancel(serial)
     store.commit()
     return line
@@ -64,6 +93,7 @@ fn enqueue(
   contents: Contents,
   urgency: Urgency,
   now: Moment,
+  listing: Listing? = none,
   first_serial: Int? = none,  // for a retry
 ) -> Text {
   // What's cut up is the very email that was unpacked and compared.
@@ -97,9 +127,11 @@ fn enqueue(
     subject: contents.subject,
     urgency,
     slots,
+    listing,
   }
 
-  "queued message {serial}: {split.mails.size.with_noun("piece", "pieces")}, {mails.size} bytes"
+  size = "{split.mails.size.with_noun("piece", "pieces")}, {mails.size} bytes"
+  "queued message {serial}: {size}{listing.map(each => ", as {each.edition}") else ""}"
 }
 
 // Unpacks the email as the other end will, and compares the files' names and bytes.

@@ -34,7 +34,9 @@ fn pair_key(ranks: [Size], at: Int, width: Int) -> Int {
   ranks[at] * (ranks.size + 1) + rank_or_end(ranks, at + width) + 1
 }
 
-fn rank_or_end(ranks: [Size], at: Int) -> Int { if at < ranks.size { ranks[at] } else { -1 } }
+fn rank_or_end(ranks: [Size], at: Int) -> Int {
+  if at < ranks.size { ranks[at] } else { -1 }
+}
 
 // Returns none if the base doesn't have the first of the wanted lines.
 pub fn RunFinder.longest_run(self, wanted: [Size]) -> Run? {

@@ -10,7 +10,9 @@ fn is_list_name(text: Str) -> Bool {
   1 <= text.size <= 20 and text.bytes.all(byte => name_chars.has(byte))
 }
 
-pub data Edition { list: ListName, number: Int }
+pub type EditionNumber = Int where it >= 1
+
+pub data Edition { list: ListName, number: EditionNumber }
 pub Edition is Bytes
 
 pub Edition is Shown {

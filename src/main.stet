@@ -127,7 +127,7 @@ fn run(options: Options) -> Report {
     :send => sending.send(store.open(folder), now)
     :receive => receiving.receive(store.open(folder))
     :retry(serial) => Report { lines: [queueing.retry(store.open(folder), serial, now)] }
-    :cancel(serial) => change_station(folder, (edit station) => station.cancel(serial))
+    :cancel(serial) => Report { lines: queueing.cancel(store.open(folder), serial) }
     :limits(LimitOptions { size_limit, allowance }) => change_station(folder, (edit station) => {
       station.link.size_limit = size_limit else station.link.size_limit
       station.link.allowance = allowance else station.link.allowance

@@ -844,7 +844,7 @@ test "old requests go after a newer receipt, and each group is in order of numbe
   })
 }
 
-// Has 120 lines, and takes three pieces. Only line 50 depends on the week.
+// Has 120 lines, and takes four pieces. Only line 50 depends on the week.
 fn stock_in(week: Int) -> Text {
   List.filled_by(120, i => "item{i + 1},{if i == 49 { week } else { 3 * (i + 1) }}\n").join("")
 }
@@ -906,5 +906,99 @@ test "a saved email isn't queued as an edition" with scenarios {
     _ = succeed("base queue-email saved.eml")
     expect deliver("port", send("base", 1)).stdout.ends_with("to port/completed/1\n")
     expect read_file("port/completed/1/message.eml") == "Subject: Hi\r\n\r\nHello\r\n"
+  })
+}
+
+// Carries a day's mail to the port, and the answers back. Returns what the port's `receive` did.
+fn exchange(day: Int) -> CommandResult {
+  outcome = deliver("port", send("base", day))
+  _ = deliver("base", send("port", day, 12))
+  outcome
+}
+
+test "a new edition replaces one that hasn't begun, unless it can't be queued" with scenarios {
+  with_stations(() => {
+    _ = queue_week(1, "--list fuel")
+    _ = queue_week(1)
+    _ = succeed("base retry 2")
+    before = messages("base")
+    expect run_command("base queue stock.csv --subject 'a\nb' --list stock").exit_code == 1
+    expect messages("base") == before
+
+    expect queue_week(2).ends_with(", as edition 2 of stock\nmessage 3 was replaced\n")
+    expect messages("base").map(line => line.cut_text(": ").1 else "") == [
+      "4 to send, 0 sent, 0 acknowledged",
+      "canceled",
+      "replaced",
+      "4 to send, 0 sent, 0 acknowledged",
+    ]
+    expect run_command("base {each("retry", "cancel")} 3").exit_code == 1
+    expect (send("base", 1) + send("base", 2)).size == 8 and files_in("base/.satmail/spool/3") == []
+  })
+}
+
+test "an edition waits until any sending of its base is delivered" with scenarios {
+  with_stations(() => {
+    _ = queue_week(1)
+    _ = deliver("port", send("base", 1))
+    _ = succeed("base retry 1")
+    expect not queue_week(2).contains("replaced")
+    _ = succeed("base retry 3")
+    expect messages("base")[3] == `out 4 "Stock" (normal): waiting for edition 1`
+    expect succeed("base send {at(2)}").contains("\n0 waiting, ")
+    expect files_in("base/outgoing").all(file => file.contains("-message-2-"))
+
+    // The first sending's receipt comes late. The retry is then no longer needed.
+    _ = deliver("base", send("port", 2))
+    expect succeed("base cancel 2") == ""
+    _ = succeed("base send {at(3)}")
+    expect files_in("base/outgoing").any(file => file.contains("-message-4-"))
+  })
+}
+
+test "an edition that has begun isn't replaced, even if its retry has sent nothing" with scenarios {
+  with_stations(() => {
+    _ = queue_week(1)
+    _ = succeed("base limits --allowance 1000")
+    expect send("base", 1).size == 1
+    _ = succeed("base retry 1")
+    _ = queue_week(2)
+    expect messages("base")[1..] == [
+      `out 2 "Stock" (normal): 4 to send, 0 sent, 0 acknowledged`,
+      `out 3 "Stock" (normal): waiting for edition 1`,
+    ]
+  })
+}
+
+test "a base goes at the urgency of the edition that's waiting, for as long as it waits"
+    with scenarios {
+  with_stations(() => {
+    _ = succeed("base limits --allowance 1000")
+    _ = queue_week(1, "--list stock --urgency low")
+    _ = send("base", 1)
+    queue_stock(2000)
+    _ = queue_week(2, "--list stock --urgency urgent")
+    expect send("base", 2)[0].contains(`id="1.`)
+    expect messages("base")[0].contains("(low)")
+
+    _ = queue_week(3, "--list stock --urgency low")
+    expect send("base", 3)[0].contains(`id="2.`)
+  })
+}
+
+test "canceling a base cancels the edition that's waiting for it" with scenarios {
+  with_stations(() => {
+    _ = queue_week(1)
+    _ = exchange(1)
+    _ = queue_week(2)
+    _ = send("base", 2)
+    _ = queue_week(3)
+    expect succeed("base cancel 3") == ""
+    _ = queue_week(4)
+    expect succeed("base cancel 2") == "message 4 was canceled too\n"
+    expect messages("base")[1..].all(line => line.ends_with(": canceled")) and send("base", 9) == []
+
+    _ = queue_week(5)
+    expect exchange(9).stdout.contains("released message 2")
   })
 }

@@ -14,10 +14,10 @@ pub type Progress = due | sent(Moment) | acknowledged(Moment)
 // `offset` is where the piece starts in the spool's file.
 pub data Slot { offset: Size, size: Size, progress: Progress = :due }
 
-pub type Stage = sending | delivered | refused | canceled
+pub type Stage = sending | delivered | refused | canceled | replaced
 
 // What a message that's an edition has besides. A retry takes it over.
-pub data Listing { edition: Edition }
+pub data Listing { edition: Edition, base: Edition?, has_begun: Bool = false }
 
 pub data Outgoing {
   id: MessageId,
@@ -36,6 +36,11 @@ pub fn Outgoing.number_in(self, list: Str) -> Int? {
 
 // A refused message is kept, so that it can be retried.
 pub fn Outgoing.is_unfinished(self) -> Bool { @stage is :sending | :refused }
+
+pub fn Outgoing.mark_sent(edit self, index: Size, now: Moment) {
+  @slots[index].progress = :sent(now)
+  if edit @listing is some(listing) { listing.has_begun = true }
+}
 
 // Returns false for a receipt that has been heard before.
 pub fn Outgoing.hear(edit self, receipt: Receipt) -> Bool {

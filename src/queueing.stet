@@ -1,4 +1,4 @@
-// The commands that put a message in the queue.
+// The commands that put a message in the queue, or take one out.
 import ./cutting { LineTooLong }
 import ./edition { Header, ListName }
 import ./lists
@@ -33,9 +33,12 @@ pub fn queue_edition(
 ) -> List<Text> {
   edition = lists.next_edition(store.station.outgoing, list)
   email = concat([Header { edition }.line(), compose(store, contents, note, now)])
-  line = enqueue(edit store, email, contents, urgency, now, Listing { edition })
+  base = lists.next_base(store.station.outgoing, list)
+  replaced = lists.replace_unbegun(edit store.station.outgoing, list)
+  line =
+    enqueue(edit store, email, contents, urgency, now, Listing { edition, base: base?.edition })
   store.commit()
-  [line]
+  [line] + replaced.map(serial => "message {serial} was replaced")
 }
 
 fn compose(store: Store, contents: Contents, note: Str, now: Moment) -> List<u8> {
@@ -84,6 +87,16 @@ pub fn retry(take store: Store, serial: Int, now: Moment) -> Text {
   }
 
   fail Refusal { reason: "no unfinished outgoing message has the number {serial}" }
+}
+
+// Gives up on a message in either direction, and on any edition that's waiting for it.
+pub fn cancel(take store: Store, serial: Int) -> List<Text> {
+  sendings = store.station.outgoing
+  waiting = sendings.get(serial).map(message => lists.waiting_for(sendings, message)) else []
+  store.station.cancel(serial)
+  for other in waiting { store.station.cancel(other) }
+  store.commit()
+  waiting.map(other => "message {other} was canceled too")
 }
 
 // Splits an email that's meant to hold `contents`. Returns a line for the user.

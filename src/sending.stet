@@ -2,6 +2,7 @@
 import time
 import ./batch { Candidate }
 import ./link { Link }
+import ./lists
 import ./mime { Mime }
 import ./receipt { Receipt }
 import ./report { Report }
@@ -116,19 +117,19 @@ fn write_receipt(take receipt: Receipt, link: Link) -> List<u8> {
 fn due_pieces(store: Store, now: Moment) -> List<Candidate> {
   claim if succeeds { result.all_distinct(each => each.source) }
 
-  // These are just the pieces that are due, each with its message's urgency.
+  // These are just the pieces that are due, each with the urgency that its message goes at.
   claim if succeeds {
     every each in result {
       each.source is :piece(serial, index)
         and store.station.outgoing.get(serial) is some(message)
-        and message.due_indexes(now).has(index)
-        and each.urgency == message.urgency
+        and lists.due_indexes(store.station.outgoing, message, now).has(index)
+        and each.urgency == lists.urgency_of(store.station.outgoing, message)
     }
   }
 
   claim if succeeds {
     every serial, message in store.station.outgoing {
-      every index in message.due_indexes(now) {
+      every index in lists.due_indexes(store.station.outgoing, message, now) {
         result.any(each => each.source == :piece(serial, index))
       }
     }
@@ -138,16 +139,13 @@ fn due_pieces(store: Store, now: Moment) -> List<Candidate> {
   for serial, message in store.station.outgoing {
     invariant every each in candidates { each.source is :piece(done, _) and not _rest.has(done) }
 
-    due = message.due_indexes(now)
+    due = lists.due_indexes(store.station.outgoing, message, now)
     if due.is_empty() { continue }
 
     mails = store.spooled_pieces(serial, message.slots)
+    urgency = lists.urgency_of(store.station.outgoing, message)
     for index in due {
-      candidates.push(Candidate {
-        source: :piece(serial, index),
-        urgency: message.urgency,
-        mail: mails[index],
-      })
+      candidates.push(Candidate { source: :piece(serial, index), urgency, mail: mails[index] })
     }
   }
 

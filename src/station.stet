@@ -187,7 +187,7 @@ pub fn Station.mark_sent(edit self, source: Source, now: Moment) {
   match source {
     :piece(serial, index) => {
       edit message = @outgoing.get(serial) else panic("a candidate's message is in the station")
-      message.slots[index].progress = :sent(now)
+      message.mark_sent(index, now)
     }
     :receipt(_, id) => {
       edit message = @incoming.get(id) else panic("a candidate's message is in the station")

@@ -1,6 +1,7 @@
 // The status command.
 import time { Date }
 import ./incoming { Incoming }
+import ./lists
 import ./outgoing { Outgoing }
 import ./station { Station }
 
@@ -13,9 +14,8 @@ pub fn describe(station: Station, today: Date) -> List<Text> {
   ]
 
   for serial, message in station.outgoing {
-    lines.push(
-      "out {serial} \"{message.subject}\" ({message.urgency}): {sending_progress(message)}"
-    )
+    progress = sending_progress(message, station)
+    lines.push("out {serial} \"{message.subject}\" ({message.urgency}): {progress}")
   }
 
   for _, message in station.incoming {
@@ -25,8 +25,11 @@ pub fn describe(station: Station, today: Date) -> List<Text> {
   lines
 }
 
-fn sending_progress(message: Outgoing) -> Text {
+fn sending_progress(message: Outgoing, station: Station) -> Text {
   if message.stage is not :sending { return "{message.stage}" }
+  if lists.awaited_base(station.outgoing, message) is some(base) {
+    return "waiting for edition {base.number}"
+  }
 
   due = message.slots.count(slot => slot.progress is :due)
   sent = message.slots.count(slot => slot.progress is :sent(_))

@@ -5,7 +5,8 @@ import server/scenarios {
   write_file,
 }
 import ./helpers { altered, contents_of, deliver, files_in, messages, put_in, stock_list, succeed }
-import ./mime { Mime }
+import ./message_id
+import ./mime { Attachment, Contents, Envelope, Mime }
 import ./season { Limits, Order, Season, SizeLimit, Turn }
 
 const limits = "--size-limit 1000 --allowance 5000"
@@ -1000,5 +1001,116 @@ test "canceling a base cancels the edition that's waiting for it" with scenarios
 
     _ = queue_week(5)
     expect exchange(9).stdout.contains("released message 2")
+  })
+}
+
+// The one piece of an email that the base's program could have written, but with any header.
+fn edition_piece(serial: Int, header: Str, files: [(Str, Str)]) -> List<u8> {
+  envelope = Envelope {
+    sender: "base@ice.example",
+    recipient: "port@sea.example",
+    date: Moment.epoch(),
+  }
+
+  attachments = files.map(((name, text)) => Attachment { name, contents: copy text.bytes })
+  email = concat([
+    "Satmail-List: {header}\r\n",
+    Mime.compose(envelope, Contents { subject: "Depot", attachments }, ""),
+  ])
+  foreign_piece("number=1; total=1", email.utf8_lossy())
+    .replace("a b", message_id.for_email(serial, email))
+}
+
+fn depot_in(number: Int) -> Text { "flour,{number}\nsugar,20\ntea,5" }
+
+fn whole_depot(serial: Int, number: Int) -> List<u8> {
+  edition_piece(serial, "depot {number}", [("d.csv", depot_in(number))])
+}
+
+fn changed_depot(serial: Int, number: Int, base: Int) -> List<u8> {
+  line = "flour,{number}\n"
+  header = "depot {number} {base} {message_id.checksum(depot_in(number))}"
+  edition_piece(serial, header, [("d.csv.changes", "add {line.size}\n{line}copy 2-3\n")])
+}
+
+test "an edition is released as the whole file, whatever became of completed/" with scenarios {
+  with_stations(() => {
+    expect deliver("port", [whole_depot(1, 1)]).stdout
+      .ends_with("released message 1 \"Depot\" to port/completed/1, as edition 1 of depot\n")
+    write_file("port/completed/1/attachments/d.csv", "edited")
+    expect deliver("port", [changed_depot(2, 3, 1)]).stdout.ends_with("/2, as edition 3 of depot\n")
+    expect files_in("port/completed/2/attachments") == ["port/completed/2/attachments/d.csv"]
+    expect read_file("port/completed/2/attachments/d.csv") == depot_in(3)
+    expect changed_depot(2, 3, 1).ends_with(contents_of("port/completed/2/message.eml"))
+  })
+}
+
+test "just the three newest editions are kept, even within one receive" with scenarios {
+  with_stations(() => {
+    later = [2, 3, 4, 5].map(number => changed_depot(number, number, 1))
+    expect deliver("port", [whole_depot(1, 1)] + later + [changed_depot(6, 6, 2)]).stderr
+      == "satmail: message 5 won't be released: its base, edition 1 of depot, isn't kept\n"
+    expect files_in("port/.satmail/editions").map(file => contents_of(file).utf8_lossy())
+      == [depot_in(3), depot_in(4), depot_in(6)]
+  })
+}
+
+test "an edition that's old, malformed or wrong is refused, with the reason" with scenarios {
+  with_stations(() => {
+    _ = deliver("port", [whole_depot(1, 2)])
+    changed = "depot 3 2 {message_id.checksum(depot_in(2))}"
+    not_one = "it's a malformed edition, without exactly one attachment"
+    (piece, reason) = each(
+      (whole_depot(2, 1), "edition 1 of depot isn't newer than edition 2, which was released"),
+      (whole_depot(2, 2), "edition 2 of depot isn't newer than edition 2, which was released"),
+      (changed_depot(2, 3, 1), "its base, edition 1 of depot, isn't kept"),
+      (changed_depot(2, 3, 3), "its Satmail-List header is malformed"),
+      (edition_piece(2, "depot 3", []), not_one),
+      (edition_piece(2, "depot 3", [("a", ""), ("b", "")]), not_one),
+      (edition_piece(2, changed, [("d.csv", "copy 1-3\n")]), "its changes are malformed"),
+      (edition_piece(2, changed, [("d.changes", "copy 1-4\n")]), "its changes are malformed"),
+      (
+        edition_piece(2, changed, [("d.changes", "copy 1-2\n")]),
+        "the result fails SUM, the checksum in its header",
+      ),
+    )
+    expect deliver("port", [piece]).stderr == "satmail: message 2 won't be released: {reason}\n"
+    expect answers(send("port", 1)) == ["complete", "refused"]
+      and files_in("port/completed/2") == []
+
+    // It doesn't count as released.
+    expect deliver("port", [changed_depot(3, 3, 2)]).exit_code == 0
+  })
+}
+
+test "an edition is refused if the receiver's copy of its base is lost or damaged" with scenarios {
+  with_stations(() => {
+    _ = deliver("port", [whole_depot(1, 1)])
+    file = "port/.satmail/editions/received-depot-1"
+    is_lost = each(true, false)
+    if is_lost { remove_file(file) } else { write_file(file, "a\nb\nc") }
+    expect deliver("port", [changed_depot(2, 2, 1)]).stderr
+      .contains(if is_lost { "isn't kept" } else { "fails SUM" })
+  })
+}
+
+test "a second sending of a released edition is just closed" with scenarios {
+  with_stations(() => {
+    _ = queue_week(1)
+    first = send("base", 1)
+    _ = succeed("base retry 1")
+    outcome = deliver("port", first + send("base", 2))
+    expect outcome.exit_code == 0
+      and outcome.stdout.ends_with("of stock\nmessage 2 was already released as message 1\n")
+  })
+}
+
+test "another program's message is never an edition" with scenarios {
+  with_stations(() => {
+    header = "Satmail-List: stock {each("1", "x")}\n"
+    piece = concat([header, foreign_piece("number=1; total=1", "{header}Subject: Hi\n\nHello\n")])
+    expect deliver("port", [piece]).stdout.ends_with("\"Hi\" to port/completed/1\n")
+    _ = queue_week(1)
+    expect exchange(1).stdout.ends_with("as edition 1 of stock\n")
   })
 }

@@ -4,11 +4,13 @@ import time { Date }
 import ./allowance { Ledger }
 import ./assembly { PieceCopy, Verdict }
 import ./batch { Source }
+import ./edition { Edition }
 import ./incoming { Incoming, Release }
 import ./link { Link }
 import ./message_id { MessageId }
 import ./outgoing { Outgoing }
 import ./refusal { Refusal }
+import ./shelf { Shelf }
 import ./turns { Turn }
 
 pub type Station {
@@ -18,6 +20,7 @@ pub type Station {
   pub readonly incoming: Map<MessageId, Incoming> = Map(),
   pub readonly ledger: Ledger = Ledger.new(),
   pub turn: Turn = :receipts,
+  pub readonly shelf: Shelf = Shelf.new(),
 }
   // An incoming message is never forgotten, so late copies of its pieces can't start it again.
   claim every method {
@@ -158,12 +161,14 @@ pub fn Station.is_ready(self, id: MessageId) -> Bool {
   @incoming.get(id) is some(message) and message.is_ready() and @release_of(id) is none
 }
 
-pub fn Station.mark_released(edit self, id: MessageId, take subject: Text) {
+pub fn Station.mark_released(edit self, id: MessageId, take subject: Text, edition: Edition?) {
   proved require @is_ready(id)
+  proved require if edition is some(new) { new.number > @shelf.newest(new.list) }
   claim @incoming.get(id)?.stage is some(:released(_))
 
   edit message = @incoming.get(id) else panic("the message is ready")
   message.mark_released(subject)
+  if edition is some(new) { @shelf.add(new) }
 }
 
 // For a message whose pieces are all here, but don't make a sound email.

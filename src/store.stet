@@ -7,17 +7,21 @@ import io
 import time { Date }
 import ./assembly { PieceCopy }
 import ./batch { Candidate }
+import ./edition { Edition }
 import ./file_names
 import ./link { Link }
 import ./message_id { MessageId }
+import ./mime { Attachment }
 import ./outgoing { Slot }
 import ./pieces { Joined }
+import ./rebuilding { Rebuilt }
 import ./refusal { Refusal }
 import ./station { Station }
 
 const own_folder = ".satmail"
 const state_file = ".satmail/state"
-const spool_folder = ".satmail/spool"  // has a folder for each unfinished message
+const spool_folder = ".satmail/spool"      // has a folder for each unfinished message
+const copies_folder = ".satmail/editions"  // has the files that later editions may be changed from
 
 // New folders for the user wait here, in a folder that's named for the state that accounts for
 // them.
@@ -89,6 +93,26 @@ pub fn Store.damaged(self, serial: Int) -> Refusal {
   Refusal { reason: "{@folder.name_of("{spool_folder}/{serial}")} is damaged" }
 }
 
+// Each direction has its own lists.
+pub type Direction = sent | received
+
+fn copy_name(direction: Direction, edition: Edition) -> Text {
+  "{direction}-{edition.list}-{edition.number}"
+}
+
+// Keeps an edition's file for as long as the state calls for it.
+pub fn Store.keep_copy(edit self, direction: Direction, edition: Edition, contents: [u8]) {
+  @write_unsynced(copies_folder, copy_name(direction, edition), contents)
+}
+
+pub fn Store.read_copy(self, direction: Direction, edition: Edition) -> List<u8>? {
+  @folder.read(
+    "{copies_folder}/{copy_name(direction, edition)}"
+  ) catch io.Error { reason: :missing, .. } {
+    return none
+  }
+}
+
 // This is the only way into the outgoing folder. Returns where the batch will be after the commit.
 pub fn Store.stage_batch(edit self, day: Date, mails: [Candidate]) -> Text {
   proved require every each in mails { each.mail.size <= @station.link.size_limit }
@@ -112,7 +136,7 @@ pub fn Store.stage_batch(edit self, day: Date, mails: [Candidate]) -> Text {
 
 // This is the only way into the completed folder. Returns where the message will be after the
 // commit.
-pub fn Store.stage_completed(edit self, id: MessageId, joined: Joined) -> Text {
+pub fn Store.stage_completed(edit self, id: MessageId, joined: Joined, rebuilt: Rebuilt?) -> Text {
   proved require @station.is_ready(id)
 
   // No piece is missing and no two copies conflict, among all that have ever arrived.
@@ -129,16 +153,29 @@ pub fn Store.stage_completed(edit self, id: MessageId, joined: Joined) -> Text {
   proved require @station.incoming.get(id)?.stage is some(:collecting)
   claim if succeeds { @station.incoming.get(id)?.stage is some(:released(_)) }
 
+  // An edition is newer than every one of its list that has been released.
+  proved require if rebuilt?.header.edition is some(new) {
+    new.number > @station.shelf.newest(new.list)
+  }
+
   message = @station.incoming.get(id) else panic("the message is ready")
   destination = @free_name("completed/{message.serial}")
   @stage(destination, "message.eml", joined.email)
-  files = joined.contents.attachments
+  if rebuilt is some(whole) {
+    @stage_attachments(destination, [whole.file])
+    @keep_copy(:received, whole.header.edition, whole.file.contents)
+  } else {
+    @stage_attachments(destination, joined.contents.attachments)
+  }
+
+  @station.mark_released(id, joined.contents.subject, rebuilt?.header.edition)
+  @folder.name_of(destination)
+}
+
+fn Store.stage_attachments(edit self, destination: Str, files: [Attachment]) {
   for index, name in file_names.safe_names(files.map(file => file.name)) {
     @stage("{destination}/attachments", name, files[index].contents)
   }
-
-  @station.mark_released(id, joined.contents.subject)
-  @folder.name_of(destination)
 }
 
 // Returns paths below the incoming folder. A name that starts with a dot is still being written.
@@ -213,5 +250,12 @@ fn Store.tidy(self) {
   for name in @folder.list_names(spool_folder) {
     is_needed = name.to_int() is some(serial) and unfinished.has(serial)
     if not is_needed { @folder.remove_tree("{spool_folder}/{name}") }
+  }
+
+  if not @folder.exists(copies_folder) { return }
+
+  kept = Set.of(@station.shelf.editions().map(each => copy_name(:received, each)))
+  for name in @folder.list_names(copies_folder) {
+    if not kept.has(name) { @folder.remove("{copies_folder}/{name}") }
   }
 }

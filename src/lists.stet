@@ -1,7 +1,10 @@
 // The rules for the lists that this station sends. All that's known of an edition is in its
 // sendings, which are the message that it was queued as and that message's retries.
-import ./edition { Edition, ListName }
+import ./edition { Edition, EditionNumber, ListName }
 import ./outgoing { Listing, Outgoing, Urgency }
+
+// A base and the edition that's waiting for it may both be unfinished.
+const kept_after_delivered = 2
 
 // By serial number.
 type Sendings = Map<Int, Outgoing>
@@ -94,4 +97,27 @@ pub fn urgency_of(sendings: Sendings, message: Outgoing) -> Urgency {
   }
 
   urgency
+}
+
+// The editions whose files are kept, since they may yet be a base. Those are each list's newest
+// delivered one and the newest after it. A canceled one counts if it has begun, as it may arrive.
+pub fn possible_bases(sendings: Sendings) -> List<Edition> {
+  var delivered = Map<ListName, EditionNumber>(), others = Map<ListName, Set<EditionNumber>>()
+  for _, message in sendings {
+    listing = message.listing else continue
+    Edition { list, number } = listing.edition
+    if listing.has_begun and message.stage is :delivered {
+      delivered[list] = max(delivered.get(list) else number, number)
+    } else if listing.has_begun or message.is_unfinished() {
+      others.get_or_insert(list, Set()).add(number)
+    }
+  }
+
+  var editions = delivered.map((list, number) => Edition { list, number })
+  for list, numbers in others {
+    later = numbers.keys().filter(number => number > (delivered.get(list) else 0)).sorted()
+    for number in later.last_items(kept_after_delivered) { editions.push(Edition { list, number }) }
+  }
+
+  editions
 }

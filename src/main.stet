@@ -9,7 +9,7 @@ import ./edition { ListName }
 import ./link { Address, ByteLimit, Link }
 import ./mime { Attachment, Contents }
 import ./outgoing { Urgency }
-import ./queueing
+import ./queueing { ListOrder }
 import ./receiving
 import ./report { Report }
 import ./sending
@@ -81,7 +81,8 @@ data QueueOptions {
   note: Text = "",  // the text of the email
   urgency: Urgency = :normal,
   list: ListName?,  // send the file as this list's next edition
-}
+  whole: Bool,      // send all of the edition, and not just its changes
+} where list is not none or not whole, "--whole needs --list"
 
 QueueOptions is cli.Cli {
   subject as "--subject TEXT", note as "--note TEXT", urgency as "--urgency", list as "--list NAME"
@@ -111,14 +112,13 @@ fn run(options: Options) -> Report {
       store.create(folder, Link { address, peer, size_limit, allowance })
       Report {}
     }
-    :queue(files, QueueOptions { subject, note, urgency, list }) => {
+    :queue(files, QueueOptions { subject, note, urgency, list: some(list), whole }) => {
+      order = ListOrder { list, file: read_attachment(files[0]), subject, note, is_whole: whole }
+      Report { lines: queueing.queue_edition(store.open(folder), order, urgency, now) }
+    }
+    :queue(files, QueueOptions { subject, note, urgency, .. }) => {
       contents = Contents { subject, attachments: files.map(file => read_attachment(file)) }
-      opened = store.open(folder)
-      if list is some(name) {
-        Report { lines: queueing.queue_edition(opened, name, contents, note, urgency, now) }
-      } else {
-        Report { lines: [queueing.queue_files(opened, contents, note, urgency, now)] }
-      }
+      Report { lines: [queueing.queue_files(store.open(folder), contents, note, urgency, now)] }
     }
     :queue_email(file, EmailOptions { urgency }) => {
       email = io.read(file.path())

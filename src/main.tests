@@ -875,6 +875,7 @@ test "an edition takes one file and a plain name" with scenarios {
       "--list stock",
       "a a --list stock",
       "a lost --list stock",
+      "a --whole",
       "a --list ''",
       "a --list Stock",
       "a --list a_b",
@@ -1112,5 +1113,149 @@ test "another program's message is never an edition" with scenarios {
     expect deliver("port", [piece]).stdout.ends_with("\"Hi\" to port/completed/1\n")
     _ = queue_week(1)
     expect exchange(1).stdout.ends_with("as edition 1 of stock\n")
+  })
+}
+
+test "the ticket's editions are queued, replaced, received and refused" with scenarios {
+  scenarios.run(main, autostart: false, () => {
+    _ = succeed(
+      "b init --address b@x.example --peer a@x.example --size-limit 1500 --allowance 10000"
+    )
+    write_file("stock-1.csv", stock_in(150))
+    expect succeed("b queue stock-1.csv --subject Stock --list stock {at(8)}")
+      == "queued message 1: 2 pieces, 2690 bytes, as edition 1 of stock\n"
+    expect succeed("b send {at(8, 7)}")
+      == "wrote 2 mails, 2690 bytes, to b/outgoing/2027-01-08\n0 waiting, 7310 bytes left for 2027-01-08\n"
+
+    write_file("stock-2.csv", stock_in(7))
+    expect succeed("b queue stock-2.csv --subject Stock --list stock {at(9)}")
+      == "queued message 2: 1 piece, 791 bytes, as edition 2 of stock, changed from 1\n"
+
+    edited = stock_in(6).replace("item51,", "item50b,2\nitem51,").replace("item60,180\n", "")
+    moved_from = edited.find_bytes("item101,") else panic("it has 120 items")
+    write_file("stock-3.csv", edited[moved_from..] + edited[..moved_from])
+    expect succeed("b queue stock-3.csv --subject Stock --list stock {at(9, 7)}").lines() == [
+      "queued message 3: 1 piece, 837 bytes, as edition 3 of stock, changed from 1",
+      "message 2 was replaced",
+    ]
+    expect messages("b") == [
+      `out 1 "Stock" (normal): 0 to send, 2 sent, 0 acknowledged`,
+      `out 2 "Stock" (normal): replaced`,
+      `out 3 "Stock" (normal): waiting for edition 1`,
+    ]
+
+    receipt = """
+      From: a@x.example
+
+      satmail message 1.f08cb6064ae21881da1a5ee5daa07343@satmail
+      written 2027-01-09T12:00:00.000Z
+      complete
+      check 0ef0678c
+      """
+    second = "stock 2 1 ad8587f7e90bdeffdefd16211a2569ee"
+    third = "stock 3 2 9626dbd4e34f2a0b69b40c318406f67e"
+    editions = [
+      edition_piece(1, "stock 1", [("depot.csv", "flour,50\nsugar,20\ntea,5")]),
+      edition_piece(2, second, [("depot.csv.changes", "add 9\nflour,45\ncopy 2-3\n")]),
+      edition_piece(3, third, [("depot.csv.changes", "copy 1-2\n")]),
+    ].map(mail => mail.replace("BASE@ice.example", "a@x.example"))
+    outcome = deliver("b", [copy receipt.bytes] + editions)
+    expect outcome.exit_code == 1 and outcome.stderr.contains("message 6 won't be released")
+    expect outcome.stdout.lines() == [
+      "4 new, 0 repeated, 0 rejected",
+      "message 1 was delivered",
+      `released message 4 "Depot" to b/completed/4, as edition 1 of stock`,
+      `released message 5 "Depot" to b/completed/5, as edition 2 of stock`,
+    ]
+    expect succeed("b send {at(9, 18)}")
+      == "wrote 4 mails, 1483 bytes, to b/outgoing/2027-01-09\n0 waiting, 8517 bytes left for 2027-01-09\n"
+  })
+}
+
+test "an edition arrives under its own name, whole or changed" with scenarios {
+  with_stations(() => {
+    name = each("a.changes", "trail.csv ", "=?utf-8?q?x?=", "é".repeat(115))
+    for week in 1..=2 {
+      write_file(name, stock_in(week))
+      printed = succeed("base queue '{name}' --subject Stock --list stock")
+      expect printed.contains("changed from") == (week == 2)
+      _ = exchange(week)
+      expect read_file("port/completed/{week}/attachments/{name}") == stock_in(week)
+    }
+  })
+}
+
+test "an edition goes as changes only if that makes a smaller email" with scenarios {
+  with_stations(() => {
+    write_file("s", stock_in(1))
+    _ = succeed("base queue s --subject Stock --list stock")
+    _ = send("base", 1)
+
+    // The longer header and name cost 43 bytes, and `copy 1-N` takes 12 in base64. Sent whole,
+    // five lines take 56, and four take 44.
+    lines = each(0, 4, 5)
+    write_file("s", stock_in(1).lines()[..lines].map(line => "{line}\n").join(""))
+    expect succeed("base queue s --subject Stock --list stock").contains("changed") == (lines >= 5)
+  })
+}
+
+test "an edition goes whole if it's asked to, or its base's copy is unsound, and still waits"
+    with scenarios {
+  with_stations(() => {
+    _ = queue_week(1)
+    _ = send("base", 1)
+    var options = "--list stock"
+    match each(0..3) {
+      0 => options.add(" --whole")
+      1 => remove_file("base/.satmail/editions/sent-stock-1")
+      else => write_file("base/.satmail/editions/sent-stock-1", stock_in(2))
+    }
+
+    expect queue_week(2, options).ends_with(", as edition 2 of stock\n")
+    expect messages("base")[1].ends_with("waiting for edition 1") and send("base", 2) == []
+  })
+}
+
+test "a canceled edition is a base only once it's known to have arrived" with scenarios {
+  with_stations(() => {
+    _ = queue_week(1)
+    _ = exchange(1)
+    _ = queue_week(2)
+    _ = deliver("port", send("base", 2))
+    _ = succeed("base cancel 2")
+    expect queue_week(3).contains("changed from 1\n")
+    expect succeed("base retry 3").ends_with(", as edition 3 of stock, changed from 1\n")
+    _ = deliver("base", send("port", 2))
+    expect queue_week(4).contains("changed from 2\n")
+    _ = exchange(3)
+    expect read_file("port/completed/3/attachments/stock.csv") == stock_in(4)
+  })
+}
+
+test "copies of editions don't pile up, and cancel with --whole gets past a lost base"
+    with scenarios {
+  with_stations(() => {
+    for week in 1..=6 {
+      _ = queue_week(week)
+      _ = exchange(week)
+      expect files_in("base/.satmail/editions").size == 1
+    }
+
+    // These arrive, but their receipts are lost.
+    for week in 7..=9 {
+      _ = queue_week(week)
+      expect deliver("port", send("base", week)).exit_code == 0
+      _ = send("port", week)
+      _ = succeed("base cancel {week}")
+    }
+
+    _ = queue_week(10)
+    expect exchange(10).stderr.contains("its base, edition 6 of stock, isn't kept")
+    _ = succeed("base cancel 10")
+    _ = queue_week(11, "--list stock --whole")
+    expect files_in("base/.satmail/editions").size == 3
+    _ = exchange(11)
+    expect read_file("port/completed/11/attachments/stock.csv") == stock_in(11)
+    expect files_in("port/.satmail/editions").size == 3
   })
 }

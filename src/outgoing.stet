@@ -1,6 +1,6 @@
 // A message that this station sends, and how far each of its pieces has got.
 import ./assembly { Assembly }
-import ./edition { Edition }
+import ./edition { Changed, Edition, Header }
 import ./message_id { MessageId }
 import ./patience
 import ./receipt { Receipt, Request }
@@ -17,7 +17,21 @@ pub data Slot { offset: Size, size: Size, progress: Progress = :due }
 pub type Stage = sending | delivered | refused | canceled | replaced
 
 // What a message that's an edition has besides. A retry takes it over.
-pub data Listing { edition: Edition, base: Edition?, has_begun: Bool = false }
+pub data Listing {
+  edition: Edition,
+  checksum: Text,  // of the whole file
+  base: Edition?,
+  is_whole: Bool = true,
+  has_begun: Bool = false,
+}
+
+pub fn Listing.header(self) -> Header {
+  if @base is some(base) and not @is_whole {
+    Header { edition: @edition, changed: Changed { base: base.number, checksum: @checksum } }
+  } else {
+    Header { edition: @edition }
+  }
+}
 
 pub data Outgoing {
   id: MessageId,

@@ -1,9 +1,10 @@
 // The commands that put a message in the queue, or take one out.
+import ./changes
 import ./cutting { LineTooLong }
-import ./edition { Header, ListName }
+import ./edition { Header, ListName, changes_suffix }
 import ./lists
 import ./message_id
-import ./mime { Contents, Malformed, Mime }
+import ./mime { Attachment, Contents, Malformed, Mime }
 import ./outgoing { Listing, Outgoing, Urgency }
 import ./pieces
 import ./refusal { Refusal }
@@ -22,23 +23,60 @@ pub fn queue_files(
   line
 }
 
-// Queues a list's next edition. `contents` has just its file.
+// What `queue --list` asks for.
+pub data ListOrder { list: ListName, file: Attachment, subject: Text, note: Text, is_whole: Bool }
+
+// An edition's email, in one of its two forms.
+data Draft { listing: Listing, contents: Contents, email: List<u8> }
+
 pub fn queue_edition(
   take store: Store,
-  list: ListName,
-  contents: Contents,
-  note: Str,
+  order: ListOrder,
   urgency: Urgency,
   now: Moment,
 ) -> List<Text> {
-  edition = lists.next_edition(store.station.outgoing, list)
-  email = concat([Header { edition }.line(), compose(store, contents, note, now)])
-  base = lists.next_base(store.station.outgoing, list)
-  replaced = lists.replace_unbegun(edit store.station.outgoing, list)
-  line =
-    enqueue(edit store, email, contents, urgency, now, Listing { edition, base: base?.edition })
+  edition = lists.next_edition(store.station.outgoing, order.list)
+  base = lists.next_base(store.station.outgoing, order.list)
+  listing = Listing {
+    edition,
+    checksum: message_id.checksum(order.file.contents),
+    base: base?.edition,
+  }
+
+  var draft = draft_edition(store, order, listing, order.file, now)
+  if not order.is_whole and base is some(earlier) and sound_copy(store, earlier) is some(original) {
+    attachment = Attachment {
+      name: order.file.name + changes_suffix,
+      contents: changes.between(original, order.file.contents),
+    }
+
+    changed = draft_edition(store, order, Listing { ..listing, is_whole: false }, attachment, now)
+    if changed.email.size < draft.email.size { draft = changed }
+  }
+
+  replaced = lists.replace_unbegun(edit store.station.outgoing, order.list)
+  line = enqueue(edit store, draft.email, draft.contents, urgency, now, draft.listing)
+  store.keep_copy(:sent, edition, order.file.contents)
   store.commit()
   [line] + replaced.map(serial => "message {serial} was replaced")
+}
+
+fn draft_edition(
+  store: Store,
+  order: ListOrder,
+  listing: Listing,
+  attachment: Attachment,
+  now: Moment,
+) -> Draft {
+  contents = Contents { subject: order.subject, attachments: [attachment] }
+  email = concat([listing.header().line(), compose(store, contents, order.note, now)])
+  Draft { listing, contents, email }
+}
+
+// Changes to a damaged copy would only be refused, days later.
+fn sound_copy(store: Store, listing: Listing) -> List<u8>? {
+  file = try store.read_copy(:sent, listing.edition)
+  if message_id.checksum(file) == listing.checksum { file } else { none }
 }
 
 fn compose(store: Store, contents: Contents, note: Str, now: Moment) -> List<u8> {
@@ -144,7 +182,11 @@ fn enqueue(
   }
 
   size = "{split.mails.size.with_noun("piece", "pieces")}, {mails.size} bytes"
-  "queued message {serial}: {size}{listing.map(each => ", as {each.edition}") else ""}"
+  "queued message {serial}: {size}{listing.map(each => describe(each.header())) else ""}"
+}
+
+fn describe(header: Header) -> Text {
+  ", as {header.edition}{header.changed.map(each => ", changed from {each.base}") else ""}"
 }
 
 // Unpacks the email as the other end will, and compares the files' names and bytes.

@@ -10,6 +10,7 @@ import ./batch { Candidate }
 import ./edition { Edition }
 import ./file_names
 import ./link { Link }
+import ./lists
 import ./message_id { MessageId }
 import ./mime { Attachment }
 import ./outgoing { Slot }
@@ -254,7 +255,8 @@ fn Store.tidy(self) {
 
   if not @folder.exists(copies_folder) { return }
 
-  kept = Set.of(@station.shelf.editions().map(each => copy_name(:received, each)))
+  var kept = Set.of(@station.shelf.editions().map(each => copy_name(:received, each)))
+  kept.extend(lists.possible_bases(@station.outgoing).map(each => copy_name(:sent, each)))
   for name in @folder.list_names(copies_folder) {
     if not kept.has(name) { @folder.remove("{copies_folder}/{name}") }
   }

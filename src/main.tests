@@ -7,7 +7,7 @@ import server/scenarios {
 import ./helpers { altered, contents_of, deliver, files_in, messages, put_in, stock_list, succeed }
 import ./message_id
 import ./mime { Attachment, Contents, Envelope, Mime }
-import ./season { Limits, Order, Season, SizeLimit, Turn }
+import ./season { Chore, Limits, Order, Revision, Season, SizeLimit, Turn }
 
 const limits = "--size-limit 1000 --allowance 5000"
 
@@ -522,6 +522,36 @@ test "both stations keep to the rules when one piece fills a day" (
   set_time_limit(120s)
   tight = Limits { size_limit: limit, allowance: limit }
   play_season((tight, tight), orders, turns)
+}
+
+test "editions keep to the rules when one list is revised on most turns" (
+  first: Order,
+  turns: [Turn; 24],
+) with scenarios {
+  set_time_limit(120s)
+  scenarios.run(main, autostart: false, () => {
+    roomy = Limits { size_limit: 1500, allowance: 8000 }
+    var season = Season.new(roomy, roomy)
+    season.do_chore(:base, :revise(Revision { list: :stock, order: first, is_whole: false }))
+    for index, turn in turns {
+      chore: Chore = match turn.chore {
+        :queue(order) => :revise(Revision { list: :stock, order, is_whole: false })
+        :revise(revision) => :revise(Revision { ..revision, list: :stock })
+        :limits(_) => :revise(Revision { list: :stock, order: first, is_whole: false })
+        else => turn.chore
+      }
+
+      season.play(
+        if index % 3 < 2 {
+          Turn { ..turn, side: :base, chore }
+        } else {
+          Turn { ..turn, side: :port, chore: :nothing }
+        }
+      )
+    }
+
+    season.finish()
+  })
 }
 
 type FewMails = Int where 1 <= it <= 8

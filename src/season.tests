@@ -18,7 +18,16 @@ pub data Order { urgency: Urgency, size: FileSize }
 // How far back a message is from the station's newest one.
 type Age = Int where 0 <= it <= 3
 
-pub type Chore = queue(Order) | nothing | retry(Age) | cancel(Age) | limits(Limits)
+pub type ListName = stock | fuel
+pub data Revision { list: ListName, order: Order, is_whole: Bool }
+
+pub type Chore =
+  | queue(Order)
+  | nothing
+  | retry(Age)
+  | cancel(Age)
+  | limits(Limits)
+  | revise(Revision)
 
 table Pause | length: Duration {
   next_day  | 24h
@@ -54,6 +63,9 @@ data Flight { to: Side, mail: Mail, is_damaged: Bool, is_late: Bool }
 data Due { rank: Rank, size: Int }
 type Rank = (Int, Int, Int)
 
+// `base` is the number under which the base was first queued.
+data Edition { list: ListName, number: Int, base: Int?, changed_from: Int? }
+
 // One sending of a message, as each end should see it.
 data Message {
   from: Side,
@@ -61,8 +73,11 @@ data Message {
   first_number: Int,
   urgency: Urgency,
   file: List<u8>,
+  edition: Edition?,
   sizes: List<Int>,  // of its pieces
   stage: Stage = :sending,
+  awaited: Int? = none,               // the number of the edition that it's waiting for
+  lent_urgency: Urgency = :low,       // that of the edition that's waiting for it
   last_sent: Map<Int, Mail> = Map(),  // by piece number
   wanted: Set<Int>,                   // new, or asked for by a request that didn't cross it
   acknowledged: Map<Int, Moment> = Map(),
@@ -74,7 +89,7 @@ data Message {
   last_answered: Moment? = none,
 }
 
-type Stage = sending | delivered | refused | canceled
+type Stage = sending | delivered | refused | canceled | replaced
 type Outcome = unseen | collecting | released | blocked | closed(released_as: Int)
 
 data End {
@@ -101,6 +116,10 @@ fn Message.is_unfinished(self) -> Bool { @stage is :sending | :refused }
 fn Message.pieces(self) -> List<Int> { numbers(1, @sizes.size) }
 fn Message.missing(self) -> List<Int> { @pieces().filter(n => not @first_copies.has(n)) }
 fn numbers(first: Int, last: Int) -> List<Int> { List.filled_by(last - first + 1, i => first + i) }
+
+fn Message.is_in(self, from: Side, list: ListName) -> Bool {
+  @from == from and @edition?.list == list
+}
 
 fn text_after(text: Str, label: Str) -> Str {
   text.cut_text(label).1 else panic("{label} is missing")
@@ -136,6 +155,7 @@ pub fn Season.play(edit self, turn: Turn) {
 }
 
 // Once the link is good and what was refused is retried, every message that's wanted gets through.
+// But it's no use retrying an edition whose base is gone.
 pub fn Season.finish(edit self) {
   for side in Side.all {
     @do_chore(side, :limits(Limits { size_limit: 1500, allowance: 8000 }))
@@ -149,13 +169,17 @@ pub fn Season.finish(edit self) {
       pause: Pause = if side is :base { :next_day } else { :hours }
       @play(Turn { pause, side, chore: :nothing, fates: [:arrives; 5], damage: none })
       for message in @messages.filter(each => each.from == side and each.stage is :refused) {
-        @retry(side, message.number)
+        if message.outcome is :blocked and not @accepts(message) {
+          @cancel(side, message.number)
+        } else {
+          @retry(side, message.number)
+        }
       }
     }
   }
 
   for message in @messages {
-    expect message.stage is :canceled or message.outcome is :released | :closed(_)
+    expect message.stage is :canceled | :replaced or message.outcome is :released | :closed(_)
     expect messages("{message.from}")
       .has("out {message.number} \"Stock\" ({message.urgency}): {message.stage}")
   }
@@ -178,8 +202,9 @@ pub fn Season.do_chore(edit self, side: Side, chore: Chore) {
       file = concat([stock_list(size), "{@messages.size}"])  // No two files are the same.
       write_file("stock.csv", file)
       printed = succeed("{side} queue stock.csv --subject Stock --urgency {urgency} --at {@now}")
-      @add_message(side, urgency, file, printed, none)
+      @add_message(side, urgency, file, none, printed, none)
     }
+    :revise(revision) => @revise(side, revision)
     :retry(age) => @retry(side, max(newest - age, 1))
     :cancel(age) => @cancel(side, max(newest - age, 1))
     :limits(limits) => {
@@ -189,11 +214,86 @@ pub fn Season.do_chore(edit self, side: Side, chore: Chore) {
   }
 }
 
+fn Season.sendings(self, from: Side, first_number: Int) -> List<Message> {
+  @messages.filter(message => message.from == from and message.first_number == first_number)
+}
+
+fn Season.has_begun(self, message: Message) -> Bool {
+  @sendings(message.from, message.first_number).any(sending => not sending.last_sent.is_empty())
+}
+
+fn Season.revise(edit self, side: Side, revision: Revision) {
+  Revision { list, order, is_whole } = revision
+  earlier = @messages.filter(message => message.is_in(side, list))
+  number = Set.of(earlier.map(message => message.first_number)).size + 1
+  base = earlier
+    .filter(message => @has_begun(message) and message.stage is not :canceled)
+    .max_by(message => message.first_number)
+
+  file = concat([stock_list(order.size), "{@messages.size}"])
+  write_file("stock.csv", file)
+  options = "--list {list} --urgency {order.urgency}{if is_whole { " --whole" } else { "" }}"
+  printed = succeed("{side} queue stock.csv --subject Stock {options} --at {@now}")
+
+  // Two files start with the same lines, of about 256 bytes, and changes pay if they share a few.
+  is_changed = printed.contains("changed from")
+  if is_whole or base is none { expect not is_changed }
+  if not is_whole and min(order.size, base?.file.size else 0) >= 600 { expect is_changed }
+
+  replaced = earlier.filter(message => message.is_unfinished() and not @has_begun(message))
+  expect printed.lines()[1..].join("")
+    == replaced.map(message => "message {message.number} was replaced").join("")
+  for message in replaced { @stop(message, :replaced) }
+
+  changed_from = if is_changed { base?.edition?.number } else { none }
+  edition = Edition { list, number, base: base?.first_number, changed_from }
+  @add_message(side, order.urgency, file, edition, printed, none)
+}
+
+fn Season.stop(edit self, message: Message, stage: Stage) {
+  @messages[@find(message.from, message.number) else panic("it was queued")].stage = stage
+}
+
+// The sendings of the base that a message is waiting for, if it is.
+fn Season.awaited_by(self, message: Message) -> List<Message> {
+  base = @sendings(message.from, message.edition?.base else return [])
+  if message.is_unfinished() and not base.any(each => each.stage is :delivered) { base } else { [] }
+}
+
+fn Season.waiting_for(self, base: Message) -> List<Message> {
+  @messages.filter(message => @awaited_by(message).has(base))
+}
+
+fn Season.settle_waits(edit self) {
+  for index in 0..@messages.size {
+    message = @messages[index]
+    awaited = @awaited_by(message).first()?.edition?.number
+    lent_urgency = @waiting_for(message).first()?.urgency else :low
+    @messages[index] = Message { ..message, awaited, lent_urgency }
+  }
+}
+
+// Whether the other end would release a sound copy of this message now.
+fn Season.accepts(self, message: Message) -> Bool {
+  edition = message.edition else return true
+  released = @messages
+    .filter(each => each.is_in(message.from, edition.list) and each.outcome is :released)
+    .filter_map(each => each.edition?.number)
+    .sorted()
+  released.all(number => number < edition.number)
+    and (edition.changed_from.map(base => released.last_items(3).has(base)) else true)
+}
+
+fn as_edition(edition: Edition?) -> Text {
+  edition.map(each => ", as edition {each.number} of {each.list}") else ""
+}
+
 fn Season.add_message(
   edit self,
   from: Side,
   urgency: Urgency,
   file: [u8],
+  edition: Edition?,
   printed: Str,
   retry_of: Int?,
 ) {
@@ -202,8 +302,10 @@ fn Season.add_message(
   sizes = piece_sizes(from, number)
   expect sizes.size == number_after(printed, "queued message {number}: ")
   expect sizes.all(size => size <= @ends[Int(from)].limits.largest())
+  changed_from = edition?.changed_from.map(base => ", changed from {base}") else ""
+  expect printed.lines()[0].ends_with(" bytes{as_edition(edition)}{changed_from}")
   wanted = Set.of(numbers(1, sizes.size))
-  @messages.push(Message { from, number, first_number, urgency, file, sizes, wanted })
+  @messages.push(Message { from, number, first_number, urgency, file, edition, sizes, wanted })
 }
 
 // A message's pieces are spooled end to end, and all start with the same headers.
@@ -220,13 +322,22 @@ fn Season.retry(edit self, side: Side, number: Int) {
     expect outcome.exit_code == 0
     @messages[at].stage = :canceled
     retried = @messages[at]
-    @add_message(side, retried.urgency, retried.file, outcome.stdout, retried.first_number)
+    @add_message(
+      side, retried.urgency, retried.file, retried.edition, outcome.stdout, retried.first_number,
+    )
   } else {
     expect outcome.exit_code == 1
   }
 }
 
 fn Season.cancel(edit self, side: Side, number: Int) {
+  waiting = @messages
+    .filter(
+      message => message.from == side and message.number == number and message.is_unfinished()
+    )
+    .flat_map(message => @waiting_for(message))
+  for message in waiting { @stop(message, :canceled) }
+
   var exit_code = 1
   for edit message in @messages {
     if message.from == side and message.number == number and message.is_unfinished() {
@@ -241,7 +352,9 @@ fn Season.cancel(edit self, side: Side, number: Int) {
     }
   }
 
-  expect run_command("{side} cancel {number}").exit_code == exit_code
+  outcome = run_command("{side} cancel {number}")
+  expect outcome.exit_code == exit_code
+  expect outcome.stdout == waiting.map(each => "message {each.number} was canceled too\n").join("")
 }
 
 // The mail that's due arrives backward.
@@ -266,16 +379,19 @@ fn Season.receive(edit self, side: Side) {
   }
 
   for index in numbers(0, @messages.size - 1).sorted_by(at => @messages[at].number_there) {
+    is_accepted = @accepts(@messages[index])
     edit message = @messages[index]
     if message.outcome is not :collecting or not message.missing().is_empty() { continue }
 
-    if message.first_copies.values().has(true) {
+    if message.first_copies.values().has(true) or not is_accepted {
       message.outcome = :blocked
       needs_attention = true
     } else {
       message.outcome = :released
       number = message.number_there
-      lines.push("released message {number} \"Stock\" to {side}/completed/{number}")
+      lines.push(
+        "released message {number} \"Stock\" to {side}/completed/{number}{as_edition(message.edition)}"
+      )
       @close_sendings()
     }
   }
@@ -391,7 +507,7 @@ fn read_answer(text: Str) -> Content {
 // the older ones.
 fn Message.rank(self, content: Content) -> Rank {
   if content is :piece(number) {
-    (1 + Int(@urgency), @number, number)
+    (1 + min(Int(@urgency), Int(@lent_urgency)), @number, number)
   } else {
     (0, if @is_owed_an_answer { 0 } else { 1 }, @number_there)
   }
@@ -400,6 +516,23 @@ fn Message.rank(self, content: Content) -> Rank {
 fn Season.rank(self, mail: Mail) -> Rank { @messages[mail.message].rank(mail.content) }
 
 fn Season.send(edit self, side: Side) -> List<Mail> {
+  @settle_waits()
+  for message in @messages {
+    if message.from == side and message.awaited is some(base) {
+      expect messages("{side}")
+        .has("out {message.number} \"Stock\" ({message.urgency}): waiting for edition {base}")
+    }
+  }
+
+  // Copies don't pile up.
+  for direction in ["sent", "received"] {
+    for list in ListName.all {
+      expect files_in("{side}/.satmail/editions")
+          .count(file => file.contains("/{direction}-{list}-"))
+        <= 3
+    }
+  }
+
   outcome = run_command("{side} send --at {@now}")
   files = files_in("{side}/outgoing")
   mails = files.map(file => @read_mail(side, contents_of(file)))
@@ -483,7 +616,7 @@ fn Message.due_at(self, side: Side, now: Moment) -> List<Due> {
 }
 
 fn Message.due_pieces(self, now: Moment) -> List<Int> {
-  if @stage is not :sending { return [] }
+  if @stage is not :sending or @awaited is not none { return [] }
   if not @wanted.is_empty() { return @wanted.keys() }
 
   // A piece that wasn't asked for goes only by itself, after a long silence.

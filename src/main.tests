@@ -1289,3 +1289,60 @@ test "copies of editions don't pile up, and cancel with --whole gets past a lost
     expect files_in("port/.satmail/editions").size == 3
   })
 }
+
+// The port has an edition that's delivered, one that has begun and one that's waiting. Its new mail
+// delivers the second, and brings a fourth edition of the base's list. Each displaces a copy.
+fn with_busy_lists(scene: fn()) {
+  with_stations(() => {
+    for week in 1..=3 {
+      write_file("s", "{stock_in(0).first_bytes(100)}{week}")
+      _ = succeed("port queue s --subject Stock --list stock {at(1)}")
+      _ = deliver("base", send("port", week))
+      if week == 1 { _ = deliver("port", send("base", 1)) }
+    }
+
+    _ = deliver("port", [1, 2, 3].map(number => whole_depot(number + 10, number)))
+    put_in("port", send("base", 3) + [changed_depot(14, 4, 1)])
+    scene()
+  })
+}
+
+table Revising | arguments: Str {
+  queue        | "queue s --subject Stock --list stock"
+  receive      | "receive"
+  cancel       | "cancel 2"
+}
+
+fn Revising.command(self) -> Text { "port {@arguments} {at(4)}" }
+
+test "whatever fails, editions and their copies change together or not at all" with scenarios {
+  set_time_limit(120s)
+  command = each(Revising.all).command()
+  with_busy_lists(() => {
+    expect messages("port")[2].ends_with("waiting for edition 2")
+    check_all_or_nothing(command, reads: ["port status {at(4)}"])
+  })
+}
+
+test "two commands on a list's editions act as if one ran after the other" with scenarios {
+  set_time_limit(120s)
+  other = each(Revising.all).command()
+  with_busy_lists(() => check_concurrent(Revising.queue.command(), other))
+}
+
+// The version before editions saved this, after it had sent a message.
+const state_before_editions = """
+  gjYExIIChgMIsgsxQ+ZN9Ojw8mCEOQUtely3TPpQYmFzZUBpY2UuZXhhbXBsZRmIE1Bwb3J0QHNlYS5leGFtcGxlGegDwLp4
+  YgGGdxLYXVN31+oZ8tj0wB12WCoxLjU3NzA3ODYyYTFkNjAyMzA4MTY1OTIyZDk5YjFjNTk2QHNhdG1haWxFT3JkZXLA2Xpg
+  oQNOhQLH/PrBHs0eAPip2ftjBgAZuwIBgZYnYhlTURm7Ag==
+  """
+
+test "a station from before editions opens, and can send them" with scenarios {
+  with_stations(() => {
+    state = codec.from_base64(state_before_editions.replace("\n", "")) else panic("it's base64")
+    write_file("base/.satmail/state", state)
+    expect messages("base") == [`out 1 "Order" (normal): 0 to send, 1 sent, 0 acknowledged`]
+    _ = queue_week(1)
+    expect exchange(2).stdout.ends_with("as edition 1 of stock\n")
+  })
+}

@@ -26,6 +26,16 @@ pub fn next_edition(sendings: Sendings, list: ListName) -> Edition {
 
 // Finds the newest edition that has begun and isn't canceled.
 pub fn next_base(sendings: Sendings, list: Str) -> Listing? {
+  claim if result is some(base) {
+    any _, message in sendings { message.listing == base and can_be_base(message, list) }
+  }
+
+  claim every _, message in sendings {
+    if can_be_base(message, list) and message.listing is some(listing) {
+      result is some(base) and base.edition.number >= listing.edition.number
+    }
+  }
+
   var newest: Listing? = none
   for _, message in sendings {
     listing = message.listing else continue
@@ -40,8 +50,24 @@ pub fn next_base(sendings: Sendings, list: Str) -> Listing? {
   newest
 }
 
+spec fn can_be_base(message: Outgoing, list: Str) -> Bool {
+  message.listing is some(listing)
+    and listing.edition.list == list
+    and listing.has_begun
+    and message.stage is not :canceled
+}
+
 // Returns the numbers of the messages that it replaced.
 pub fn replace_unbegun(edit sendings: Sendings, list: Str) -> List<Int> {
+  // Nothing else is lost: no ordinary message, no other list's edition, and none that has begun.
+  claim every serial, was in old sendings {
+    if was.number_in(list) is not none and was.listing?.has_begun == false and was.is_unfinished() {
+      sendings.get(serial)?.stage is some(:replaced)
+    } else {
+      identical(sendings.get(serial), was)
+    }
+  }
+
   var replaced = List<Int>()
   for serial, edit message in sendings {
     listing = message.listing else continue
@@ -82,11 +108,39 @@ pub fn waiting_for(sendings: Sendings, base: Outgoing) -> List<Int> {
 
 // Returns the indexes of the message's slots to send now.
 pub fn due_indexes(sendings: Sendings, message: Outgoing, now: Moment) -> List<Size> {
+  // Nothing of an edition goes before its base is delivered, and nothing else is held back.
+  claim if message.listing?.base is some(base) and not has_arrived(sendings, base) {
+    result.is_empty()
+  } else {
+    result == message.due_indexes(now)
+  }
+
   if awaited_base(sendings, message) is none { message.due_indexes(now) } else { [] }
+}
+
+spec fn has_arrived(sendings: Sendings, edition: Edition) -> Bool {
+  any _, message in sendings {
+    message.listing?.edition == edition and message.stage is :delivered
+  }
+}
+
+spec fn waits(sendings: Sendings, message: Outgoing, base: Outgoing) -> Bool {
+  base.listing is some(listing)
+    and message.listing?.base == listing.edition
+    and message.is_unfinished()
+    and not has_arrived(sendings, listing.edition)
 }
 
 // A base goes as urgently as the edition that's waiting for it, if that's the more urgent.
 pub fn urgency_of(sendings: Sendings, message: Outgoing) -> Urgency {
+  claim Int(result) <= Int(message.urgency)
+  claim every _, other in sendings {
+    if waits(sendings, other, message) { Int(result) <= Int(other.urgency) }
+  }
+
+  claim result == message.urgency
+    or any _, other in sendings { waits(sendings, other, message) and result == other.urgency }
+
   var urgency = message.urgency
   if message.listing is none { return urgency }
 

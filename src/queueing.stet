@@ -35,6 +35,16 @@ pub fn queue_edition(
   urgency: Urgency,
   now: Moment,
 ) -> List<Text> {
+  // What's queued has the file itself, or else that file's checksum for its header.
+  claim before enqueue(_, _, contents, _, _, queued, _) {
+    queued is some(each)
+      and if each.header().changed is some(changed) {
+        not order.is_whole and changed.checksum == message_id.checksum(order.file.contents)
+      } else {
+        contents.attachments == [order.file]
+      }
+  }
+
   edition = lists.next_edition(store.station.outgoing, order.list)
   base = lists.next_base(store.station.outgoing, order.list)
   listing = Listing {

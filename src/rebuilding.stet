@@ -15,6 +15,13 @@ pub fn is_edition(joined: Joined) -> Bool {
   message_id.promised_checksum(joined.id) is not none and edition.has_header(joined.email)
 }
 
+// It has this email's header, and if that says it's whole, the email's only attachment.
+pub spec fn Rebuilt.is_from(self, joined: Joined) -> Bool {
+  message_id.promised_checksum(joined.id) is not none
+    and edition.parse_header(joined.email) == @header
+    and (@header.changed is not none or joined.contents.attachments == [@file])
+}
+
 // `base` is none if the header names no base, or one that isn't kept.
 pub fn rebuild(header: Header, attachments: [Attachment], base: [u8]?) -> Rebuilt {
   [attachment] = attachments

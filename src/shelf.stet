@@ -30,6 +30,10 @@ pub fn Shelf.editions(self) -> List<Edition> {
 
 pub fn Shelf.add(edit self, edition: Edition) {
   proved require edition.number > @newest(edition.list)
+  claim @newest(edition.list) == edition.number
+  claim every list: ListName {
+    list == edition.list or @newest(list) == (old self).newest(list)
+  }
 
   edit numbers = @kept.get_or_insert(edition.list, [])
   if numbers.size == kept_per_list { _ = numbers.remove(0) }

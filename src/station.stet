@@ -4,7 +4,7 @@ import time { Date }
 import ./allowance { Ledger }
 import ./assembly { PieceCopy, Verdict }
 import ./batch { Source }
-import ./edition { Edition }
+import ./edition { Edition, ListName }
 import ./incoming { Incoming, Release }
 import ./link { Link }
 import ./message_id { MessageId }
@@ -59,6 +59,11 @@ pub type Station {
     every id: MessageId {
       identical(@incoming.get(id)?.assembly, (old @incoming).get(id)?.assembly)
     }
+  }
+
+  // A list's newest released edition is never forgotten, so no older one can follow it.
+  claim every method {
+    every list: ListName { @shelf.newest(list) >= (old @shelf).newest(list) }
   }
 
   // What was spent on a day is never forgotten.
@@ -164,6 +169,7 @@ pub fn Station.is_ready(self, id: MessageId) -> Bool {
 pub fn Station.mark_released(edit self, id: MessageId, take subject: Text, edition: Edition?) {
   proved require @is_ready(id)
   proved require if edition is some(new) { new.number > @shelf.newest(new.list) }
+  claim if edition is some(new) { @shelf.newest(new.list) == new.number }
   claim @incoming.get(id)?.stage is some(:released(_))
 
   edit message = @incoming.get(id) else panic("the message is ready")

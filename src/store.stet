@@ -154,9 +154,20 @@ pub fn Store.stage_completed(edit self, id: MessageId, joined: Joined, rebuilt: 
   proved require @station.incoming.get(id)?.stage is some(:collecting)
   claim if succeeds { @station.incoming.get(id)?.stage is some(:released(_)) }
 
-  // An edition is newer than every one of its list that has been released.
+  // An edition is never released as an ordinary message, or with another email's file.
+  proved require if rebuilt is some(whole) {
+    whole.is_from(joined)
+  } else {
+    not rebuilding.is_edition(joined)
+  }
+
+  // It's newer than every released edition of its list, and from then on it's the newest.
   proved require if rebuilt?.header.edition is some(new) {
     new.number > @station.shelf.newest(new.list)
+  }
+
+  claim if succeeds and rebuilt?.header.edition is some(new) {
+    @station.shelf.newest(new.list) == new.number
   }
 
   message = @station.incoming.get(id) else panic("the message is ready")

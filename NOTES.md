@@ -101,10 +101,11 @@ Sendings
 
 Sending editions
 - Each direction has its own lists. Editions count from 1, and a replaced or canceled one keeps its number.
+- A list's name that starts with a hyphen may have to be joined to its option, as in `--list=-a`.
 - An edition has begun once a piece of any of its sendings has been sent. Its base is the newest earlier
   edition that has begun and isn't canceled. A refused one still counts, and `retry` cancels no edition.
 - It goes as changes only if that makes a smaller email. It goes whole if this station's copy of its base
-  is lost or damaged.
+  is lost, damaged or no longer kept.
 - A new edition replaces an unfinished one of its list that hasn't begun.
 - Whole or not, an edition waits until any sending of its base is delivered. Meanwhile the base's pieces
   go at the more urgent of their two urgencies, though `status` shows each one's own. `send` doesn't

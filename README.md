@@ -40,21 +40,63 @@ Each day, save the new mail in incoming/, run `receive` and then `send`, and mai
 |-|-|
 | `init` | Makes a station. Both limits are in bytes. Leave some margin for the headers that mail servers add. |
 | `queue FILE… --subject TEXT` | Writes an email with those files, and queues it. It takes `--note TEXT`, and `--urgency` with urgent, normal or low. |
+| `queue FILE --subject TEXT --list NAME` | Queues that list's next edition, as changes if that's smaller. `--whole` sends all of it anyway. |
 | `queue-email FILE` | Queues an email that a mail program has saved. It takes `--urgency` too. |
 | `send` | Writes receipts, resend requests and pieces to a new folder in outgoing/, as far as the day's allowance goes. If there isn't room for both, receipts and pieces take turns. |
 | `receive` | Takes in the files in incoming/, and removes them. A whole message appears in completed/, as message.eml and attachments/. Mail that it can't use is moved to rejected/. |
 | `status` | Shows the limits, and each message's number and progress. |
 | `retry N` | Sends message N afresh, after the other end refused it or a limit was lowered. If it had already arrived, it isn't released again. |
-| `cancel N` | Gives up on message N, in either direction. |
+| `cancel N` | Gives up on message N, in either direction, and on any edition that's waiting for it. |
 | `limits` | Changes `--size-limit` or `--allowance`. |
 
 `--at 2027-01-08T06:00:00Z` runs a command as if at that time. The exit code is 1 if a command
 failed or something needs your attention, and 2 for a wrong command line. NOTES.md has the finer rules.
 
+## Sending only what changed
+
+Give a file a list's name, and each later edition goes as changes to an earlier one, its base. The
+other end gets the whole file. **Both ends need this version:** an older one releases the changes as
+they came, and keeps no base. With the two stations from above:
+
+```sh
+satmail base queue stock.csv --subject Stock --list stock   # 6 pieces, as edition 1 of stock
+satmail base send
+mv base/outgoing/*/*.eml port/incoming
+satmail port receive
+
+echo 3001 >> stock.csv
+satmail base queue stock.csv --subject Stock --list stock   # 1 piece, as edition 2, changed from 1
+satmail base status                                         # message 3 is waiting for edition 1
+satmail port send                                           # says that edition 1 is complete
+mv port/outgoing/*/*.eml base/incoming
+satmail base receive
+
+satmail base send
+mv base/outgoing/*/*.eml port/incoming
+satmail port receive
+cmp stock.csv port/completed/3/attachments/stock.csv
+```
+
+NAME is 1 to 20 of a-z, 0-9 and hyphen. An edition waits until its base is delivered, and a newer one
+replaces it if none of it has been sent. Each station keeps its own copies, so you can edit or delete
+what's in completed/.
+
+If an edition is refused because the other end no longer has its base, or the result fails its
+checksum, `retry` would only send the same changes again. Cancel it, and send the file whole:
+
+```sh
+satmail base queue stock.csv --subject Stock --list stock   # say that this one, message 4, is refused
+satmail base cancel 4
+satmail base queue stock.csv --subject Stock --list stock --whole
+```
+
 ## Limits
 
+- A station that's made afresh counts its editions from 1 again, and the other end refuses those that
+  aren't newer than its own. Use a new name for the list.
 - A piece whose id is damaged on the way is taken for another message's, which is asked for until it's
-  canceled. If it was the only piece, its message can be released twice.
+  canceled. If it was the only piece, its message can be released twice. An edition
+  can't, but if the id no longer looks like satmail's, its email comes out as an ordinary message.
 - A retry can be released twice if either end still runs a version from before retries named their
   first number, or if the retry was made by one.
 - Both stations' clocks must be roughly right, or lost pieces are resent slowly.
@@ -74,8 +116,11 @@ failed or something needs your attention, and 2 for a wrong command line. NOTES.
   turn the first piece goes if it fits in what's left of the day, and only that gives the turn back to
   the receipts. Keeping the turn on the disk between runs is only tested.
 - Every piece that's due is offered, with its message's urgency, unless that message has been
-  delivered, refused or canceled. That older messages are offered first, that every receipt that's
-  due is offered, and reading the pieces from the disk and marking them as sent, are only tested.
+  delivered, refused, canceled or replaced. But no piece of an edition is offered until a sending of
+  its base is delivered, and meanwhile the base has the more urgent of their two urgencies. A repeated
+  request is offered after every other receipt. That older messages are offered first, that every
+  receipt that's due is offered, telling which requests are repeats, and reading the pieces from the
+  disk and marking them as sent, are only tested.
 - The cuts in an email fall at the ends of lines, and lose or repeat no byte. That an email is refused
   only for a line that can't fit is only tested.
 - `receive` releases a message only if, among all the copies that have ever been taken in for it, no
@@ -90,6 +135,13 @@ failed or something needs your attention, and 2 for a wrong command line. NOTES.
   email are of the same message just if their first numbers agree. That an email which is queued again
   gets a new first number is only tested, as are which sending wins a tie, closing those that were
   still collecting, and reporting them.
+- An edition is released only if it's newer than every released edition of its list, so none is
+  released twice. Its file is its email's only attachment, or else has the checksum in its header.
+  Writing and reading that header, keeping copies and the reasons for a refusal are only tested.
+- A new edition's number is above every earlier one of its list. The search for its base finds the
+  newest that has begun and isn't canceled, and replacing stops just that list's unfinished editions
+  that haven't begun. That `queue` acts on these, marking an edition as begun, and what `retry` and
+  `cancel` do to editions, are only tested.
 - What's released was joined from that message's own pieces, in order. Copies are compared by SHA-256.
   Merging the headers of another program's message, writing the email and its attachments to
   completed/, and naming the files, are only tested.
@@ -101,7 +153,9 @@ failed or something needs your attention, and 2 for a wrong command line. NOTES.
   acknowledged since it was written. It brings back no other, and acknowledges just those that it
   says have arrived. "Since" goes by the two stations' clocks, so a wrong one slows resending.
 
-**Checked on every run,** since nothing is proved about the Python
+**Checked on every run,** since nothing is proved about the Python, or the search for changes
+- Before changes are queued, they're applied to the base, and the result is compared with the file.
+  The copy of the base is first compared with the checksum that it was queued with.
 - Before an email is queued, its attachments are unpacked, and their names and bytes are compared with
   the originals. Each piece is measured and read back.
 - Each piece that's read from the disk for a release is compared with the SHA-256 that it arrived with.
@@ -113,13 +167,17 @@ failed or something needs your attention, and 2 for a wrong command line. NOTES.
 - Attachments come out byte for byte, up to 50 MB, and under their own names, apart from the changes
   in NOTES.md. Pieces can be exchanged with a separate script that follows RFC 2046. No real mail
   program or server has been tried.
+- Editions come out byte for byte, up to 48 MB. Changes have as few instructions as a plain search
+  finds, and 100 edits to 200,000 lines take under 4,000 bytes of them, however the lines repeat.
+  Neither end keeps more than three copies of a list.
 - Messages get through once, over a link that loses, repeats, delays and reorders mail.
 - With a small allowance and mail coming in every day, a first piece and a receipt each go at least
   every other day.
 - Both stations agree with a separate model (src/season.tests) over drawn runs of 16 turns. Those
   have different limits and urgencies, damaged and conflicting copies, several sends in a day, a
-  clock that's set back, `retry`, `cancel` and `limits`. Once the link is good again, and the allowance
-  is several times the size limit, every message that wasn't canceled gets through.
-- A station that the previous version saved still opens.
+  clock that's set back, editions, `retry`, `cancel` and `limits`. Runs of 24 turns mostly revise
+  one list. Once the link is good again, and the allowance is several times the size limit, every
+  message that wasn't canceled or replaced gets through.
+- Stations that the two previous versions saved still open.
 - After a kill, a power cut or a disk failure, a command is either done or not done, and two commands
   on one station take turns.

@@ -2,11 +2,7 @@
 
 ## Open questions
 
-- **Is a canceled edition a base again if "complete" then arrives for it?** For now it is, since `status`
-  then shows it as delivered, and the other end is known to have it. The alternative is that it stays
-  canceled, and the next edition is changed from an older one.
-- **Should there be a limit on an edition's size?** There's none, so a forged mail whose changes copy
-  the base over and over can run `receive` out of memory, until it's taken out of incoming/.
+None.
 
 ## Rules that must always hold
 
@@ -104,6 +100,7 @@ Sending editions
 - A list's name that starts with a hyphen may have to be joined to its option, as in `--list=-a`.
 - An edition has begun once a piece of any of its sendings has been sent. Its base is the newest earlier
   edition that has begun and isn't canceled. A refused one still counts, and `retry` cancels no edition.
+  A canceled one that's then shown as delivered counts again.
 - It goes as changes only if that makes a smaller email. It goes whole if this station's copy of its base
   is lost, damaged or no longer kept.
 - A new edition replaces an unfinished one of its list that hasn't begun.

@@ -94,6 +94,8 @@ satmail base queue stock.csv --subject Stock --list stock --whole
 
 - A station that's made afresh counts its editions from 1 again, and the other end refuses those that
   aren't newer than its own. Use a new name for the list.
+- An edition has no size limit. So a forged mail whose changes copy the base over and over can run
+  `receive` out of memory, until it's taken out of incoming/.
 - A piece whose id is damaged on the way is taken for another message's, which is asked for until it's
   canceled. If it was the only piece, its message can be released twice. An edition
   can't, but if the id no longer looks like satmail's, its email comes out as an ordinary message.

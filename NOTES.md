@@ -2,7 +2,9 @@
 
 ## Open questions
 
-None.
+- **Is it enough that `forget` keeps a record of each message, out of sight?** The ticket says that it
+  removes them, but then a late piece or a retry would be released again, against rules 5, 7 and 9. So
+  the records under Forgetting stay for good. Erasing them would need a limit on how late mail can come.
 
 ## Rules that must always hold
 
@@ -20,6 +22,8 @@ None.
 10. A released edition is byte for byte the file that I queued, whatever was lost, repeated, replaced,
     retried or canceled.
 11. No edition is released twice, or after a newer one of its list.
+12. `forget` never removes an unfinished message, or drops a receipt that's due.
+13. A station never gives one number to two messages.
 
 ## Other rules
 
@@ -124,6 +128,18 @@ Receiving editions
   its header or changes are malformed, it hasn't exactly one attachment, or the result fails SUM.
 - If one `receive` completes several editions, they're judged in order of the receiver's numbers.
 - An edition's file is saved under the name that it was queued with, by the same rules as any attachment.
+
+Forgetting
+- `forget` takes each outgoing sending that's delivered, canceled or replaced, and each incoming one that's
+  released, closed, blocked or canceled and has no receipt due. It's never listed or counted again.
+- `retry` and `cancel` treat a forgotten number as unknown. New numbers go on from the highest ever given.
+- A late receipt for a forgotten message counts as repeated, and changes nothing. So an edition that's
+  forgotten while canceled can't become a base by that receipt, and its copy isn't kept for it.
+- A late piece of a forgotten message is counted, checked and answered as if it weren't forgotten. A retry
+  of one that was released is closed under a new number, and names the forgotten one.
+- A forgotten edition keeps its number, and if it was delivered or released it can still be a base.
+- Of a forgotten outgoing message, the station keeps its id, urgency, outcome and edition. Of an incoming
+  one, it keeps its id, outcome and subject, and each piece's checksum.
 
 The station's folder
 - Its folders can't be symbolic links.

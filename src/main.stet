@@ -50,6 +50,7 @@ type Command =
   | receive  // take in the mail in STATION/incoming
   | retry(message: Int)  // send an unfinished message afresh, cut to the current limits
   | cancel(message: Int)  // give up on an unfinished message, in either direction
+  | forget  // clear out every finished message
   | limits(LimitOptions)  // change the size limit or the allowance
   | status  // show the limits, and how far each message has got
 
@@ -128,6 +129,7 @@ fn run(options: Options) -> Report {
     :receive => receiving.receive(store.open(folder))
     :retry(serial) => Report { lines: [queueing.retry(store.open(folder), serial, now)] }
     :cancel(serial) => Report { lines: queueing.cancel(store.open(folder), serial) }
+    :forget => Report { lines: [queueing.forget(store.open(folder))] }
     :limits(LimitOptions { size_limit, allowance }) => change_station(folder, (edit station) => {
       station.link.size_limit = size_limit else station.link.size_limit
       station.link.allowance = allowance else station.link.allowance

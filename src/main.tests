@@ -1346,3 +1346,63 @@ test "a station from before editions opens, and can send them" with scenarios {
     expect exchange(2).stdout.ends_with("as edition 1 of stock\n")
   })
 }
+
+test "forget takes delivered, canceled and replaced messages, and no number is given again"
+    with scenarios {
+  with_stations(() => {
+    queue_stock(100)
+    _ = deliver("port", send("base", 1).map(mail => altered(mail)))
+    queue_stock(100)
+    _ = exchange(1)
+    _ = queue_week(1)
+    _ = queue_week(2)
+    queue_stock(100)
+    _ = succeed("base cancel 5")
+
+    expect succeed("base forget") == "forgot 3 messages\n"
+    expect succeed("base forget") == "forgot 0 messages\n"
+    expect messages("base") == [
+      `out 1 "Stock" (normal): refused`,
+      `out 4 "Stock" (normal): 4 to send, 0 sent, 0 acknowledged`,
+    ]
+    for number in [2, 3, 5, 99] {
+      expect run_command("base retry {number}")
+        == refused("no unfinished outgoing message has the number {number}")
+      expect run_command("base cancel {number}")
+        == refused("no unfinished message has the number {number}")
+    }
+
+    expect succeed("base retry 1").starts_with("queued message 6: ")
+    expect succeed("base forget") == "forgot 1 message\n"
+  })
+}
+
+test "forget takes no message number" with scenarios {
+  with_stations(() => {
+    queue_stock(100)
+    _ = succeed("base cancel 1")
+    before = contents_of("base/.satmail/state")
+    expect run_command("base forget 1").exit_code == 2
+    expect contents_of("base/.satmail/state") == before
+  })
+}
+
+test "a late receipt for a forgotten message is a repeat, unlike one for an unknown message"
+    with scenarios {
+  with_stations(() => {
+    queue_stock(2000)
+    mails = send("base", 1)
+    _ = deliver("port", each(mails, [mails[0]], [mails[0], altered(mails[0])]))
+    receipts = send("port", 1)
+    _ = succeed("base cancel 1")
+    _ = succeed("base forget")
+    expect deliver("base", receipts) == CommandResult { stdout: "0 new, 1 repeated, 0 rejected\n" }
+    expect messages("base") == [] and send("base", 9) == []
+    expect succeed("base forget") == "forgot 0 messages\n"
+
+    // This station has forgotten another message with the same number.
+    _ = succeed("new init --address base@ice.example --peer port@sea.example {limits}")
+    for command in ["queue --subject Other", "cancel 1", "forget"] { _ = succeed("new {command}") }
+    expect deliver("new", receipts).stderr.contains("a message that wasn't sent from here")
+  })
+}

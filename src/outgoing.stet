@@ -41,6 +41,7 @@ pub data Outgoing {
   stage: Stage = :sending,
   heard: List<Receipt> = [],
   listing: Listing? = none,
+  is_forgotten: Bool = false,
 }
 
 pub fn Outgoing.number_in(self, list: Str) -> Int? {
@@ -51,14 +52,29 @@ pub fn Outgoing.number_in(self, list: Str) -> Int? {
 // A refused message is kept, so that it can be retried.
 pub fn Outgoing.is_unfinished(self) -> Bool { @stage is :sending | :refused }
 
+// Returns false if it's unfinished, or already forgotten. The id is kept to recognize late
+// receipts, and the stage and listing to give later editions their numbers and bases.
+pub fn Outgoing.forget(edit self) -> Bool {
+  if @is_forgotten or @is_unfinished() { return false }
+
+  self = Outgoing { ..self, subject: "", slots: [], heard: [], is_forgotten: true }
+  true
+}
+
 pub fn Outgoing.mark_sent(edit self, index: Size, now: Moment) {
   @slots[index].progress = :sent(now)
   if edit @listing is some(listing) { listing.has_begun = true }
 }
 
-// Returns false for a receipt that has been heard before.
+// Returns false for a receipt that has been heard before, and for any once the message is
+// forgotten.
 pub fn Outgoing.hear(edit self, receipt: Receipt) -> Bool {
-  claim result == not (old @heard).has(receipt) and @heard.has(receipt)
+  claim if old @is_forgotten {
+    not result
+  } else {
+    result == not (old @heard).has(receipt) and @heard.has(receipt)
+  }
+
   claim result or identical(self, old self)
 
   // A receipt makes a piece due again only by asking for it.
@@ -103,7 +119,7 @@ pub fn Outgoing.hear(edit self, receipt: Receipt) -> Bool {
     }
   }
 
-  if @heard.has(receipt) { return false }
+  if @is_forgotten or @heard.has(receipt) { return false }
   @heard.push(receipt)
 
   match receipt.answer {

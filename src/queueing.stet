@@ -147,6 +147,12 @@ pub fn cancel(take store: Store, serial: Int) -> List<Text> {
   waiting.map(other => "message {other} was canceled too")
 }
 
+pub fn forget(take store: Store) -> Text {
+  count = store.station.forget_finished()
+  store.commit()
+  "forgot {count.with_noun("message", "messages")}"
+}
+
 // Splits an email that's meant to hold `contents`. Returns a line for the user.
 fn enqueue(
   edit store: Store,

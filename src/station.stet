@@ -223,3 +223,13 @@ pub fn Station.cancel(edit self, serial: Int) {
 
   fail Refusal { reason: "no unfinished message has the number {serial}" }
 }
+
+// Returns how many messages it forgot.
+pub fn Station.forget_finished(edit self) -> Int {
+  var count = 0
+  for _, edit message in @outgoing {
+    if message.forget() { count += 1 }
+  }
+
+  count
+}

@@ -14,6 +14,8 @@ pub fn describe(station: Station, today: Date) -> List<Text> {
   ]
 
   for serial, message in station.outgoing {
+    if message.is_forgotten { continue }
+
     progress = sending_progress(message, station)
     lines.push("out {serial} \"{message.subject}\" ({message.urgency}): {progress}")
   }

@@ -18,6 +18,7 @@ pub type Incoming {
   pub readonly stage: Stage = :collecting,
   // when a receipt was sent, unless there has been news since
   pub readonly answered: Moment? = none,
+  pub readonly is_forgotten: Bool = false,
 }
   claim every method { @follows(old self) }
 
@@ -89,6 +90,15 @@ pub fn Incoming.mark_answered(edit self, now: Moment) { @answered = now }
 
 // With no news since the last receipt, all that can be due is a request that's repeated.
 pub fn Incoming.has_news(self) -> Bool { @answered is none }
+
+// Returns false if it's unfinished, or already forgotten. The record has to stay, so that late
+// pieces and retries are still checked and answered, and are never released again.
+pub fn Incoming.forget(edit self) -> Bool {
+  if @is_forgotten or @stage is :collecting or @has_news() { return false }
+
+  @is_forgotten = true
+  true
+}
 
 pub spec fn Incoming.bears_out(self, answer: Answer) -> Bool {
   match answer {

@@ -1406,3 +1406,120 @@ test "a late receipt for a forgotten message is a repeat, unlike one for an unkn
     expect deliver("new", receipts).stderr.contains("a message that wasn't sent from here")
   })
 }
+
+fn ticket_piece(id: Str, total: Int, subject: Str, body: Str? = none) -> List<u8> {
+  head = "From: a@x.example\r\nTo: b@x.example\r\nDate: Fri, 08 Jan 2027 06:00:00 +0000\r\n"
+  format = "Content-Type: text/plain; charset=\"utf-8\"\r\nContent-Transfer-Encoding: base64\r\n"
+  concat([
+    "{head}Subject: Piece 1 of {total}\r\nMIME-Version: 1.0\r\n",
+    "Content-Type: message/partial; id=\"{id}@satmail\"; number=\"1\"; total=\"{total}\"\r\n\r\n",
+    "{head}Subject: {subject}\r\n",
+    body.map(text => "{format}MIME-Version: 1.0\r\n\r\n{text}\r\n") else "",
+  ])
+}
+
+test "the ticket's incoming messages are forgotten once their receipts have gone" with scenarios {
+  scenarios.run(main, autostart: false, () => {
+    _ = succeed(
+      "b init --address b@x.example --peer a@x.example --size-limit 1500 --allowance 10000"
+    )
+    expect succeed("b queue --subject Order --note 'Send flour' {at(8)}")
+      == "queued message 1: 1 piece, 430 bytes\n"
+    expect succeed("b send {at(8, 7)}")
+      == "wrote 1 mail, 430 bytes, to b/outgoing/2027-01-08\n0 waiting, 9570 bytes left for 2027-01-08\n"
+
+    receipt = """
+      From: a@x.example
+
+      satmail message 1.db9cdf083ab07a7416a578a0767feaa2@satmail
+      written 2027-01-08T08:00:00.000Z
+      complete
+      check 45d04dc9
+      """
+    outcome = deliver("b", [
+      copy receipt.bytes,
+      ticket_piece("1.f14f60e3c2f315e667718d86e346cdaf", 1, "Ship", "RHVlIGluIE1hcmNoDQo="),
+      ticket_piece("2.7711981b2ab82d6b7b5e33beb24703ae", 2, "Fuel"),
+      ticket_piece("3.833e2856af3cf9086390766bc8bc624e", 1, "Tee", "Tm9uZSBsZWZ0DQo="),
+    ])
+    expect outcome.exit_code == 1 and outcome.stderr.contains("checksum")
+    expect outcome.stdout.lines() == [
+      "4 new, 0 repeated, 0 rejected",
+      "message 1 was delivered",
+      `released message 2 "Ship" to b/completed/2`,
+    ]
+
+    expect succeed("b forget {at(8, 10)}") == "forgot 1 message\n"
+    expect succeed("b send {at(8, 11)}")
+      == "wrote 3 mails, 651 bytes, to b/outgoing/2027-01-08.2\n0 waiting, 8919 bytes left for 2027-01-08\n"
+    expect succeed("b forget {at(8, 12)}") == "forgot 2 messages\n"
+    expect succeed("b status {at(8, 13)}").lines() == [
+      "b@x.example to a@x.example",
+      "size limit 1500 bytes, allowance 10000 bytes a day",
+      "1081 bytes sent on 2027-01-08",
+      "in 3: has 1 of 2 pieces",
+    ]
+  })
+}
+
+test "a forgotten message whose receipt was lost is answered again, but not released again"
+    with scenarios {
+  with_stations(() => {
+    queue_stock(100)
+    _ = deliver("port", send("base", 1))
+    _ = send("port", 1)
+    expect succeed("port forget") == "forgot 1 message\n"
+    expect run_command("port cancel 1") == refused("no unfinished message has the number 1")
+
+    again = send("base", 4)
+    expect deliver("port", again) == CommandResult { stdout: "0 new, 1 repeated, 0 rejected\n" }
+    expect messages("port") == [] and succeed("port forget") == "forgot 0 messages\n"
+    expect answers(send("port", 4)) == ["complete"]
+    expect deliver("port", [altered(again[0])]).stderr.contains("which was already released")
+
+    _ = succeed("base retry 1")
+    expect exchange(5).stdout.ends_with("message 2 was already released as message 1\n")
+    expect messages("port") == [`in 2 "Stock": released as message 1`]
+    expect succeed("port forget") == "forgot 1 message\n" and files_in("port/completed").size == 2
+  })
+}
+
+test "a forgotten message that was blocked or canceled is still refused" with scenarios {
+  with_stations(() => {
+    queue_stock(2000)
+    mails = send("base", 1)
+    _ = deliver("port", [mails[0]])
+    _ = if each(true, false) {
+      run_command("port cancel 1")
+    } else {
+      deliver("port", [altered(mails[0])])
+    }
+
+    _ = send("port", 1)
+    expect succeed("port forget") == "forgot 1 message\n"
+
+    expect deliver("port", mails) == CommandResult { stdout: "4 new, 1 repeated, 0 rejected\n" }
+    expect answers(send("port", 2)) == ["refused"] and send("port", 9) == []
+    expect messages("port") == [] and files_in("port/completed") == []
+  })
+}
+
+test "forget waits for the answer to a repeat, and leaves the user's folders alone" with scenarios {
+  with_stations(() => {
+    queue_stock(100)
+    mails = send("base", 1)
+    for day in 1..=2 {
+      _ = deliver("port", mails + [[]])
+      expect succeed("port forget") == "forgot 0 messages\n"
+      _ = succeed("port send {at(day)}")
+    }
+
+    put_in("port", mails)
+    files = files_in("port")
+    kept = files.filter(file => not file.contains(".satmail"))
+    contents = kept.map(file => contents_of(file))
+    expect succeed("port forget") == "forgot 1 message\n"
+    expect kept.size == 7 and kept.map(file => contents_of(file)) == contents
+    expect files_in("port") == files
+  })
+}

@@ -22,7 +22,7 @@ pub type Station {
   pub turn: Turn = :receipts,
   pub readonly shelf: Shelf = Shelf.new(),
 }
-  // An incoming message is never forgotten, so late copies of its pieces can't start it again.
+  // An incoming message's record outlasts `forget`, so late pieces can't start it again.
   claim every method {
     every id, earlier in old @incoming { @incoming.get(id) is some(now) and now.follows(earlier) }
   }
@@ -228,6 +228,10 @@ pub fn Station.cancel(edit self, serial: Int) {
 pub fn Station.forget_finished(edit self) -> Int {
   var count = 0
   for _, edit message in @outgoing {
+    if message.forget() { count += 1 }
+  }
+
+  for _, edit message in @incoming {
     if message.forget() { count += 1 }
   }
 

@@ -21,6 +21,8 @@ pub fn describe(station: Station, today: Date) -> List<Text> {
   }
 
   for _, message in station.incoming {
+    if message.is_forgotten { continue }
+
     lines.push("in {message.serial}{receiving_progress(message)}")
   }
 

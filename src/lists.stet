@@ -1,5 +1,6 @@
 // The rules for the lists that this station sends. All that's known of an edition is in its
-// sendings, which are the message that it was queued as and that message's retries.
+// sendings, which are the message that it was queued as and that message's retries. Those that are
+// forgotten still count.
 import ./edition { Edition, EditionNumber, ListName }
 import ./outgoing { Listing, Outgoing, Urgency }
 
@@ -154,7 +155,8 @@ pub fn urgency_of(sendings: Sendings, message: Outgoing) -> Urgency {
 }
 
 // The editions whose files are kept, since they may yet be a base. Those are each list's newest
-// delivered one and the newest after it. A canceled one counts if it has begun, as it may arrive.
+// delivered one and the newest after it. A canceled one counts if it has begun, as it may arrive,
+// but not once it's forgotten, as its receipt would then be ignored.
 pub fn possible_bases(sendings: Sendings) -> List<Edition> {
   var delivered = Map<ListName, EditionNumber>(), others = Map<ListName, Set<EditionNumber>>()
   for _, message in sendings {
@@ -162,7 +164,7 @@ pub fn possible_bases(sendings: Sendings) -> List<Edition> {
     Edition { list, number } = listing.edition
     if listing.has_begun and message.stage is :delivered {
       delivered[list] = max(delivered.get(list) else number, number)
-    } else if listing.has_begun or message.is_unfinished() {
+    } else if (listing.has_begun and not message.is_forgotten) or message.is_unfinished() {
       others.get_or_insert(list, Set()).add(number)
     }
   }

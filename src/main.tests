@@ -1523,3 +1523,58 @@ test "forget waits for the answer to a repeat, and leaves the user's folders alo
     expect files_in("port") == files
   })
 }
+
+test "a list goes on from its forgotten editions, at both ends" with scenarios {
+  with_stations(() => {
+    _ = queue_week(1)
+    _ = deliver("port", send("base", 1))
+    _ = queue_week(2)
+    _ = deliver("base", send("port", 1))
+    for week in 2..=4 {
+      for station in ["base", "port"] { expect succeed("{station} forget") == "forgot 1 message\n" }
+      if week > 2 {
+        expect queue_week(week).ends_with("edition {week} of stock, changed from {week - 1}\n")
+      }
+
+      _ = exchange(week)
+      expect read_file("port/completed/{week}/attachments/stock.csv") == stock_in(week)
+    }
+
+    _ = succeed("port forget")
+    expect deliver("port", [edition_piece(9, "stock 4", [("s", "")])]).stderr
+      .contains("isn't newer than edition 4")
+  })
+}
+
+test "an edition that's forgotten while canceled keeps its number, but is never a base"
+    with scenarios {
+  with_stations(() => {
+    _ = queue_week(1)
+    _ = exchange(1)
+    _ = queue_week(2)
+    _ = deliver("port", send("base", 2))
+    _ = succeed("base cancel 2")
+    expect succeed("base forget") == "forgot 2 messages\n"
+    expect files_in("base/.satmail/editions") == ["base/.satmail/editions/sent-stock-1"]
+
+    _ = deliver("base", send("port", 2))
+    expect queue_week(3).ends_with("edition 3 of stock, changed from 1\n")
+    _ = exchange(3)
+    expect read_file("port/completed/3/attachments/stock.csv") == stock_in(3)
+  })
+}
+
+test "a retried edition is still a base once its first sending is forgotten" with scenarios {
+  with_stations(() => {
+    _ = queue_week(1)
+    _ = deliver("port", send("base", 1))
+    _ = succeed("base retry 1")
+    expect succeed("base forget") == "forgot 1 message\n"
+    expect queue_week(2).ends_with("edition 2 of stock, changed from 1\n")
+
+    _ = deliver("base", send("port", 1))
+    expect messages("base")[1].ends_with("waiting for edition 1")
+    for day in 2..=3 { _ = exchange(day) }
+    expect read_file("port/completed/3/attachments/stock.csv") == stock_in(2)
+  })
+}

@@ -545,9 +545,28 @@ test "editions keep to the rules when one list is revised on most turns" (
         if index % 3 < 2 {
           Turn { ..turn, side: :base, chore }
         } else {
-          Turn { ..turn, side: :port, chore: :nothing }
+          Turn { ..turn, side: :port, chore: if chore is :forget { chore } else { :nothing } }
         }
       )
+    }
+
+    season.finish()
+  })
+}
+
+test "both stations keep to the rules when they forget after every turn" (
+  first_limits: (Limits, Limits),
+  first: Revision,
+  turns: [Turn; 16],
+) with scenarios {
+  set_time_limit(120s)
+  scenarios.run(main, autostart: false, () => {
+    var season = Season.new(first_limits.0, first_limits.1)
+    season.do_chore(:base, :revise(first))
+    season.do_chore(:port, :queue(first.order))
+    for turn in turns {
+      season.play(turn)
+      season.do_chore(turn.side, :forget)
     }
 
     season.finish()

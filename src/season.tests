@@ -28,6 +28,7 @@ pub type Chore =
   | cancel(Age)
   | limits(Limits)
   | revise(Revision)
+  | forget
 
 table Pause | length: Duration {
   next_day  | 24h
@@ -87,6 +88,7 @@ data Message {
   first_copies: Map<Int, Bool> = Map(),  // whether each piece's first copy was damaged
   is_owed_an_answer: Bool = false,
   last_answered: Moment? = none,
+  forgotten_at: Set<Side> = Set(),
 }
 
 type Stage = sending | delivered | refused | canceled | replaced
@@ -181,8 +183,11 @@ pub fn Season.finish(edit self) {
   for message in @messages {
     expect message.stage is :canceled | :replaced or message.outcome is :released | :closed(_)
     expect messages("{message.from}")
-      .has("out {message.number} \"Stock\" ({message.urgency}): {message.stage}")
+        .has("out {message.number} \"Stock\" ({message.urgency}): {message.stage}")
+      != message.forgotten_at.has(message.from)
   }
+
+  for side in Side.all { @forget(side) }
 }
 
 fn Season.new_number(edit self, side: Side) -> Int {
@@ -205,6 +210,7 @@ pub fn Season.do_chore(edit self, side: Side, chore: Chore) {
       @add_message(side, urgency, file, none, printed, none)
     }
     :revise(revision) => @revise(side, revision)
+    :forget => @forget(side)
     :retry(age) => @retry(side, max(newest - age, 1))
     :cancel(age) => @cancel(side, max(newest - age, 1))
     :limits(limits) => {
@@ -357,6 +363,37 @@ fn Season.cancel(edit self, side: Side, number: Int) {
   expect outcome.stdout == waiting.map(each => "message {each.number} was canceled too\n").join("")
 }
 
+fn Message.number_at(self, side: Side) -> Int {
+  if @from == side { @number } else { @number_there }
+}
+
+fn Message.is_listed_at(self, side: Side) -> Bool {
+  (@from == side or @outcome is not :unseen) and not @forgotten_at.has(side)
+}
+
+fn Message.is_finished_at(self, side: Side) -> Bool {
+  if @from == side { return @stage is :delivered | :canceled | :replaced }
+  @outcome is :released | :closed(_) | :blocked and not @is_owed_an_answer
+}
+
+// The finished messages leave the status, and every other line stays as it was.
+fn Season.forget(edit self, side: Side) {
+  before = messages("{side}")
+  listed = @messages.filter(each => each.is_listed_at(side)).map(each => each.number_at(side))
+  expect before.map(line => number_after(line, " ")).sorted() == listed.sorted()
+
+  var forgotten = Set<Int>()
+  for edit message in @messages {
+    if message.is_listed_at(side) and message.is_finished_at(side) {
+      message.forgotten_at.add(side)
+      forgotten.add(message.number_at(side))
+    }
+  }
+
+  expect number_after(succeed("{side} forget"), "forgot ") == forgotten.size
+  expect messages("{side}") == before.filter(line => not forgotten.has(number_after(line, " ")))
+}
+
 // The mail that's due arrives backward.
 fn Season.receive(edit self, side: Side) {
   arriving = @flights.filter(flight => flight.to == side and not flight.is_late).reversed()
@@ -450,7 +487,7 @@ fn Message.take_piece(edit self, number: Int, is_damaged: Bool) -> Bool {
 
 // Returns false for a refusal that stops the message.
 fn Message.take_receipt(edit self, mail: Mail) -> Bool {
-  if not @heard.add(mail.bytes) { return true }
+  if @forgotten_at.has(@from) or not @heard.add(mail.bytes) { return true }
 
   if mail.content is :complete { @stage = :delivered }
   if mail.content is :refused and @stage is :sending {

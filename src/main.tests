@@ -1330,6 +1330,7 @@ table Revising | arguments: Str {
   queue        | "queue s --subject Stock --list stock"
   receive      | "receive"
   cancel       | "cancel 2"
+  forget       | "forget"
 }
 
 fn Revising.command(self) -> Text { "port {@arguments} {at(4)}" }
@@ -1595,5 +1596,36 @@ test "a retried edition is still a base once its first sending is forgotten" wit
     expect messages("base")[1].ends_with("waiting for edition 1")
     for day in 2..=3 { _ = exchange(day) }
     expect read_file("port/completed/3/attachments/stock.csv") == stock_in(2)
+  })
+}
+
+test "forget takes turns with a command that finishes a message" with scenarios {
+  set_time_limit(120s)
+  other = each("send", "receive", "cancel 2")
+  with_busy_lists(() => check_concurrent("port forget", "port {other} {at(4)}"))
+}
+
+// The version before `forget` saved this. It has a delivered edition, a released message and an
+// order that's on its way.
+const state_before_forget = """
+  gjYExIIGhwMIsgsxQ+ZN9Oii6/DyYlgqMS41MWE5MTVmMDEyMGI1M2RkMDg3N2NiZTg2MjQyOWY5ZkBzYXRtYWlshHcStBa/
+  nt7owfqyRFNoaXACgy2WD6CjzQFiAVggUakV8BILU90Id8voYkKfn89TJeIFKK3FClIsN+hg250AHgD4qdn7YwaEOQUtely3
+  TPpQYmFzZUBpY2UuZXhhbXBsZRmIE1Bwb3J0QHNlYS5leGFtcGxlGegDwLp4ZAGHdxLYXVN3WL3X6hny2PTAU+RYKjEuYmUx
+  YjYyZWY5YjA2NTlmMWIyNjIyMmNkMmJlZWU2YTNAc2F0bWFpbEVTdG9ja4UZBUANBKmHq8jdgnpUdmtFc3RvY2sBAeBYIDhk
+  ZTJkNzIyNjM0MGUyMzA3MzJkM2Q0NTVhM2I0NWU1AcDZeqED/wnYXV+dHgD4qdn7YwZYKjEuYmUxYjYyZWY5YjA2NTlmMWIy
+  NjIyMmNkMmJlZWU2YTNAc2F0bWFpbMBIuKEDToUCx/z6wR7NHgD4qdn7YwYAGc4CA4d3EthdU3dYvdfqGfLY9MAddlgqMy5k
+  MGMwODg1MzY5ZmNmZDhiZjFlMDM1OTU3OWZkOTlkNEBzYXRtYWlsRU9yZGVy4MDZemChA06FAsf8+sEezR4A+KnZ+2MGABm2
+  AQOBOK9ggZYnYhlTURlmBQ==
+  """
+
+test "a station from before forget opens, and can forget its old messages" with scenarios {
+  with_stations(() => {
+    state = codec.from_base64(state_before_forget.replace("\n", "")) else panic("it's base64")
+    write_file("base/.satmail/state", state)
+    expect messages("base").size == 3
+    expect succeed("base forget") == "forgot 2 messages\n"
+    expect messages("base") == [`out 3 "Order" (normal): 0 to send, 1 sent, 0 acknowledged`]
+    printed = queue_week(2)
+    expect printed.starts_with("queued message 4: ") and printed.ends_with("edition 2 of stock\n")
   })
 }

@@ -1,5 +1,6 @@
 #!/bin/sh
 # Sends a 50 MB file through the built program, $PROGRAM, loses some pieces, and retries it.
+# Both ends forget the first sending before the retry arrives.
 set -eu
 
 limits='--size-limit 10000 --allowance 50000000'
@@ -28,6 +29,8 @@ grep -q ' 0 repeated' second_day
 carry port base 2027-01-02T12:00:00Z nothing
 cmp stock.bin port/completed/1/attachments/stock.bin
 "$PROGRAM" base status | grep -q 'delivered$'
+test "$("$PROGRAM" base forget)" = 'forgot 1 message'
+test "$("$PROGRAM" port forget)" = 'forgot 1 message'
 
 carry base port 2027-01-03T06:00:00Z nothing > third_day
 grep -qx 'message 2 was already released as message 1' third_day

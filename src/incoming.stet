@@ -22,6 +22,9 @@ pub type Incoming {
 }
   claim every method { @follows(old self) }
 
+  // No late piece brings a forgotten message back.
+  claim every method except [forget] { @is_forgotten == old @is_forgotten }
+
 pub Incoming is Bytes
 
 // A message keeps its number, and once it's released, closed, blocked or canceled, it stays so.

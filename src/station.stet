@@ -12,6 +12,7 @@ import ./outgoing { Outgoing }
 import ./refusal { Refusal }
 import ./shelf { Shelf }
 import ./turns { Turn }
+import ./lists
 
 pub type Station {
   pub link: Link,
@@ -66,6 +67,9 @@ pub type Station {
     every list: ListName { @shelf.newest(list) >= (old @shelf).newest(list) }
   }
 
+  // The count of messages never goes back, so no number is given twice.
+  claim every method { @last_serial >= old @last_serial }
+
   // What was spent on a day is never forgotten.
   claim every method {
     every day: Date { @ledger.spent_on(day) >= (old @ledger).spent_on(day) }
@@ -89,6 +93,8 @@ pub fn Station.new(link: Link) -> Station {
 }
 
 pub fn Station.new_serial(edit self) -> Int {
+  claim result == old @last_serial + 1 and @last_serial == result
+
   @last_serial += 1
   @last_serial
 }
@@ -226,6 +232,41 @@ pub fn Station.cancel(edit self, serial: Int) {
 
 // Returns how many messages it forgot.
 pub fn Station.forget_finished(edit self) -> Int {
+  // Every finished outgoing message is forgotten, and no other is touched.
+  claim every serial, was in old @outgoing {
+    @outgoing.get(serial) is some(kept)
+      and if was.stage is :delivered | :canceled | :replaced {
+        kept.is_forgotten
+          and kept.id == was.id
+          and kept.stage == was.stage
+          and kept.listing == was.listing
+      } else {
+        identical(kept, was)
+      }
+  }
+
+  // An incoming one is forgotten just if it has ended, and has no receipt due.
+  claim every now: Moment {
+    every id, was in old @incoming {
+      is_finished = was.stage is not :collecting and was.due_answer(now) is none
+      @incoming.get(id)?.is_forgotten == (was.is_forgotten or is_finished)
+    }
+  }
+
+  // Whenever the next `send` comes, it has the same receipts and pieces to offer.
+  claim every now: Moment {
+    every id, was in old @incoming {
+      @incoming.get(id) is some(kept) and kept.due_answer(now) == was.due_answer(now)
+    }
+  }
+
+  claim every now: Moment {
+    every serial, was in old @outgoing {
+      @outgoing.get(serial) is some(kept)
+        and lists.due_indexes(@outgoing, kept, now) == lists.due_indexes(old @outgoing, was, now)
+    }
+  }
+
   var count = 0
   for _, edit message in @outgoing {
     if message.forget() { count += 1 }

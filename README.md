@@ -47,6 +47,7 @@ Each day, save the new mail in incoming/, run `receive` and then `send`, and mai
 | `status` | Shows the limits, and each message's number and progress. |
 | `retry N` | Sends message N afresh, after the other end refused it or a limit was lowered. If it had already arrived, it isn't released again. |
 | `cancel N` | Gives up on message N, in either direction, and on any edition that's waiting for it. |
+| `forget` | Clears out every finished message, so that `status` lists just the rest. |
 | `limits` | Changes `--size-limit` or `--allowance`. |
 
 `--at 2027-01-08T06:00:00Z` runs a command as if at that time. The exit code is 1 if a command
@@ -90,8 +91,25 @@ satmail base cancel 4
 satmail base queue stock.csv --subject Stock --list stock --whole
 ```
 
+## Clearing out old messages
+
+```sh
+satmail base forget     # forgot 3 messages
+satmail base status     # lists just messages 3 and 5
+```
+
+An outgoing message is finished if it's delivered, canceled or replaced. A refused one isn't, since you
+may still retry it. An incoming one is finished if it's released, closed, blocked or canceled, and has no
+receipt due, so run `forget` after `send`. Other messages keep their numbers, lists go on from their last
+editions, and incoming/, outgoing/, completed/ and rejected/ are untouched.
+
+A late receipt for a forgotten message counts as repeated. A late piece is still answered, and doesn't
+bring the message back.
+
 ## Limits
 
+- `forget` doesn't erase every trace. So that late mail can't release a message twice, .satmail keeps a
+  short record of each one. For an incoming one, that has its subject and a checksum of each piece.
 - A station that's made afresh counts its editions from 1 again, and the other end refuses those that
   aren't newer than its own. Use a new name for the list.
 - An edition has no size limit. So a forged mail whose changes copy the base over and over can run
@@ -151,9 +169,14 @@ satmail base queue stock.csv --subject Stock --list stock --whole
   to the total that the pieces gave, it acknowledges only those that have arrived. Before it's
   shortened, it lists every missing piece. "Complete" is said only of a released or closed sending,
   and "refused" only of a blocked one. Writing a receipt as text and reading it back are only tested.
-- A new request brings back every piece that it asks for, unless that piece has been sent or
-  acknowledged since it was written. It brings back no other, and acknowledges just those that it
-  says have arrived. "Since" goes by the two stations' clocks, so a wrong one slows resending.
+- Unless its message is forgotten, a new request brings back every piece that it asks for and that hasn't
+  been sent or acknowledged since it was written. It brings back no other, and acknowledges just those
+  that it says have arrived. "Since" goes by the two stations' clocks, so a wrong one slows resending.
+- `forget` marks just the finished messages as forgotten, and changes no receipt or piece that's due, then
+  or later. The rules above for releasing hold for forgotten messages too. A receipt changes nothing in a
+  forgotten message. Leaving them out of `status`, and the count that's printed, are only tested.
+- Each new number is above all that the station gave before, even after `forget`. That every new message
+  takes a new number, and keeping the count on the disk between runs, are only tested.
 
 **Checked on every run,** since nothing is proved about the Python, or the search for changes
 - Before changes are queued, they're applied to the base, and the result is compared with the file.
@@ -177,9 +200,9 @@ satmail base queue stock.csv --subject Stock --list stock --whole
   every other day.
 - Both stations agree with a separate model (src/season.tests) over drawn runs of 16 turns. Those
   have different limits and urgencies, damaged and conflicting copies, several sends in a day, a
-  clock that's set back, editions, `retry`, `cancel` and `limits`. Runs of 24 turns mostly revise
-  one list. Once the link is good again, and the allowance is several times the size limit, every
+  clock that's set back, editions, `retry`, `cancel`, `forget` and `limits`. Runs of 24 turns mostly
+  revise one list. Once the link is good again, and the allowance is several times the size limit, every
   message that wasn't canceled or replaced gets through.
-- Stations that the two previous versions saved still open.
+- Stations that the three previous versions saved still open.
 - After a kill, a power cut or a disk failure, a command is either done or not done, and two commands
   on one station take turns.

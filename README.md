@@ -125,62 +125,72 @@ bring the message back.
 
 ## How sure it is
 
-**Proved,** with where each proof stops
-- No mail in a batch is over the size limit, headers included. Every byte of a batch is added to the
-  day's count, which it doesn't take past the allowance. Writing the batch's files, and keeping the
-  count on the disk between runs, are only tested.
-- A batch has no receipt or piece twice. It's in order of urgency, and equally urgent mail keeps the
-  order in which it was offered, with receipts first. A mail stays behind only if it's over the size
-  limit, or wouldn't fit beside the mail that's ahead of it and, on the pieces' turn, the first piece.
-- If receipts keep back the first piece that's within both limits, the pieces get the turn. On their
-  turn the first piece goes if it fits in what's left of the day, and only that gives the turn back to
-  the receipts. Keeping the turn on the disk between runs is only tested.
-- Every piece that's due is offered, with its message's urgency, unless that message has been
-  delivered, refused, canceled or replaced. But no piece of an edition is offered until a sending of
-  its base is delivered, and meanwhile the base has the more urgent of their two urgencies. A repeated
-  request is offered after every other receipt. That older messages are offered first, that every
-  receipt that's due is offered, telling which requests are repeats, and reading the pieces from the
-  disk and marking them as sent, are only tested.
-- The cuts in an email fall at the ends of lines, and lose or repeat no byte. That an email is refused
-  only for a line that can't fit is only tested.
-- `receive` releases a message only if, among all the copies that have ever been taken in for it, no
-  piece is missing and no two conflict. It takes in no more pieces once it has begun to release. A
-  sending that's released, closed, blocked or canceled stays so, and isn't released again. The proof
-  goes one arrival at a time, so it relies on the state being read back as it was saved. That's only
-  tested, as are finding the pieces in incoming/, reading their ids and numbers, and that a sound
-  message is released and not blocked.
-- Of a message and its retries, which are its sendings, none is released once another has been. One is
-  closed only if another has been released, and it names that one.
-- A retry's id has the first number and the checksum of the id that it replaces, and two ids of one
-  email are of the same message just if their first numbers agree. That an email which is queued again
-  gets a new first number is only tested, as are which sending wins a tie, closing those that were
-  still collecting, and reporting them.
-- An edition is released only if it's newer than every released edition of its list, so none is
-  released twice. Its file is its email's only attachment, or else has the checksum in its header.
-  Writing and reading that header, keeping copies and the reasons for a refusal are only tested.
-- A new edition's number is above every earlier one of its list. The search for its base finds the
-  newest that has begun and isn't canceled, and replacing stops just that list's unfinished editions
-  that haven't begun. That `queue` acts on these, marking an edition as begun, and what `retry` and
-  `cancel` do to editions, are only tested.
-- What's released was joined from that message's own pieces, in order. Copies are compared by SHA-256.
-  Merging the headers of another program's message, writing the email and its attachments to
-  completed/, and naming the files, are only tested.
-- A resend request asks only for pieces that are missing, even when it's shortened to fit a mail. Up
-  to the total that the pieces gave, it acknowledges only those that have arrived. Before it's
-  shortened, it lists every missing piece. "Complete" is said only of a released or closed sending,
-  and "refused" only of a blocked one. Writing a receipt as text and reading it back are only tested.
-- Unless its message is forgotten, a new request brings back every piece that it asks for and that hasn't
-  been sent or acknowledged since it was written. It brings back no other, and acknowledges just those
-  that it says have arrived. "Since" goes by the two stations' clocks, so a wrong one slows resending.
-- `forget` marks just the finished messages as forgotten, and changes no receipt or piece that's due, then
-  or later. The rules above for releasing hold for forgotten messages too. A receipt changes nothing in a
-  forgotten message. Leaving them out of `status`, and the count that's printed, are only tested.
+**Proved**
+
+The proofs cover what a command decides. Reading and writing files, remembering things between runs, and
+what's printed are only tested. Below, a message's *sendings* are the original and its retries, and the
+*first piece* is the due piece that's first in line, among those within both limits.
+
+Sending
+- No mail in a batch is over the size limit, headers included. Every byte of a batch counts against the
+  day's allowance, and no batch goes past it.
+- No receipt or piece is in a batch twice. Receipts come first, and then pieces by urgency. A request
+  that's only being repeated goes after the other receipts. Telling which requests are repeats, and that
+  older messages go first, are only tested.
+- A piece that's due stays behind only if it's over the size limit, or doesn't fit beside the mail ahead
+  of it. A receipt may also have to leave room for the first piece, on the pieces' turn. That `send` finds
+  every receipt that's due, and marks what went as sent, is only tested.
+- If receipts crowd out the first piece, the pieces get the turn. The first piece then goes as soon as it
+  fits in what's left of a day, and only that gives the turn back.
+- No piece goes for a sending that's delivered, refused, canceled or replaced.
+- The places chosen for cutting an email are at the ends of lines, and lose or repeat no byte. Making
+  numbered pieces from them, and that cutting fails only for a line that can't fit, are only tested.
+
+Releasing
+- A sending is released only if no piece is missing, and no two copies that were taken in conflict.
+  `receive` takes in no more pieces once it has begun to release. Reading a piece's id and number, and
+  that a sound message is released and not blocked, are only tested.
+- What's released was joined from that sending's own pieces, in order, going by their SHA-256. Merging
+  the headers of another program's message, and unpacking and naming attachments, are only tested.
+- A sending that's released, closed, blocked or canceled at the receiver stays so.
+- At most one sending of a message is released, if their ids arrive intact (see Limits). Another is
+  closed only after that release, and names it. Which one wins a tie, and closing those that were still
+  collecting, are only tested.
+- A retry's id marks it as a sending of the same message. That an email which is queued again is a new
+  message is only tested.
+
+Receipts
+- A resend request asks only for pieces that haven't been taken in, and for all of them unless it's
+  shortened to fit a mail. Up to the total that the pieces gave, it acknowledges only those taken in.
+- "Complete" is said only of a released or closed sending, and "refused" only of a blocked or canceled
+  one. Writing a receipt as text and reading it back are only tested.
+- While a message is being sent, a new request acknowledges just the pieces that it says have arrived.
+  It makes due just those that it asks for, apart from any sent or acknowledged since it was written, by
+  the two stations' clocks. So a piece that was still on its way is sent again, though it wasn't lost.
+
+Editions
+- No piece of an edition goes until its base is delivered. Meanwhile the base goes at the more urgent of
+  their two urgencies.
+- An edition is released only if it's newer than every released edition of its list, so none is released
+  twice. A whole edition's file is its email's only attachment. Writing and reading the header that
+  names the edition, keeping copies and the reasons for a refusal are only tested.
+- A list's next number is above all its earlier ones, and its next base is its newest edition that has
+  begun to be sent and isn't canceled. Replacing stops just that list's unfinished editions that haven't
+  begun. That `queue` acts on these rules, marking an edition as begun, and what `retry` and `cancel` do
+  to editions, are only tested.
+
+Forgetting
+- `forget` takes just the finished messages, and doesn't change which receipts and pieces are due. The
+  rules for releasing hold for forgotten messages too.
+- A late receipt changes nothing in a forgotten message. So if you retry a base and then forget its first
+  sending, an edition that's waiting needs the retry's own receipt.
 - Each new number is above all that the station gave before, even after `forget`. That every new message
-  takes a new number, and keeping the count on the disk between runs, are only tested.
+  takes a new number is only tested.
 
 **Checked on every run,** since nothing is proved about the Python, or the search for changes
 - Before changes are queued, they're applied to the base, and the result is compared with the file.
   The copy of the base is first compared with the checksum that it was queued with.
+- A file that's rebuilt from changes is released only if it has the checksum in its edition's header.
 - Before an email is queued, its attachments are unpacked, and their names and bytes are compared with
   the originals. Each piece is measured and read back.
 - Each piece that's read from the disk for a release is compared with the SHA-256 that it arrived with.

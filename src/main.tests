@@ -1629,3 +1629,24 @@ test "a station from before forget opens, and can forget its old messages" with 
     expect printed.starts_with("queued message 4: ") and printed.ends_with("edition 2 of stock\n")
   })
 }
+
+test "no piece goes twice when each day's mail crosses" with scenarios {
+  with_stations(() => {
+    for station in ["base", "port"] {
+      _ = succeed("{station} limits --size-limit 4000 --allowance 50000")
+    }
+
+    write_file("stock.csv", List.filled_by(50_000, i => "{i + 1}\n").join(""))
+    expect succeed("base queue stock.csv --subject Stock").contains(": 106 pieces")
+
+    var sent = 0
+    for day in 1..=9 {
+      (mails, receipts) = (send("base", day, 6), send("port", day, 7))
+      sent += mails.size
+      _ = deliver("base", receipts)
+      _ = deliver("port", mails)
+    }
+
+    expect messages("port") == [`in 1 "Stock": released`] and sent == 106
+  })
+}

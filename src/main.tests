@@ -1650,3 +1650,48 @@ test "no piece goes twice when each day's mail crosses" with scenarios {
     expect messages("port") == [`in 1 "Stock": released`] and sent == 106
   })
 }
+
+type Hours = Int where 1 <= it <= 59
+
+// Loses nothing, and keeps batches whole and in order. Each has the hour at which it arrives.
+type SlowLink { batches: Deque<(Int, List<List<u8>>)> = Deque() }
+
+fn SlowLink.arrivals(edit self, hour: Int) -> List<List<u8>> {
+  var mails = List<List<u8>>()
+  while @batches.first() is some((arrival, batch)) and arrival <= hour {
+    mails.extend(batch)
+    _ = @batches.pop_front()
+  }
+
+  mails
+}
+
+// The base sends, and the port answers during the pause that follows. Each way takes its own time.
+data Crossing { pause: Hours, lag: Hours, outward: Hours, back: Hours }
+
+test "no request repeats a piece if batches arrive whole, in order and within 60 hours" (
+  crossings: [Crossing; 8],
+) with scenarios {
+  set_time_limit(120s)
+  with_stations(() => {
+    _ = succeed("base limits --allowance 2000")
+    queue_stock(5000)
+
+    var outward = SlowLink {}, back = SlowLink {}, sent = Set<List<u8>>(), hour = 0, last_sent = 0
+    for crossing in crossings {
+      _ = deliver("base", back.arrivals(hour))
+      mails = send("base", 1, hour)
+
+      // All that may go again is one piece by itself, after a long silence.
+      if mails.any(mail => sent.has(mail)) { expect mails.size == 1 and hour - last_sent >= 60 }
+      if not mails.is_empty() { last_sent = hour }
+      sent.extend(mails)
+      outward.batches.push_back((hour + crossing.outward, mails))
+
+      answered = hour + crossing.lag % crossing.pause
+      _ = deliver("port", outward.arrivals(answered))
+      back.batches.push_back((answered + crossing.back, send("port", 1, answered)))
+      hour += crossing.pause
+    }
+  })
+}

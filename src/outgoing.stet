@@ -110,6 +110,16 @@ pub fn Outgoing.hear(edit self, receipt: Receipt) -> Bool {
     }
   }
 
+  // No piece goes twice for being late, so long as batches are taken in whole, in order and within
+  // 60 hours.
+  claim every since: Moment {
+    if (old self).is_only_late(receipt, since) {
+      every index, slot in old @slots {
+        if slot.progress is :sent(_) { @slots[index].progress is not :due }
+      }
+    }
+  }
+
   // Only the other end's word stops a message, and nothing that it says starts one again.
   claim if result {
     match receipt.answer {
@@ -131,6 +141,22 @@ pub fn Outgoing.hear(edit self, receipt: Receipt) -> Bool {
   }
 
   true
+}
+
+// When the request was written, the batches from `since` on were still on their way, and every
+// earlier one had arrived.
+spec fn Outgoing.is_only_late(self, receipt: Receipt, since: Moment) -> Bool {
+  receipt.written - since < 60h
+    and receipt.answer is :resend(request)
+    and every index, slot in @slots {
+      if slot.sent_at() is some(at) {
+        if at < since {
+          not request.asks_for(index + 1)
+        } else {
+          not request.acknowledges(index + 1)
+        }
+      }
+    }
 }
 
 spec fn is_newer(progress: Progress, written: Moment) -> Bool {

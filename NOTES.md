@@ -24,6 +24,8 @@
 11. No edition is released twice, or after a newer one of its list.
 12. `forget` never removes an unfinished message, or drops a receipt that's due.
 13. A station never gives one number to two messages.
+14. If every batch is taken in whole, in order and within 60 hours, no request makes a piece go twice.
+    A lost piece still goes again.
 
 ## Other rules
 
@@ -61,8 +63,10 @@ Sending
 Acknowledgments
 - Any piece that arrives, even a repeat, is answered at the next `send`, with one receipt for its message.
 - After 60 hours of silence, a receiver repeats its request. A sender repeats one piece, to get an answer.
-- A request doesn't bring back a piece that was sent after it was written. So if the receiver's clock
-  is far behind the sender's, resending is slow.
+- A request brings back a sent, unacknowledged piece that it asks for in just two cases. Either the piece
+  last went at least 60 hours before the request was written, or the request newly acknowledges one that
+  last went at the same time or later, but not after it was written. That one counts even if it was due again.
+- A request brings back an acknowledged piece if it was written after the one that acknowledged it.
 - A request that's too long for one mail asks for the first gaps, and later ones ask for the rest.
 - A blocked message is answered with "refused", and its sender then stops until `retry` or `cancel`.
 

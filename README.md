@@ -119,6 +119,9 @@ bring the message back.
   can't, but if the id no longer looks like satmail's, its email comes out as an ordinary message.
 - A retry can be released twice if either end still runs a version from before retries named their
   first number, or if the retry was made by one.
+- A request can't tell lost from late. A piece counts as lost once it's still missing after 60 hours, or
+  one that went at the same time or later has arrived. So slower or reordered mail can still go twice, and
+  a wholly lost batch can wait longer.
 - Both stations' clocks must be roughly right, or lost pieces are resent slowly.
 - A forwarded email inside a saved one isn't kept byte for byte: `queue-email` may re-encode its parts,
   and keeps its Bcc. To send one exactly, use `queue FILE.eml`.
@@ -165,8 +168,11 @@ Receipts
 - "Complete" is said only of a released or closed sending, and "refused" only of a blocked or canceled
   one. Writing a receipt as text and reading it back are only tested.
 - While a message is being sent, a new request acknowledges just the pieces that it says have arrived.
-  It makes due just those that it asks for, apart from any sent or acknowledged since it was written, by
-  the two stations' clocks. So a piece that was still on its way is sent again, though it wasn't lost.
+  It makes due just those that it asks for and shows to be lost, by NOTES.md's rule and the two stations'
+  clocks.
+- A request brings back no sent piece if the batches from some time on were all still on their way, for
+  less than 60 hours, and every earlier one had arrived. That no request repeats a piece over a whole
+  exchange of that kind, and that a lost piece gets through in the end, are only tested.
 
 Editions
 - No piece of an edition goes until its base is delivered. Meanwhile the base goes at the more urgent of

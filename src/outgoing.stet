@@ -11,8 +11,12 @@ pub type Urgency = urgent | normal | low
 // `acknowledged` holds the time at which the receipt was written.
 pub type Progress = due | sent(Moment) | acknowledged(Moment)
 
-// `offset` is where the piece starts in the spool's file.
-pub data Slot { offset: Size, size: Size, progress: Progress = :due }
+pub data Slot {
+  offset: Size,  // where the piece starts in the spool's file
+  size: Size,
+  progress: Progress = :due,
+  went: Moment? = none,  // when it last went, once a request has changed its progress
+}
 
 pub type Stage = sending | delivered | refused | canceled | replaced
 
@@ -85,19 +89,21 @@ pub fn Outgoing.hear(edit self, receipt: Receipt) -> Bool {
     }
   }
 
-  // A new request brings back each piece that it asks for, unless that piece has been sent or
-  // acknowledged since. It acknowledges the pieces that it says have arrived, and changes no
-  // others.
+  // A new request brings back each piece that it asks for and shows to be lost. It acknowledges the
+  // pieces that it says have arrived, and changes no others.
   claim every index, slot in @slots {
     was = (old @slots)[index].progress
     if result and receipt.answer is :resend(request) and request.asks_for(index + 1) {
-      if is_newer(was, receipt.written) { slot.progress == was } else { slot.progress is :due }
+      slot.progress == if (old self).is_lost(was, request, receipt.written) { :due } else { was }
     } else if result and receipt.answer is :resend(request) and request.acknowledges(index + 1) {
       slot.progress is :acknowledged(_)
     } else {
       slot.progress == was
     }
   }
+
+  // No receipt changes when a piece last went.
+  claim every index, slot in @slots { slot.last_went() == (old @slots)[index].last_went() }
 
   // Whatever the other end holds, a true request never brings back a piece that has arrived there,
   // or acknowledges one that hasn't. A total that's too low is left for the checksum to catch.
@@ -135,8 +141,12 @@ pub fn Outgoing.hear(edit self, receipt: Receipt) -> Bool {
   match receipt.answer {
     :complete => @stage = :delivered
     :refused => if @stage is :sending { @stage = :refused }
-    :resend(request) => for index, edit slot in @slots {
-      slot.progress = progress_after(slot.progress, index + 1, request, receipt.written)
+    :resend(request) => {
+      arrived = @latest_arrived(request, receipt.written)
+      for index, edit slot in @slots {
+        slot.went = slot.last_went()
+        slot.progress = progress_after(slot.progress, index + 1, request, receipt.written, arrived)
+      }
     }
   }
 
@@ -149,7 +159,7 @@ spec fn Outgoing.is_only_late(self, receipt: Receipt, since: Moment) -> Bool {
   receipt.written - since < 60h
     and receipt.answer is :resend(request)
     and every index, slot in @slots {
-      if slot.sent_at() is some(at) {
+      if slot.last_went() is some(at) {
         if at < since {
           not request.asks_for(index + 1)
         } else {
@@ -159,18 +169,56 @@ spec fn Outgoing.is_only_late(self, receipt: Receipt, since: Moment) -> Bool {
     }
 }
 
-spec fn is_newer(progress: Progress, written: Moment) -> Bool {
-  (progress is :sent(at) and at > written)
-    or (progress is :acknowledged(since) and since >= written)
+// Whether a request that asks for a piece with this progress shows that it's lost.
+spec fn Outgoing.is_lost(self, progress: Progress, request: Request, written: Moment) -> Bool {
+  match progress {
+    :due => false
+    :acknowledged(since) => since < written
+    :sent(at) => written - at >= 60h or @is_overtaken(at, request, written)
+  }
+}
+
+// The request newly acknowledges a piece that last went between `at` and `written`.
+spec fn Outgoing.is_overtaken(self, at: Moment, request: Request, written: Moment) -> Bool {
+  any index, slot in @slots {
+    request.acknowledges(index + 1)
+      and slot.progress is not :acknowledged(_)
+      and slot.last_went() is some(went)
+      and at <= went <= written
+  }
+}
+
+// The latest time, up to `written`, at which a piece went that the request newly acknowledges.
+fn Outgoing.latest_arrived(self, request: Request, written: Moment) -> Moment? {
+  claim every at: Moment {
+    @is_overtaken(at, request, written) == (result is some(latest) and at <= latest)
+  }
+
+  var latest: Moment? = none
+  for index, slot in @slots {
+    if slot.progress is :acknowledged(_) or not request.acknowledges(index + 1) { continue }
+    if slot.last_went() is some(went) and went <= written { latest = max(went, latest else went) }
+  }
+
+  latest
 }
 
 // Mail crosses and overtakes other mail, so a request can't undo what happened after it was
-// written.
-fn progress_after(progress: Progress, number: Int, request: Request, written: Moment) -> Progress {
+// written, and a piece that it asks for may only be late.
+fn progress_after(
+  progress: Progress,
+  number: Int,
+  request: Request,
+  written: Moment,
+  latest_arrived: Moment?,
+) -> Progress {
   if request.asks_for(number) {
     match progress {
       :due => :due
-      :sent(at) => if at <= written { :due } else { progress }
+      :sent(at) => {
+        is_overtaken = latest_arrived is some(went) and at <= went
+        if is_overtaken or written - at >= patience.longest_wait { :due } else { progress }
+      }
       :acknowledged(at) => if at < written { :due } else { progress }  // The other end has lost it.
     }
   } else if request.acknowledges(number) and progress is not :acknowledged(_) {
@@ -228,6 +276,8 @@ fn Outgoing.longest_unanswered(self) -> Size {
 fn Slot.sent_at(self) -> Moment? {
   if @progress is :sent(at) { at } else { none }
 }
+
+fn Slot.last_went(self) -> Moment? { @sent_at() else @went }
 
 pub fn slots_for(mails: [List<u8>]) -> List<Slot> {
   var slots = List<Slot>(), offset: Size = 0

@@ -29,6 +29,38 @@ test "a request that crossed a piece doesn't bring it back" {
   expect message.due_indexes(hour(25)) == [2]
 }
 
+test "a request that acknowledges nothing brings back only what went 60 hours before it" {
+  var message = sent_message()
+  written = each(hour(-60), hour(0), hour(60) - 1ms, hour(60))
+  _ = message.hear(asking(1, 4, written))
+  expect message.due_indexes(hour(1)).size == if written == hour(60) { 4 } else { 0 }
+}
+
+test "a piece is lost if one has arrived that went between it and the request" {
+  var message = sent_message()
+  went = each(-1, 0, 3, 5, 6)
+  message.mark_sent(0, hour(went))
+  _ = message.hear(asking(2, 4, hour(5)))
+  expect message.due_indexes(hour(7)).size == if 0 <= went <= 5 { 3 } else { 0 }
+}
+
+test "a piece that was acknowledged before doesn't show that another is lost" {
+  var message = sent_message()
+  _ = message.hear(asking(2, 2, hour(0)))
+  message.mark_sent(1, hour(0))
+  expect message.hear(asking(2, 2, hour(1))) and message.due_indexes(hour(2)) == []
+}
+
+test "a piece that arrives while it's due again still shows that another is lost" {
+  var message = sent_message()
+  shortened = Request { gaps: [Gap { first: 2, last: 2 }], has_more: true }
+  _ = message.hear(Receipt { id: "a", written: hour(1), answer: :resend(shortened) })
+  expect message.due_indexes(hour(2)) == [1]
+
+  _ = message.hear(asking(3, 4, hour(3)))
+  expect message.due_indexes(hour(4)) == [2, 3]
+}
+
 test "two requests have the same effect in either order" {
   var message = sent_message()
   requests: List<Receipt> = [asking(1, 4, hour(1)), asking(2, 2, hour(2))]

@@ -80,7 +80,7 @@ data Message {
   awaited: Int? = none,               // the number of the edition that it's waiting for
   lent_urgency: Urgency = :low,       // that of the edition that's waiting for it
   last_sent: Map<Int, Mail> = Map(),  // by piece number
-  wanted: Set<Int>,                   // new, or asked for by a request that didn't cross it
+  wanted: Set<Int>,                   // new, or shown by a request to be lost
   acknowledged: Map<Int, Moment> = Map(),
   heard: Set<List<u8>> = Set(),
   number_there: Int = 0,
@@ -496,6 +496,8 @@ fn Message.take_receipt(edit self, mail: Mail) -> Bool {
   }
 
   if mail.content is :resend(asked) {
+    newly_acknowledged = @pieces().filter(n => not asked.has(n) and not @acknowledged.has(n))
+    their_times = newly_acknowledged.filter_map(n => @last_sent.get(n)?.written)
     for number in @pieces() {
       if not asked.has(number) {
         _ = @wanted.swap_remove(number)
@@ -505,8 +507,9 @@ fn Message.take_receipt(edit self, mail: Mail) -> Bool {
           _ = @acknowledged.swap_remove(number)
           @wanted.add(number)
         }
-      } else if @last_sent.get(number) is some(sent) and sent.written <= mail.written {
-        @wanted.add(number)
+      } else if @last_sent.get(number) is some(sent) {
+        is_overtaken = their_times.any(went => sent.written <= went <= mail.written)
+        if mail.written - sent.written >= 60h or is_overtaken { @wanted.add(number) }
       }
     }
   }

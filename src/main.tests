@@ -1,5 +1,6 @@
 // These tests run the real main, and the real Python, on a simulated machine.
 import codec
+import sim
 import server/scenarios {
   CommandResult, check_all_or_nothing, check_concurrent, remove_file, read_file, run_command,
   write_file,
@@ -1693,5 +1694,28 @@ test "no request repeats a piece if batches arrive whole, in order and within 60
       back.batches.push_back((answered + crossing.back, send("port", 1, answered)))
       hour += crossing.pause
     }
+  })
+}
+
+test "a mail that replaces a file which receive has read is left for the next one" with scenarios {
+  with_stations(() => {
+    queue_stock(2000)
+    put_in("port", send("base", 1))
+    queue_stock(100)
+    [other] = send("base", 2) else panic("it's one piece")
+
+    (outcome, _) = sim.pause_at_file_operation(
+      150,
+      1m,
+      () => run_command("port receive"),
+      _ => {
+        expect files_in("port/.satmail/spool") != [] and files_in("port/incoming").size == 5
+        write_file("port/incoming/000", other)
+      },
+    )
+
+    expect outcome.stdout.starts_with("5 new, 0 repeated, 0 rejected\n") and outcome.exit_code == 0
+    expect files_in("port/incoming") == ["port/incoming/000"]
+    expect succeed("port receive").contains("released message 2")
   })
 }

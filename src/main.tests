@@ -1719,3 +1719,35 @@ test "a mail that replaces a file which receive has read is left for the next on
     expect succeed("port receive").contains("released message 2")
   })
 }
+
+test "whenever a mail is saved during receive, even a killed one, it's released and not lost"
+    with scenarios {
+  set_time_limit(120s)
+  with_stations(() => {
+    mail = foreign_piece("number=1; total=1", "Subject: Late\n\n")
+    file = "port/incoming/day/0.eml"
+
+    // What's there at first has the same size, and is taken in or rejected.
+    write_file(
+      file,
+      each(mail.replace("a b", "c d").replace("total=1", "total=2"), mail.replace("BASE", "ELSE")),
+    )
+    (operation, is_killed) = (each(1..=130), each(false, true))
+    (_, saved) = sim.pause_at_file_operation(
+      operation,
+      1m,
+      () => run_command("port receive"),
+      caller => {
+        remove_file(file)
+        write_file(file, mail)
+        if is_killed { sim.kill(caller) }
+      },
+    )
+
+    if operation == 130 { expect saved is none }  // So no operation was left out.
+    _ = run_command("port receive")
+    expect messages("port").count(line => line.ends_with(`"Late": released`))
+      == if saved is none { 0 } else { 1 }
+    expect files_in("port/incoming") == []
+  })
+}

@@ -26,6 +26,7 @@
 13. A station never gives one number to two messages.
 14. If every batch is taken in whole, in order and within 60 hours, no request makes a piece go twice.
     A lost piece still goes again.
+15. `receive` never removes a mail that it hasn't read.
 
 ## Other rules
 
@@ -74,6 +75,10 @@ Receiving
 - Mail is rejected unless its From address is the peer's. That catches mix-ups, but not forgery.
 - `receive` reads the plain files in incoming/ and its subfolders, apart from names that start with a
   dot. Save a file under such a name until it's whole.
+- A mail that's saved over a file which `receive` has read is left for the next one. If the old file was
+  rejected, its reason is still reported, marked `(since replaced or removed)`, but it isn't in rejected/.
+- `receive` renames each file to satmail-held while it checks that it's the one that it read. A file can keep
+  that name after a crash, or if its own is taken again meanwhile, and is then read like any other.
 - A file holds one mail. An mbox file of several is rejected, and `queue-email` refuses it too. In an
   mbox file of one, the blank line at the end counts as added to the piece.
 - A piece is rejected if its type or number has a comment, as in `number=1 (first)`.

@@ -219,6 +219,8 @@ Forgetting
   clock that's set back, editions, `retry`, `cancel`, `forget` and `limits`. Runs of 24 turns mostly
   revise one list. Once the link is good again, and the allowance is several times the size limit, every
   message that wasn't canceled or replaced gets through.
+- A mail that's saved over a file at any point of `receive`, even one that's then killed, is taken in by
+  that run or the next.
 - Stations that the three previous versions saved still open.
 - After a kill, a power cut or a disk failure, a command is either done or not done, and two commands
   on one station take turns.

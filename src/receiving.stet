@@ -1,6 +1,6 @@
 // The receive command.
 import sha256
-import ./assembly { PieceCopy }
+import ./assembly { Digest, PieceCopy }
 import ./edition { Edition }
 import ./incoming { Incoming }
 import ./message_id { MessageId }
@@ -26,9 +26,11 @@ pub fn receive(take store: Store) -> Report {
   claim before Station.add_piece { Store.commit never called }
 
   closed_before = closed_sendings(store.station)
-  var report = Report {}, findings = Map<Text, Finding>()
+  var report = Report {}, findings = Map<Text, Finding>(), digests = Map<Text, Digest>()
   for file in store.arrived_files() {
-    findings[file] = take_in(edit store, store.read_arrived(file), edit report)
+    mail = store.read_arrived(file)
+    digests[file] = sha256.sha256(mail)
+    findings[file] = take_in(edit store, mail, edit report)
   }
 
   new = findings.count((_, finding) => finding is :new)
@@ -52,10 +54,11 @@ pub fn receive(take store: Store) -> Report {
 
   // If a crash comes before a file is removed, the next run finds that it's a repeat.
   for file, finding in findings {
+    digest = digests.get(file) else panic("the file was read")
     if finding is :rejected(reason) {
-      report.problems.push("{store.reject_arrived(file)}: {reason}")
+      report.problems.push("{store.reject_arrived(file, digest)}: {reason}")
     } else {
-      store.remove_arrived(file)
+      store.remove_arrived(file, digest)
     }
   }
 

@@ -4,8 +4,9 @@
 // is the moment at which it all happens. What a crash leaves behind is tidied by the next command.
 import bytes { Bytes }
 import io
+import sha256
 import time { Date }
-import ./assembly { PieceCopy }
+import ./assembly { Digest, PieceCopy }
 import ./batch { Candidate }
 import ./edition { Edition }
 import ./file_names
@@ -203,15 +204,41 @@ fn is_hidden(path: Str) -> Bool { path.starts_with(".") or path.contains("/.") }
 
 pub fn Store.read_arrived(self, file: Str) -> List<u8> { @folder.read("incoming/{file}") }
 
-// A removal needn't survive a power cut, since mail that comes back is only a repeat.
-pub fn Store.remove_arrived(self, file: Str) { @folder.remove("incoming/{file}", durable: false) }
+// `digest` is the SHA-256 of the mail that was read. A removal needn't survive a power cut, since
+// mail that comes back is only a repeat.
+pub fn Store.remove_arrived(self, file: Str, digest: Digest) {
+  if @hold_arrived(file, digest) is some(held) { @folder.remove(held, durable: false) }
+}
 
-// Returns where the file is now.
-pub fn Store.reject_arrived(self, file: Str) -> Text {
+// Says where the file is now.
+pub fn Store.reject_arrived(self, file: Str, digest: Digest) -> Text {
   @folder.make_folders("rejected")
   destination = @free_name("rejected/{file_names.safe_names([file])[0]}")
-  @folder.rename("incoming/{file}", destination)
+  held = @hold_arrived(file, digest)
+    else return "{@folder.name_of("incoming/{file}")} (since replaced or removed)"
+  @folder.rename(held, destination)
   @folder.name_of(destination)
+}
+
+// A mail program may save over a file at any moment, even just after a check. So this first moves
+// the file to a name of our own, and returns that path if it's still the mail that was read. The
+// name isn't hidden, so whatever is left under it is read by the next run.
+fn Store.hold_arrived(self, file: Str, digest: Digest) -> Text? {
+  path = "incoming/{file}"
+  held = @free_name("{path.cut_last('/').0}/satmail-held")
+  @folder.rename(path, held, durable: false) catch io.Error { reason: :missing, .. } { return none }
+
+  is_same = (sha256.sha256(@folder.read(held)) == digest) catch io.Error {
+    reason: :is_folder | :link | :not_file,
+    ..,
+  } {
+    false
+  }
+
+  if is_same { return held }
+
+  @folder.rename_new(held, path) catch io.Error { reason: :exists, .. } {}
+  none
 }
 
 fn Store.free_name(self, wanted: Str) -> Text {

@@ -1751,3 +1751,28 @@ test "whenever a mail is saved during receive, even a killed one, it's released 
     expect files_in("port/incoming") == []
   })
 }
+
+test "pieces that are saved as mbox files neither start nor change a message" with scenarios {
+  with_stations(() => {
+    write_file("stock.csv", "flour,5\r\nrice,20\r\n")
+    _ = succeed("base queue stock.csv --subject Stock --note {"x".repeat(500)}")
+    mails: List<List<u8>> = each(send("base", 1), [
+      foreign_piece("number=1", "Content-Type: text/csv; name=stock.csv\n\nflour,5\n"),
+      foreign_piece("number=2; total=2", "rice,20\n"),
+    ])
+
+    _ = deliver("port", mails[..each(0, 1)])
+    before = messages("port")
+    saved = mails.map(mail => concat(["From base Fri Jan  1 06:00:00 2027\n", mail, "\n"]))
+    reason = "saving it as mbox may have changed this piece, so save it as .eml"
+    expect deliver("port", saved) == CommandResult {
+      exit_code: 1,
+      stdout: "0 new, 0 repeated, 2 rejected\n",
+      stderr: "satmail: port/rejected/000: {reason}\nsatmail: port/rejected/001: {reason}\n",
+    }
+
+    expect messages("port") == before
+    _ = deliver("port", mails)
+    expect read_file("port/completed/1/attachments/stock.csv") == read_file("stock.csv")
+  })
+}

@@ -297,3 +297,35 @@ test "a name means the same with or without quotes" (choices: [u8; 4]) {
   expect Mime.unpack("{start}={name}{end}") == expected
   expect Mime.unpack(Mime.make_mailable("{start}={name}{end}")) == expected
 }
+
+// Lines that saving as mbox changes, or that look as if it had, and some that are only like those.
+table BodyLine | text: Str {
+  plain        | "rice 20"
+  blank        | ""
+  from         | "From the ship"
+  quoted       | ">From the ship"
+  quoted_twice | ">>From the ship"
+  reply        | "> From the ship"
+  inside       | "a >From the ship"
+  header       | ">From: the ship"
+}
+
+test "however a piece is saved, it's read as it was sent or is refused" (
+  lines: List<BodyLine>,
+  ends_in_blank_line: Bool,
+) {
+  fragment = lines.map(line => "{line.text}\r\n").join("")
+  sent: Body = :piece(Piece { id: "a", number: 1, total: none, fragment: copy fragment.bytes })
+  mail = partial("id=a; number=1", fragment)
+  line_break = each("\n", "\r\n")
+  expect Mime.read_arrival(mail.replace("\r\n", line_break)).body == sent
+
+  escaped = mail.replace("\nFrom ", each("\nFrom ", "\n>From "))
+  mbox = "From {each("a@b Thu Jan  7 06:00:00 2027", "-")}\r\n{escaped}{if ends_in_blank_line { "\r\n" } else { "" }}"
+  file = mbox.replace("\r\n", line_break)
+  if mbox.ends_with("\n\r\n") or mbox.contains("\n>From ") or mbox.contains("\n>>From ") {
+    expect Mime.read_arrival(file) fails Malformed { .. }
+  } else {
+    expect Mime.read_arrival(file).body == sent
+  }
+}

@@ -79,8 +79,9 @@ Receiving
   rejected, its reason is still reported, marked `(since replaced or removed)`, but it isn't in rejected/.
 - `receive` renames each file to satmail-held while it checks that it's the one that it read. A file can keep
   that name after a crash, or if its own is taken again meanwhile, and is then read like any other.
-- A file holds one mail. An mbox file of several is rejected, and `queue-email` refuses it too. In an
-  mbox file of one, the blank line at the end counts as added to the piece.
+- A file holds one mail. An mbox file of several is rejected, and `queue-email` refuses it too.
+- A piece that's rejected as mbox (README.md, Limits) neither starts nor changes a message. If an older
+  version took one in, its message is blocked once it's whole.
 - A piece is rejected if its type or number has a comment, as in `number=1 (first)`.
 - Any two copies of a piece that differ, other than in CR LF against LF, block their sending for good,
   even if one is plainly damaged. A blocked sending's pieces are deleted, apart from a conflicting copy.

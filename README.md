@@ -123,6 +123,9 @@ bring the message back.
   one that went at the same time or later has arrived. So slower or reordered mail can still go twice, and
   a wholly lost batch can wait longer.
 - Both stations' clocks must be roughly right, or lost pieces are resent slowly.
+- Save pieces as .eml, since nobody can tell what saving as mbox added. A piece is rejected if its file
+  starts with `From `, and either ends in a blank line or has a line that starts with one or more `>` and
+  then `From `. A receipt, or an email for `queue-email`, may be an mbox file of one mail.
 - A forwarded email inside a saved one isn't kept byte for byte: `queue-email` may re-encode its parts,
   and keeps its Bcc. To send one exactly, use `queue FILE.eml`.
 

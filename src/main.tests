@@ -669,7 +669,7 @@ test "a mailbox of several mails is moved aside, and doesn't spoil its message" 
     mails = send("base", 1)
     mailbox = mails.flat_map(mail => concat(["From base Fri Jan  1 06:00:00 2027\n", mail, "\n"]))
     expect deliver("port", [mailbox]).stderr
-      == "satmail: port/rejected/000: it's a mailbox, so save each of its mails as a file\n"
+      == "satmail: port/rejected/000: it's a mailbox, so save each of its mails as a file (.eml, not mbox)\n"
     expect contents_of("port/rejected/000") == mailbox
 
     _ = deliver("port", mails)

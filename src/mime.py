@@ -39,6 +39,9 @@ FRAGILE = re.compile(r"[^\x01-\x7f]|\r(?!\n)|^[^\r\n]{79}|[ \t]\r?$|^From ", re.
 # The line that starts each mail in an mbox file gives a sender and a time.
 MAILBOX_LINE = re.compile(rb"^From \S+ +\w{3} \w{3} +\d+ \d\d:\d\d", re.MULTILINE)
 
+# Saving as mbox adds a blank line at the end, and a ">" to lines that could be taken for that one.
+MBOX_ADDITION = re.compile(rb"\n(?:\r?\n\Z|>+From )")
+
 # A file's name that has no quotes. Quoted text matches too, so that nothing inside it is taken for one.
 BARE_NAME = re.compile(
     r'"(?:\\.|[^"\\])*"|(?P<key>;\s*(?:file)?name\s*=\s*)(?P<name>[^\s";(][^";]*+)(?!")', re.IGNORECASE
@@ -239,9 +242,17 @@ def parse_email(email):
     return BytesParser(Part, policy=WholeEmailPolicy(linesep="\r\n", cte_type="7bit")).parsebytes(email)
 
 
-def check_not_mailbox(file):
+def check_not_mailbox(file, advice=""):
     if MAILBOX_LINE.match(file) and MAILBOX_LINE.search(file, 1):
-        raise Malformed("it's a mailbox, so save each of its mails as a file")
+        raise Malformed(f"it's a mailbox, so save each of its mails as a file{advice}")
+
+
+def check_not_mbox_piece(file):
+    """Nobody can tell what saving added to a piece from what was sent."""
+    is_in_doubt = file.startswith(b"From ") and MBOX_ADDITION.search(file)
+    if is_in_doubt and parse_headers(with_crlf(file)).get_content_type() == "message/partial":
+        check_not_mailbox(file, advice=" (.eml, not mbox)")
+        raise Malformed("saving it as mbox may have changed this piece, so save it as .eml")
 
 
 @refuses_bad_mail
@@ -336,6 +347,7 @@ def intact_body(message):
 
 @refuses_bad_mail
 def read_arrival(mail):
+    check_not_mbox_piece(mail)
     check_not_mailbox(mail)
     mail = with_crlf(mail)
     if b"\r\n\r\n" not in mail:

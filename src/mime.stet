@@ -33,7 +33,8 @@ pub port Mime {
   // `body` has to be ASCII.
   write_text(envelope: Envelope, subject: Str, body: Str) readonly -> List<u8>
 
-  // Lines in the result end in CR LF, however the mail was saved.
+  // Lines in the result end in CR LF, however the mail was saved. Fails for a piece that saving as
+  // mbox may have changed.
   read_arrival(mail: [u8]) readonly -> Arrival fails Malformed
 
   // Gives the joined fragments the headers of their first piece, by RFC 2046, section 5.2.2.1.

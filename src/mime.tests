@@ -212,7 +212,12 @@ test "a file is taken for an email only if it holds just one" (mails: List<Saved
   separator = "From {each("a@b", "-")} Thu Jan  7 06:00:00 2027\n"
   file = mails.map(mail => "{separator}{mail.text}\n").join("").replace("\n", each("\n", "\r\n"))
   if mails.size == 1 {
-    _ = Mime.read_arrival(file)
+    if mails[0] is :piece {
+      expect Mime.read_arrival(file) fails Malformed { .. }  // It ends in a blank line.
+    } else {
+      _ = Mime.read_arrival(file)
+    }
+
     _ = Mime.make_mailable(file)
   } else {
     expect Mime.read_arrival(file) fails Malformed { .. }

@@ -1776,3 +1776,11 @@ test "pieces that are saved as mbox files neither start nor change a message" wi
     expect read_file("port/completed/1/attachments/stock.csv") == read_file("stock.csv")
   })
 }
+
+test "a piece that stops inside a line of hyphens is cut short" with scenarios {
+  with_stations(() => {
+    email = "Content-Disposition: attachment; filename=stock.txt\n\nflour 50\n-----"
+    _ = deliver("port", [foreign_piece("number=1; total=1", email)])
+    expect messages("port") == ["in 1: blocked, one of its pieces is cut short"]
+  })
+}

@@ -81,3 +81,30 @@ test "another program's message is joined unless a piece stops inside a line" (
     expect join("x@host", "\n", fragments) fails Malformed { .. }
   }
 }
+
+fn multipart_start(boundary: Str) -> Text {
+  "Content-Type: multipart/mixed;\n boundary=\"{boundary}\"\n\n--{boundary}\n"
+}
+
+test "only its email's own closing boundary may end a piece without a line break" {
+  (start, end) = each(
+    (multipart_start("b c"), "\n--b c--"),
+    (multipart_start("o") + multipart_start("i"), "\n--i--\n--o--"),
+    ("Content-Type: message/rfc822\n\n" + multipart_start("b"), ""),
+    ("", ""),
+  )
+  part = "Content-Type: text/csv; name=a; boundary=b\n\n------\n--b--\nx--b c--\nx--o--\nrice --"
+  email = "{start}{part}{end}".replace("\n", "\r\n")
+  with_epilogue = "{email}\r\nbye --"
+  kept = with_epilogue[..each(1..=with_epilogue.size)]
+
+  // It comes in one piece, or in a piece for each line.
+  fragments = kept.replace("\n", each("\n", "\n|")).split('|').map(text => copy text.bytes)
+  if kept == email and end != "" {
+    expect join("x@host", "\n", fragments).contents.attachments[0].contents.ends_with("rice --")
+  } else if not kept.ends_with("\n") {
+    expect join("x@host", "\n", fragments) fails Malformed {
+      reason: "one of its pieces is cut short",
+    }
+  }
+}

@@ -11,7 +11,8 @@
 1. No mail that I send is larger than the size limit, headers included.
 2. What I send in a day never exceeds the allowance, however often I run the command.
 3. A less urgent piece never takes room that a more urgent one could have used.
-4. The attachments that come out are the ones that went in, byte for byte.
+4. The attachments that come out are the ones that went in, byte for byte. None is released changed, except
+   by damage that README.md says can go unnoticed.
 5. A message with a missing piece, or two conflicting copies of one, is never released.
 6. A resend request asks only for pieces that are missing.
 7. Lost, repeated or reordered mail, or a power cut, never loses a message or releases it twice.
@@ -89,7 +90,8 @@ Receiving
 - Pieces also conflict if they disagree about the total, or one's number is beyond it.
 - A message is also blocked if it fails its checksum, its MIME is broken, or it's itself a piece of a
   larger one. So a gateway that adds a footer or a blank line to satmail's pieces blocks their message.
-- Another program's message is blocked if a piece stops inside a line, other than at a closing boundary.
+- Another program's message is blocked if a piece stops inside a line, unless it's the last piece, and that
+  line is the whole email's own closing boundary. A part's or a forwarded email's doesn't count.
 - An attachment is saved under another name only if its own is empty, a path, hidden, unprintable, over
   230 bytes or like one that's already taken. Case, and spaces at the ends, don't tell names apart.
 - A text part that has no name and isn't marked as an attachment stays in message.eml.

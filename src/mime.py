@@ -183,6 +183,13 @@ def unpack(email):
     return Contents(valid_text(str(message.get("Subject", ""))), attachments)
 
 
+@refuses_bad_mail
+def boundary(email):
+    head = parse_email(email.partition(b"\r\n\r\n")[0])
+    found = head.get_boundary() if head.get_content_maintype() == "multipart" else None
+    return None if found is None else valid_text(found)
+
+
 def needs_base64(part, is_whole_email):
     text = part.get_payload()
     if FRAGILE.search(text) or transfer_encoding(part) == "8bit":

@@ -28,6 +28,9 @@ pub port Mime {
   // Fails if any part is cut short or can't be decoded exactly.
   unpack(email: [u8]) readonly -> Contents fails Malformed
 
+  // Returns none unless the email itself is multipart.
+  boundary(email: [u8]) readonly -> Text? fails Malformed
+
   write_piece(envelope: Envelope, piece: Piece) readonly -> List<u8>
 
   // `body` has to be ASCII.

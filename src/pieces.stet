@@ -111,17 +111,24 @@ pub fn join(id: Str, first_mail: [u8], take fragments: List<List<u8>>) -> Joined
   Joined { id, fragments: sources, contents: Mime.unpack(email), email }
 }
 
-// RFC 2046 ends each fragment at the end of a line. The last may stop at a closing boundary.
+// RFC 2046 ends each fragment at the end of a line. The last may stop at its email's own closing
+// boundary.
 fn is_cut_short(fragments: [List<u8>]) -> Bool {
-  claim result
-    or every index, fragment in fragments { index == fragments.size - 1 or fragment.last() == '\n' }
+  claim if succeeds and not result {
+    every index, fragment in fragments { index == fragments.size - 1 or fragment.last() == '\n' }
+  }
 
   for index, fragment in fragments {
-    is_closed = index == fragments.size - 1 and fragment.ends_with("--")
-    if fragment.last() != '\n' and not is_closed { return true }
+    if fragment.last() != '\n' {
+      return index < fragments.size - 1 or not is_closed(fragments.join([]))
+    }
   }
 
   false
+}
+
+fn is_closed(email: [u8]) -> Bool {
+  email.ends_with("--") and Mime.boundary(email) is some(own) and email.ends_with("\n--{own}--")
 }
 
 // Undoes `split`.

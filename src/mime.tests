@@ -334,3 +334,9 @@ test "however a piece is saved, it's read as it was sent or is refused" (
     expect Mime.read_arrival(file).body == sent
   }
 }
+
+test "an = that starts no escape stays in quoted-printable" {
+  email = one_part("quoted-printable", each("a==b\n", "a==3Db\n"))
+  saved = each(copy email.bytes, Mime.make_mailable(email))
+  expect Mime.unpack(saved).attachments[0].contents == "a==b\n".bytes
+}

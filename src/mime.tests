@@ -340,3 +340,38 @@ test "an = that starts no escape stays in quoted-printable" {
   saved = each(copy email.bytes, Mime.make_mailable(email))
   expect Mime.unpack(saved).attachments[0].contents == "a==b\n".bytes
 }
+
+table Spelling | text: Str {
+  equals       | "="
+  digit        | "3"
+  upper        | "D"
+  lower        | "d"
+  letter       | "z"
+  space        | " z"
+  cr           | "\r"
+  crlf         | "\r\n"
+}
+
+// Only an = with two hex digits or a line break after it stands for anything but itself.
+fn unquoted(text: Str) -> List<u8> {
+  if text.is_empty() { return [] }
+  if text.strip_prefix("=\r\n") is some(rest) { return unquoted(rest) }
+  if text[0] == '=' and text.slice(1, 3) is some(digits) and codec.from_hex(digits) is some(byte) {
+    return byte + unquoted(text[3..])
+  }
+
+  [text[0]] + unquoted(text[1..])
+}
+
+test "quoted-printable changes nothing but its escapes, however damaged it is" (
+  parts: [Spelling; 6],
+) {
+  body = parts.map(part => part.text).join("")
+  part = one_part("quoted-printable", body)
+  multipart = "Content-Type: multipart/mixed; boundary=b\r\n\r\n--b\r\n{part}\r\n--b--\r\n"
+
+  // A boundary's line break makes a soft one of an = that's just before it.
+  (email, expected) = each((part, unquoted(body)), (multipart, unquoted(body.trim_suffix("="))))
+  expect Mime.unpack(email).attachments[0].contents == expected
+  expect Mime.unpack(Mime.make_mailable(email)).attachments[0].contents == expected
+}

@@ -92,6 +92,8 @@ Receiving
   larger one. So a gateway that adds a footer or a blank line to satmail's pieces blocks their message.
 - Another program's message is blocked if a piece stops inside a line, unless it's the last piece, and that
   line is the whole email's own closing boundary. A part's or a forwarded email's doesn't count.
+- In quoted-printable, an `=` that starts neither two hex digits nor a soft line break stays, here and in
+  `queue-email`. One that ends the line before a boundary is a soft line break. One that ends the file isn't.
 - An attachment is saved under another name only if its own is empty, a path, hidden, unprintable, over
   230 bytes or like one that's already taken. Case, and spaces at the ends, don't tell names apart.
 - A text part that has no name and isn't marked as an attachment stays in message.eml.

@@ -50,6 +50,9 @@ BARE_NAME = re.compile(
 # In quoted-printable, spaces at the end of a line were added on the way, and aren't data.
 PADDING = re.compile(rb"(?<![ \t])[ \t]++(?=\r?$)", re.MULTILINE)
 
+# This starts neither an escape nor a soft line break. quopri can drop it, or what follows it.
+STRAY_EQUALS = re.compile(rb"=(?![0-9A-Fa-f]{2}|\r?\n)")
+
 
 def refuses_bad_mail(function):
     """The email package raises many kinds of exception on odd input, so each becomes Malformed."""
@@ -144,13 +147,20 @@ def check_intact(part):
             raise Malformed(f"part of it is damaged ({type(defect).__name__})")
 
 
-def decoded_body(part):
+def has_boundaries(message):
+    return any(part.get_content_maintype() == "multipart" for part in message.walk())
+
+
+def decoded_body(part, is_before_boundary=False):
     encoding = transfer_encoding(part)
     if encoding not in KNOWN_ENCODINGS:
         raise Malformed(f"part of it has the encoding {valid_text(encoding)}")
     if encoding == "quoted-printable":
         set_transfer_encoding(part, "8bit")  # This gives the bytes as they are.
-        return quopri.decodestring(PADDING.sub(b"", part.get_payload(decode=True)))
+        text = PADDING.sub(b"", part.get_payload(decode=True))
+        if is_before_boundary:
+            text = text.removesuffix(b"=")  # It's a soft line break, and the boundary took the rest.
+        return quopri.decodestring(STRAY_EQUALS.sub(b"=3D", text))
     # The decoder doesn't know the name if there are spaces after it, and would decode nothing.
     set_transfer_encoding(part, encoding)
     return part.get_payload(decode=True)
@@ -171,12 +181,13 @@ def is_attachment(part):
 @refuses_bad_mail
 def unpack(email):
     message = parse_email(email)
+    is_bounded = has_boundaries(message)
     attachments = []
     for part in message.walk():
         if part.get_content_type() == "message/partial":
             raise Malformed("it holds just a piece of a larger message")
         if not part.is_multipart():
-            data = decoded_body(part)
+            data = decoded_body(part, is_bounded)
             if is_attachment(part):
                 attachments.append(Attachment(file_name(part), data))
         check_intact(part)  # This comes last, because decoding finds defects too.
@@ -270,9 +281,10 @@ def make_mailable(email):
         raise Malformed("it isn't an email")
     del message["Bcc"]
     del message["Satmail-List"]  # The other end would take the email for an edition.
+    is_bounded = has_boundaries(message)
     for part in message.walk():
         if not part.is_multipart() and needs_base64(part, part is message):
-            part.set_payload(base64.encodebytes(decoded_body(part)).decode("ascii"))
+            part.set_payload(base64.encodebytes(decoded_body(part, is_bounded)).decode("ascii"))
             set_transfer_encoding(part, "base64")
     mailable = message.as_bytes()
     if not mailable.isascii():

@@ -1784,3 +1784,22 @@ test "a piece that stops inside a line of hyphens is cut short" with scenarios {
     expect messages("port") == ["in 1: blocked, one of its pieces is cut short"]
   })
 }
+
+fn remove_empty_folders(station: Str) {
+  scenarios.main_host().edit_disk(disk => {
+    files = disk.files.keys()
+    disk.folders.retain(
+      (folder, _) => not folder.starts_with("{station}/")
+        or files.any(file => file.starts_with("{folder}/"))
+    )
+  })
+}
+
+test "a station opens after its empty folders are removed" with scenarios {
+  with_stations(() => {
+    queue_stock(100)
+    _ = send("base", 1)
+    remove_empty_folders("base")
+    expect messages("base") == [`out 1 "Stock" (normal): 0 to send, 1 sent, 0 acknowledged`]
+  })
+}

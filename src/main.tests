@@ -607,13 +607,17 @@ test "however much mail comes in, neither pieces nor receipts wait two days runn
 
 // The base has a message that's partly sent, another that's half received, and mail that completes
 // that one. Every time is given, so that a command writes the same bytes whenever it runs.
+fn make_base_busy() {
+  queue_stock(300, at(1))
+  _ = succeed("port queue stock.csv --subject Order {at(1)}")
+  mails = send("port", 1)
+  _ = deliver("base", mails[..1])
+  put_in("base", mails[1..])
+}
+
 fn with_busy_base(scene: fn()) {
   with_stations(() => {
-    queue_stock(300, at(1))
-    _ = succeed("port queue stock.csv --subject Order {at(1)}")
-    mails = send("port", 1)
-    _ = deliver("base", mails[..1])
-    put_in("base", mails[1..])
+    make_base_busy()
     scene()
   })
 }
@@ -1802,4 +1806,40 @@ test "a station opens after its empty folders are removed" with scenarios {
     remove_empty_folders("base")
     expect messages("base") == [`out 1 "Stock" (normal): 0 to send, 1 sent, 0 acknowledged`]
   })
+}
+
+// What a command prints, and the files that it leaves, at a new station or a busy one.
+fn effects_of(
+  command: Str,
+  is_busy: Bool,
+  is_pruned: Bool,
+) -> (CommandResult, List<(Text, List<u8>)>) {
+  var outcome = CommandResult {}, files = List<(Text, List<u8>)>()
+  with_stations(() => {
+    write_file("stock.csv", "flour,5")
+    write_file("saved.eml", "Subject: Stock\n\nHello\n")
+    if is_busy { make_base_busy() }
+    if is_pruned { remove_empty_folders("base") }
+
+    outcome = run_command("base {command} {at(2)}")
+    files = files_in("base").map(file => (file, contents_of(file)))
+    expect scenarios.main_host().edit_disk(disk => disk.is_folder("base/incoming"))
+  })
+
+  (outcome, files)
+}
+
+test "every command does the same without the empty folders, and brings incoming/ back"
+    with scenarios {
+  command = each(
+    Changing.all.map(each => each.arguments) + [
+      "status",
+      "forget",
+      "queue-email saved.eml",
+      "queue stock.csv --subject Stock --list stock",
+    ]
+  )
+  is_busy = each(false, true)
+  expect effects_of(command, is_busy, is_pruned: true)
+    == effects_of(command, is_busy, is_pruned: false)
 }

@@ -157,6 +157,7 @@ Forgetting
 
 The station's folder
 - Its folders can't be symbolic links.
+- Its empty folders may be removed between commands. Opening it brings back those that `init` made.
 - An older version's station opens, but once this version has changed it, the older one can't open it.
 - If a message's file in .satmail/spool is lost, `send` or `receive` fails when it needs that file,
   until it's restored or the message is canceled. `send` doesn't notice if bytes there have changed.

@@ -49,11 +49,15 @@ pub fn create(path: Path, link: Link) {
     fail Refusal { reason: "{folder.name} is already a station" }
   }
 
-  for name in [spool_folder, staging_folder, "incoming", "outgoing", "completed"] {
-    folder.make_folders(name)
-  }
-
+  make_missing_folders(folder)
   folder.save(state_file, bytes.encode(Saved { station: Station.new(link) }))
+}
+
+// These are often empty, so anyone who tidies up may remove them.
+fn make_missing_folders(folder: io.Folder) {
+  for name in [spool_folder, staging_folder, "incoming", "outgoing", "completed"] {
+    if not folder.exists(name) { folder.make_folders(name) }
+  }
 }
 
 pub fn open(path: Path) -> Store {
@@ -65,6 +69,8 @@ pub fn open(path: Path) -> Store {
 
   Saved { generation, station } = bytes.try_decode<Saved>(contents)
     else fail Refusal { reason: "{folder.name_of(state_file)} is damaged" }
+
+  make_missing_folders(folder)
 
   // A run that was killed may have saved this state without syncing it. Tidying acts on the state,
   // so a power cut mustn't bring the old one back.
@@ -193,7 +199,6 @@ fn Store.stage_attachments(edit self, destination: Str, files: [Attachment]) {
 
 // Returns paths below the incoming folder. A name that starts with a dot is still being written.
 pub fn Store.arrived_files(self) -> List<Text> {
-  @folder.make_folders("incoming")
   entries = @folder.subfolder("incoming").walk(enter: path => not is_hidden(path))
   entries
     .filter(entry => entry.stat.kind is :file and not is_hidden(entry.name))

@@ -1843,3 +1843,69 @@ test "every command does the same without the empty folders, and brings incoming
   expect effects_of(command, is_busy, is_pruned: true)
     == effects_of(command, is_busy, is_pruned: false)
 }
+
+fn ticket_request(written: Str, check: Str) -> List<u8> {
+  concat([
+    "From: a@x.example\nTo: b@x.example\nSubject: Please resend\n\n",
+    "satmail message 1.d232a70e94066c6d8ac4f08e0026f47d@satmail\n",
+    "written {written}\nresend 3-6\ncheck {check}\n",
+  ])
+}
+
+fn only_piece(id: Str, rest: Str) -> List<u8> {
+  concat([
+    "From: a@x.example\nTo: b@x.example\nSubject: Stock\nMIME-Version: 1.0\n",
+    "Content-Type: message/partial; id=\"{id}@other.example\"; number=1; total=1\n\n",
+    "Subject: Stock\nMIME-Version: 1.0\n{rest}",
+  ])
+}
+
+test "the ticket's requests, damaged pieces and mbox files are sorted out" with scenarios {
+  scenarios.run(main, autostart: false, () => {
+    _ = succeed("b init --address b@x.example --peer a@x.example --size-limit 600 --allowance 1800")
+    write_file("stock.csv", List.filled_by(90, i => "item {i + 1},{(i + 1) * 7 % 50}\n").join(""))
+    expect succeed("b queue stock.csv --subject Stock {at(8, 5)}")
+      == "queued message 1: 6 pieces, 3101 bytes\n"
+    expect succeed("b send {at(8)}").starts_with("wrote 3 mails, 1642 bytes")
+    expect succeed("b send {at(9)}").starts_with("wrote 3 mails, 1459 bytes")
+
+    file = "Content-Disposition: attachment; filename=stock.txt\n\n"
+    first = deliver("b", [
+      ticket_request("2027-01-09T06:01:00.000Z", "25f26ff9"),
+      only_piece("cut", "{file}flour 50\n-----"),
+      only_piece(
+        "boundary",
+        "Content-Type: multipart/mixed; boundary=B\n\n--B\n{file}flour 50\n--B--",
+      ),
+      only_piece("equals", "Content-Transfer-Encoding: quoted-printable\n{file}a==b\na==3Db\n"),
+    ])
+    expect first.exit_code == 1 and first.stderr.contains("short")
+    expect first.stdout.lines() == [
+      "4 new, 0 repeated, 0 rejected",
+      `released message 3 "Stock" to b/completed/3`,
+      `released message 4 "Stock" to b/completed/4`,
+    ]
+    expect read_file("b/completed/4/attachments/stock.txt") == "a==b\r\na==b\r\n"
+    expect succeed("b send {at(10)}")
+      == "wrote 4 mails, 1113 bytes, to b/outgoing/2027-01-10\n0 waiting, 687 bytes left for 2027-01-10\n"
+
+    mails = [
+      concat([ticket_request("2027-01-11T18:00:00.000Z", "c39854ae"), "\n"]),
+      only_piece("quoted", "{file}>From the ship\nrice 20\n"),
+      only_piece("saved", "{file}rice 20\n\n"),
+      only_piece("saved", "{file}rice 20\n"),
+    ]
+    second =
+      deliver("b", mails.map(mail => concat(["From a@x.example Mon Jan 11 18:00:00 2027\n", mail])))
+    expect second.exit_code == 1 and second.stderr.contains("mbox")
+    expect second.stdout
+      == "2 new, 0 repeated, 2 rejected\nreleased message 5 \"Stock\" to b/completed/5\n"
+    expect messages("b") == [
+      `out 1 "Stock" (normal): 3 to send, 1 sent, 2 acknowledged`,
+      "in 2: blocked, one of its pieces is cut short",
+      `in 3 "Stock": released`,
+      `in 4 "Stock": released`,
+      `in 5 "Stock": released`,
+    ]
+  })
+}

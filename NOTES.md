@@ -2,9 +2,9 @@
 
 ## Open questions
 
-- **Is it enough that `forget` keeps a record of each message, out of sight?** The ticket says that it
-  removes them, but then a late piece or a retry would be released again, against rules 5, 7 and 9. So
-  the records under Forgetting stay for good. Erasing them would need a limit on how late mail can come.
+- **Are ties meant to be outside rule 14?** The rule for requests counts them as lost, and is followed as given.
+  So a piece can go twice if it takes exactly 60 hours, or if two batches are sent with the same `--at` and
+  a request is written between their arrivals.
 
 ## Rules that must always hold
 
@@ -153,7 +153,7 @@ Forgetting
   of one that was released is closed under a new number, and names the forgotten one.
 - A forgotten edition keeps its number, and if it was delivered or released it can still be a base.
 - Of a forgotten outgoing message, the station keeps its id, urgency, outcome and edition. Of an incoming
-  one, it keeps its id, outcome and subject, and each piece's checksum.
+  one, it keeps its id, outcome and subject, and each piece's checksum. These records stay for good.
 
 The station's folder
 - Its folders can't be symbolic links.

@@ -122,7 +122,7 @@ bring the message back.
 - A request can't tell lost from late. A piece counts as lost once it's still missing after 60 hours, or
   one that went at the same time or later has arrived. So slower or reordered mail can still go twice, and
   a wholly lost batch can wait longer.
-- Both stations' clocks must be roughly right, or lost pieces are resent slowly.
+- Both stations' clocks must be roughly right, or lost pieces are resent slowly, or late ones go twice.
 - Save pieces as .eml, since nobody can tell what saving as mbox added. A piece is rejected if its file
   starts with `From `, and either ends in a blank line or has a line that starts with one or more `>` and
   then `From `. A receipt, or an email for `queue-email`, may be an mbox file of one mail.
@@ -215,6 +215,9 @@ Forgetting
   finds, and 100 edits to 200,000 lines take under 4,000 bytes of them, however the lines repeat.
   Neither end keeps more than three copies of a list.
 - Messages get through once, over a link that loses, repeats, delays and reorders mail.
+- A piece that saving as mbox may have changed is rejected. Another program's last piece may stop inside a
+  line only at its email's own closing boundary. Quoted-printable keeps each `=` that starts no escape.
+- Every command does the same after the station's empty folders are removed.
 - With a small allowance and mail coming in every day, a first piece and a receipt each go at least
   every other day.
 - Both stations agree with a separate model (src/season.tests) over drawn runs of 16 turns. Those
@@ -224,6 +227,6 @@ Forgetting
   message that wasn't canceled or replaced gets through.
 - A mail that's saved over a file at any point of `receive`, even one that's then killed, is taken in by
   that run or the next.
-- Stations that the three previous versions saved still open.
+- Stations that three earlier versions saved still open.
 - After a kill, a power cut or a disk failure, a command is either done or not done, and two commands
   on one station take turns.

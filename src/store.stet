@@ -232,18 +232,18 @@ fn Store.hold_arrived(self, file: Str, digest: Digest) -> Text? {
   path = "incoming/{file}"
   held = @free_name("{path.cut_last('/').0}/satmail-held")
   @folder.rename(path, held, durable: false) catch io.Error { reason: :missing, .. } { return none }
-
-  is_same = (sha256.sha256(@folder.read(held)) == digest) catch io.Error {
-    reason: :is_folder | :link | :not_file,
-    ..,
-  } {
-    false
-  }
-
-  if is_same { return held }
+  if @has_digest(held, digest) { return held }
 
   @folder.rename_new(held, path) catch io.Error { reason: :exists, .. } {}
   none
+}
+
+fn Store.has_digest(self, path: Str, digest: Digest) -> Bool {
+  contents = @folder.read(path) catch io.Error { reason: :is_folder | :link | :not_file, .. } {
+    return false
+  }
+
+  sha256.sha256(contents) == digest
 }
 
 fn Store.free_name(self, wanted: Str) -> Text {

@@ -173,9 +173,9 @@ Receipts
 - While a message is being sent, a new request acknowledges just the pieces that it says have arrived.
   It makes due just those that it asks for and shows to be lost, by NOTES.md's rule and the two stations'
   clocks.
-- A request brings back no sent piece if the batches from some time on were all still on their way, for
-  less than 60 hours, and every earlier one had arrived. That no request repeats a piece over a whole
-  exchange of that kind, and that a lost piece gets through in the end, are only tested.
+- Mail that's only late isn't sent again. That is, a request brings back no sent piece if it acknowledges
+  nothing in the newest batches, which went less than 60 hours before it, and asks for nothing older. That
+  no request repeats a piece over a whole exchange, and that a lost piece gets through, are only tested.
 
 Editions
 - No piece of an edition goes until its base is delivered. Meanwhile the base goes at the more urgent of

@@ -144,3 +144,33 @@ The station's folder
   be able to open it.
 - If a message's file in .satmail/spool is lost, `send` or `receive` fails when it needs that file,
   until it's restored or the message is canceled.
+
+## Rarer limits
+
+README.md has those that a storekeeper could well meet.
+
+Sound mail that's refused
+- A space at the end of a base64 line blocks its message, and so does a comment after a transfer encoding,
+  as in `7bit (plain)`. `queue-email` refuses both too.
+- Another program's id that's like satmail's, such as `20270108.4711@satmail`, is taken to hold a checksum,
+  so its message is blocked.
+
+Attachments, none of which brings a warning
+- A delivery report, a read receipt or a `multipart/related` page isn't saved as a file, even if it's marked
+  as an attachment. It's still in message.eml. A `message/external-body` link gives an empty file.
+- A name that's given in several sections is garbled in some charsets, such as EUC-KR and ISO-2022-JP.
+- A name can be taken by a file that was renamed. So f.csv, f.csv and 2-f.csv are saved as f.csv, 2-f.csv
+  and 2-2-f.csv.
+
+Receipts
+- Receipts don't take turns with each other. With an allowance near 512 bytes, one long message's daily
+  request can keep an urgent one's back for weeks.
+- If another program's id is over 64 bytes, a request gives only its checksum, and no subject. So its sender
+  can't tell what to resend.
+
+The station
+- `init` accepts the station's own address as its peer. It can then "deliver" a message to itself.
+- `receive` passes over symbolic links in incoming/ in silence.
+- `receive` reads a Maildir's tmp/ like any subfolder, so a half-written piece there blocks its message.
+- Damage to .satmail/state may go unnoticed, and can even make a command delete a queued message's pieces.
+  An outgoing piece that has changed in .satmail/spool is sent, and only refused at the other end.

@@ -56,8 +56,7 @@ failed or something needs your attention, and 2 for a wrong command line. NOTES.
 ## Sending only what changed
 
 Give a file a list's name, and each later edition goes as changes to an earlier one, its base. The
-other end gets the whole file. **Both ends need this version:** an older one releases the changes as
-they came, and keeps no base. With the two stations from above:
+other end gets the whole file. With the two stations from above:
 
 ```sh
 satmail base queue stock.csv --subject Stock --list stock   # 6 pieces, as edition 1 of stock
@@ -108,26 +107,52 @@ bring the message back.
 
 ## Limits
 
-- `forget` doesn't erase every trace. So that late mail can't release a message twice, .satmail keeps a
-  short record of each one. For an incoming one, that has its subject and a checksum of each piece.
-- A station that's made afresh counts its editions from 1 again, and the other end refuses those that
-  aren't newer than its own. Use a new name for the list.
+These are the ones that you could well meet. NOTES.md has the rarer ones.
+
+Sending
+- A request can't tell lost mail from late mail. A missing piece counts as lost after 60 hours, or once one
+  that went at the same time or later has arrived. So slower or reordered mail can still go twice, and a
+  wholly lost batch can wait longer.
+- Both stations' clocks must be roughly right, or lost pieces are resent slowly, or late ones go twice.
+- While no receipts come back, the repeats of many older messages can fill each day, so that newer ones of
+  the same urgency never start.
+- If `send` is killed, its batch may only appear at the next command, though it counts against the day of
+  that `send`. So outgoing/ can then gain nearly two days' allowance in one day, with no warning.
+- A retry goes on even if the original is then delivered. Cancel it to save the bytes.
+- The other end isn't told when you cancel or retry a message. If it has some of the old pieces, it asks
+  for the rest until a retry is released, or the message is canceled there too.
+- An edition doesn't inherit the urgency of the one that it replaces, so give `--urgency` again.
+
+Saved emails
+- `queue-email` may re-encode the parts of a forwarded email, and keeps that email's Bcc. It also keeps any
+  Resent-Bcc. To send an email exactly, use `queue FILE.eml`.
+- It adds a space after a header that has nothing on its first line, such as an empty `Subject:`. A gateway
+  that trims lines then blocks the message, and every retry of it.
+- It labels a header that's in raw UTF-8 as `unknown-8bit`, so a mail program may show it wrongly.
+
+Receiving
+- Save pieces as .eml. A piece that saving as mbox may have changed is rejected. A receipt, or an email for
+  `queue-email`, may be an mbox file of one mail.
+- Other programs send no checksum, so their messages are only checked for broken MIME, and for a piece that
+  stops inside a line. Other damage, such as a line that's lost or added, can go unnoticed, and `receive`
+  gives no warning of that.
+- `receive` doesn't check the To address, so it takes in mail that your peer meant for another station. If
+  that's an edition, your own edition with that name and number is then refused.
+- A piece whose id is damaged on the way is taken for another message's, which is asked for until it's
+  canceled. If it was the only piece, its message can be released twice. An edition can't, but if the id
+  no longer looks like satmail's, its email comes out as an ordinary message.
 - An edition has no size limit. So a forged mail whose changes copy the base over and over can run
   `receive` out of memory, until it's taken out of incoming/.
-- A piece whose id is damaged on the way is taken for another message's, which is asked for until it's
-  canceled. If it was the only piece, its message can be released twice. An edition
-  can't, but if the id no longer looks like satmail's, its email comes out as an ordinary message.
-- A retry can be released twice if either end still runs a version from before retries named their
-  first number, or if the retry was made by one.
-- A request can't tell lost from late. A piece counts as lost once it's still missing after 60 hours, or
-  one that went at the same time or later has arrived. So slower or reordered mail can still go twice, and
-  a wholly lost batch can wait longer.
-- Both stations' clocks must be roughly right, or lost pieces are resent slowly, or late ones go twice.
-- Save pieces as .eml, since nobody can tell what saving as mbox added. A piece is rejected if its file
-  starts with `From `, and either ends in a blank line or has a line that starts with one or more `>` and
-  then `From `. A receipt, or an email for `queue-email`, may be an mbox file of one mail.
-- A forwarded email inside a saved one isn't kept byte for byte: `queue-email` may re-encode its parts,
-  and keeps its Bcc. To send one exactly, use `queue FILE.eml`.
+
+Stations
+- A station that's made afresh counts from 1 again. The other end refuses editions that aren't newer than
+  its own, so use new names for your lists. And if the very same email gets the same number as before, it's
+  taken for a repeat: nothing is released, though you're told that it was delivered.
+- `forget` doesn't erase every trace. So that late mail can't release a message twice, .satmail keeps a
+  short record of each one. For an incoming one, that has its subject and a checksum of each piece.
+- Keep both ends up to date. A satmail whose `queue` has no `--list` releases an edition's changes as they
+  came, and keeps no base. A retry can be released twice if it's made or received by a satmail whose
+  retries don't have two numbers at the start of their ids, as in `2-1.`.
 
 ## How sure it is
 
@@ -203,9 +228,7 @@ Forgetting
 - Before an email is queued, its attachments are unpacked, and their names and bytes are compared with
   the originals. Each piece is measured and read back.
 - Each piece that's read from the disk for a release is compared with the SHA-256 that it arrived with.
-- A message from another `satmail` is released only if it has the checksum that's in its id. Other
-  programs send no checksum, so theirs are only checked for broken MIME, and for a piece that stops
-  inside a line. Other damage to them, such as a line that's lost or added, can go unnoticed.
+- A message from another `satmail` is released only if it has the checksum that's in its id.
 
 **Only tested**
 - Attachments come out byte for byte, up to 50 MB, and under their own names, apart from the changes

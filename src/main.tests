@@ -2,32 +2,23 @@
 import codec
 import sim
 import server/scenarios {
-  CommandResult, check_all_or_nothing, check_concurrent, remove_file, read_file, run_command,
+  CommandResult, check_all_or_nothing, check_concurrent, read_file, remove_file, run_command,
   write_file,
 }
-import ./helpers { altered, contents_of, deliver, files_in, messages, put_in, stock_list, succeed }
+import ./handmade { changed_depot, depot_in, edition_piece, foreign_piece, whole_depot }
+import ./helpers {
+  altered, answers, at, contents_of, deliver, exchange, files_in, messages, put_in, queue_stock,
+  queue_week, refused, send, stock_in, stock_list, succeed, usual_limits, with_stations,
+}
 import ./message_id
-import ./mime { Attachment, Contents, Envelope, Mime }
+import ./mime { Mime }
 import ./season { Chore, Limits, Order, Revision, Season, SizeLimit, Turn }
 
-const limits = "--size-limit 1000 --allowance 5000"
-
-// Runs a scene with the two ends of a link, in the folders base and port.
-fn with_stations(scene: fn()) {
-  scenarios.run(main, autostart: false, () => {
-    _ = succeed("base init --address base@ice.example --peer port@sea.example {limits}")
-    _ = succeed("port init --address port@sea.example --peer base@ice.example {limits}")
-    scene()
-  })
-}
-
-fn refused(reason: Str) -> CommandResult {
-  CommandResult { exit_code: 1, stderr: "satmail: {reason}\n" }
-}
+pub fn with_program(scene: fn()) { scenarios.run(main, autostart: false, scene) }
 
 test "a station remembers its link, and can't be made twice" with scenarios {
   with_stations(() => {
-    expect run_command("base init --address a@b --peer c@d {limits}")
+    expect run_command("base init --address a@b --peer c@d {usual_limits}")
       == refused("base is already a station")
     expect succeed("base status").starts_with(
       "base@ice.example to port@sea.example\nsize limit 1000 bytes, allowance 5000 bytes a day\n"
@@ -37,7 +28,7 @@ test "a station remembers its link, and can't be made twice" with scenarios {
 
 test "a bad address or limit is a usage error" with scenarios {
   with_stations(() => {
-    expect run_command("new init --address nobody --peer c@d {limits}").exit_code == 2
+    expect run_command("new init --address nobody --peer c@d {usual_limits}").exit_code == 2
     expect run_command(
       "new init --address a@b --peer c@d --size-limit 511 --allowance 900"
     ).exit_code == 2
@@ -52,11 +43,6 @@ test "a missing or damaged state is never taken for an empty one" with scenarios
     expect run_command("base status") == refused("base/.satmail/state is damaged")
     expect read_file("base/.satmail/state") == "junk"
   })
-}
-
-fn queue_stock(size: Size, options: Str = "") {
-  write_file("stock.csv", stock_list(size))
-  _ = succeed("base queue stock.csv --subject Stock {options}")
 }
 
 test "a queued message waits in pieces" with scenarios {
@@ -97,10 +83,6 @@ test "an email whose file Python renamed isn't queued" with scenarios {
   })
 }
 
-fn at(day: Int, hour: Int = 6) -> Text {
-  "--at {Moment.from_seconds(1_798_761_600) + 24h * (day - 1) + 1h * hour}"
-}
-
 test "a day's allowance is filled by urgency, and the rest waits for the next day" with scenarios {
   with_stations(() => {
     queue_stock(2000, "--urgency low")
@@ -127,15 +109,6 @@ test "sending again, or setting the clock back, doesn't renew the allowance" wit
     expect 4000 < first_day.sum(file => contents_of(file).size) <= 5000
     expect files_in("base/outgoing/2027-01-01.3") == []
   })
-}
-
-// Sends a day's batch, and returns its mails as the link would get them.
-fn send(station: Str, day: Int, hour: Int = 6) -> List<List<u8>> {
-  _ = succeed("{station} send {at(day, hour)}")
-  files = files_in("{station}/outgoing")
-  mails = files.map(file => contents_of(file))
-  for file in files { remove_file(file) }
-  mails
 }
 
 test "a message is released once, when its last piece arrives" with scenarios {
@@ -209,13 +182,6 @@ test "a damaged piece blocks its message, even if it's the only copy" with scena
   })
 }
 
-fn foreign_piece(parameters: Str, fragment: Str) -> List<u8> {
-  concat([
-    "From: Base <BASE@ice.example>\nContent-Type: message/partial; id=\"a b\"; {parameters}\n\n",
-    fragment,
-  ])
-}
-
 test "another program's pieces are joined, and its file names can't leave the folder"
     with scenarios {
   with_stations(() => {
@@ -249,11 +215,6 @@ test "other mail is moved aside, and a hidden file is left alone" with scenarios
     ]
     expect files_in("port/incoming") == ["port/incoming/.partial"]
   })
-}
-
-// The third line of each receipt's body.
-fn answers(receipts: [List<u8>]) -> List<Text> {
-  receipts.map(mail => "{mail.utf8_lossy().lines()[7]}")
 }
 
 test "a request names the missing pieces, and is repeated after a long silence" with scenarios {
@@ -495,7 +456,7 @@ test "over a bad link, messages cross both ways, once and unchanged" (
 }
 
 fn play_season(first_limits: (Limits, Limits), orders: [Order], turns: [Turn]) {
-  scenarios.run(main, autostart: false, () => {
+  with_program(() => {
     var season = Season.new(first_limits.0, first_limits.1)
     for index, order in orders {
       season.do_chore(if index < 2 { :base } else { :port }, :queue(order))
@@ -530,7 +491,7 @@ test "editions keep to the rules when one list is revised on most turns" (
   turns: [Turn; 24],
 ) with scenarios {
   set_time_limit(120s)
-  scenarios.run(main, autostart: false, () => {
+  with_program(() => {
     roomy = Limits { size_limit: 1500, allowance: 8000 }
     var season = Season.new(roomy, roomy)
     season.do_chore(:base, :revise(Revision { list: :stock, order: first, is_whole: false }))
@@ -561,7 +522,7 @@ test "both stations keep to the rules when they forget after every turn" (
   turns: [Turn; 16],
 ) with scenarios {
   set_time_limit(120s)
-  scenarios.run(main, autostart: false, () => {
+  with_program(() => {
     var season = Season.new(first_limits.0, first_limits.1)
     season.do_chore(:base, :revise(first))
     season.do_chore(:port, :queue(first.order))
@@ -739,8 +700,8 @@ test "an order whose receipt was lost isn't released again by a retry" with scen
 }
 
 test "an order that's queued again is released, and its retry is only answered" with scenarios {
-  scenarios.run(main, autostart: false, () => {
-    _ = succeed("a init --address a@x.example --peer b@x.example {limits}")
+  with_program(() => {
+    _ = succeed("a init --address a@x.example --peer b@x.example {usual_limits}")
     _ = succeed(
       "b init --address b@x.example --peer a@x.example --size-limit 1000 --allowance 1000"
     )
@@ -899,17 +860,6 @@ test "old requests go after a newer receipt, and each group is in order of numbe
   })
 }
 
-// Has 120 lines, and takes four pieces. Only line 50 depends on the week.
-fn stock_in(week: Int) -> Text {
-  List.filled_by(120, i => "item{i + 1},{if i == 49 { week } else { 3 * (i + 1) }}\n").join("")
-}
-
-// Returns what the command printed.
-fn queue_week(week: Int, options: Str = "--list stock") -> Text {
-  write_file("stock.csv", stock_in(week))
-  succeed("base queue stock.csv --subject Stock {options} {at(1)}")
-}
-
 test "each list counts its own editions, in each direction" with scenarios {
   with_stations(() => {
     expect queue_week(1).contains(" bytes, as edition 1 of stock\n")
@@ -963,13 +913,6 @@ test "a saved email isn't queued as an edition" with scenarios {
     expect deliver("port", send("base", 1)).stdout.ends_with("to port/completed/1\n")
     expect read_file("port/completed/1/message.eml") == "Subject: Hi\r\n\r\nHello\r\n"
   })
-}
-
-// Carries a day's mail to the port, and the answers back. Returns what the port's `receive` did.
-fn exchange(day: Int) -> CommandResult {
-  outcome = deliver("port", send("base", day))
-  _ = deliver("base", send("port", day, 12))
-  outcome
 }
 
 test "a new edition replaces one that hasn't begun, unless it can't be queued" with scenarios {
@@ -1059,35 +1002,6 @@ test "canceling a base cancels the edition that's waiting for it" with scenarios
   })
 }
 
-// The one piece of an email that the base's program could have written, but with any header.
-fn edition_piece(serial: Int, header: Str, files: [(Str, Str)]) -> List<u8> {
-  envelope = Envelope {
-    sender: "base@ice.example",
-    recipient: "port@sea.example",
-    date: Moment.epoch(),
-  }
-
-  attachments = files.map(((name, text)) => Attachment { name, contents: copy text.bytes })
-  email = concat([
-    "Satmail-List: {header}\r\n",
-    Mime.compose(envelope, Contents { subject: "Depot", attachments }, ""),
-  ])
-  foreign_piece("number=1; total=1", email.utf8_lossy())
-    .replace("a b", message_id.for_email(serial, email))
-}
-
-fn depot_in(number: Int) -> Text { "flour,{number}\nsugar,20\ntea,5" }
-
-fn whole_depot(serial: Int, number: Int) -> List<u8> {
-  edition_piece(serial, "depot {number}", [("d.csv", depot_in(number))])
-}
-
-fn changed_depot(serial: Int, number: Int, base: Int) -> List<u8> {
-  line = "flour,{number}\n"
-  header = "depot {number} {base} {message_id.checksum(depot_in(number))}"
-  edition_piece(serial, header, [("d.csv.changes", "add {line.size}\n{line}copy 2-3\n")])
-}
-
 test "an edition is released as the whole file, whatever became of completed/" with scenarios {
   with_stations(() => {
     expect deliver("port", [whole_depot(1, 1)]).stdout
@@ -1171,7 +1085,7 @@ test "another program's message is never an edition" with scenarios {
 }
 
 test "the ticket's editions are queued, replaced, received and refused" with scenarios {
-  scenarios.run(main, autostart: false, () => {
+  with_program(() => {
     _ = succeed(
       "b init --address b@x.example --peer a@x.example --size-limit 1500 --allowance 10000"
     )
@@ -1426,7 +1340,7 @@ test "a late receipt for a forgotten message is a repeat, unlike one for an unkn
     expect succeed("base forget") == "forgot 0 messages\n"
 
     // This station has forgotten another message with the same number.
-    _ = succeed("new init --address base@ice.example --peer port@sea.example {limits}")
+    _ = succeed("new init --address base@ice.example --peer port@sea.example {usual_limits}")
     for command in ["queue --subject Other", "cancel 1", "forget"] { _ = succeed("new {command}") }
     expect deliver("new", receipts).stderr.contains("a message that wasn't sent from here")
   })
@@ -1444,7 +1358,7 @@ fn ticket_piece(id: Str, total: Int, subject: Str, body: Str? = none) -> List<u8
 }
 
 test "the ticket's incoming messages are forgotten once their receipts have gone" with scenarios {
-  scenarios.run(main, autostart: false, () => {
+  with_program(() => {
     _ = succeed(
       "b init --address b@x.example --peer a@x.example --size-limit 1500 --allowance 10000"
     )
@@ -1861,7 +1775,7 @@ fn only_piece(id: Str, rest: Str) -> List<u8> {
 }
 
 test "the ticket's requests, damaged pieces and mbox files are sorted out" with scenarios {
-  scenarios.run(main, autostart: false, () => {
+  with_program(() => {
     _ = succeed("b init --address b@x.example --peer a@x.example --size-limit 600 --allowance 1800")
     write_file("stock.csv", List.filled_by(90, i => "item {i + 1},{(i + 1) * 7 % 50}\n").join(""))
     expect succeed("b queue stock.csv --subject Stock {at(8, 5)}")

@@ -13,6 +13,17 @@ pub fn with_stations(scene: fn()) {
   })
 }
 
+pub const address_a = "a@x.example"
+
+// Runs a scene with one station, in the folder b. Its peer is `address_a`.
+pub fn with_station_b(size_limit: Int, allowance: Int, scene: fn()) {
+  with_program(() => {
+    limits = "--size-limit {size_limit} --allowance {allowance}"
+    _ = succeed("b init --address b@x.example --peer {address_a} {limits}")
+    scene()
+  })
+}
+
 // Returns what the command printed.
 pub fn succeed(command: Str) -> Text {
   outcome = run_command(command)

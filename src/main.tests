@@ -5,10 +5,14 @@ import server/scenarios {
   CommandResult, check_all_or_nothing, check_concurrent, read_file, remove_file, run_command,
   write_file,
 }
-import ./handmade { changed_depot, depot_in, edition_piece, foreign_piece, whole_depot }
+import ./handmade {
+  changed_depot, depot_in, edition_piece, headers_from_a, note_from_a, piece_mail, receipt_from_a,
+  stock_from_a, whole_depot,
+}
 import ./helpers {
-  altered, answers, at, contents_of, deliver, exchange, files_in, messages, put_in, queue_stock,
-  queue_week, refused, send, stock_in, stock_list, succeed, usual_limits, with_stations,
+  address_a, altered, answers, at, contents_of, deliver, exchange, files_in, messages, put_in,
+  queue_stock, queue_week, refused, send, stock_in, stock_list, succeed, usual_limits,
+  with_station_b, with_stations,
 }
 import ./message_id
 import ./mime { Mime }
@@ -186,18 +190,18 @@ test "another program's pieces are joined, and its file names can't leave the fo
     with scenarios {
   with_stations(() => {
     head = "Subject: Fuel\nContent-Disposition: attachment; filename=\"../../x\"\n\ndiesel\n"
-    _ = deliver("port", [foreign_piece("number=1", head)])
+    _ = deliver("port", [piece_mail("number=1", head)])
     expect messages("port") == ["in 1: has 1 of an unknown number of pieces"]
-    expect deliver("port", [foreign_piece("number=2; total=2", "petrol\n")]).exit_code == 0
+    expect deliver("port", [piece_mail("number=2; total=2", "petrol\n")]).exit_code == 0
     expect read_file("port/completed/1/attachments/_._.._x") == "diesel\r\npetrol\r\n"
   })
 }
 
 test "a piece that has changed in the spool isn't released" with scenarios {
   with_stations(() => {
-    _ = deliver("port", [foreign_piece("number=1", "\ndiesel\n")])
-    write_file("port/.satmail/spool/1/1", foreign_piece("number=1", "\nweasel\n"))
-    _ = deliver("port", [foreign_piece("number=2; total=2", "petrol\n")])
+    _ = deliver("port", [piece_mail("number=1", "\ndiesel\n")])
+    write_file("port/.satmail/spool/1/1", piece_mail("number=1", "\nweasel\n"))
+    _ = deliver("port", [piece_mail("number=2; total=2", "petrol\n")])
     expect messages("port") == ["in 1: blocked, piece 1 has changed on the disk"]
   })
 }
@@ -242,10 +246,7 @@ test "a whole message is acknowledged once, and again if a piece is repeated" wi
 
 test "a request with very many gaps still fits the size limit" with scenarios {
   with_stations(() => {
-    _ = deliver(
-      "port",
-      List.filled_by(70, i => foreign_piece("number={(i + 1) * 1_000_000}", "x\n")),
-    )
+    _ = deliver("port", List.filled_by(70, i => piece_mail("number={(i + 1) * 1_000_000}", "x\n")))
     [request] = send("port", 1) else panic("there's one request")
     expect request.size <= 1000
       and request.contains("resend 1-999999 ")
@@ -549,8 +550,7 @@ test "however much mail comes in, neither pieces nor receipts wait two days runn
 
     var batches = List<List<u8>>()
     for day, count in arrivals {
-      piece = foreign_piece("number=1", "x\n")
-      _ = deliver("port", List.filled_by(count, i => piece.replace("a b", "{i}")))
+      _ = deliver("port", List.filled_by(count, i => piece_mail("number=1", "x\n", id: "{i}")))
       batches.push(send("port", day + 1).join([]))
     }
 
@@ -610,7 +610,7 @@ test "two commands at once act as if one ran after the other" with scenarios {
 test "a piece that was itself split isn't released as if it were a whole message" with scenarios {
   with_stations(() => {
     inner = "Content-Type: message/partial; id=b; number=1; total=2\n\nSubject: Half\n\nflour\n"
-    _ = deliver("port", [foreign_piece("number=1; total=1", inner)])
+    _ = deliver("port", [piece_mail("number=1; total=1", inner)])
     expect messages("port") == ["in 1: blocked, it holds just a piece of a larger message"]
   })
 }
@@ -620,8 +620,8 @@ test "another program's piece that's cut short blocks its message" with scenario
     head = "Content-Type: text/csv; name=a.csv\n\n"
     (first, second) = each(("flour,5", "sugar,20\n"), ("flour,50\n", "sugar,2"))
     _ = deliver("port", [
-      foreign_piece("number=1", head + first),
-      foreign_piece("number=2; total=2", second),
+      piece_mail("number=1", head + first),
+      piece_mail("number=2; total=2", second),
     ])
     expect files_in("port/completed") == []
     expect messages("port") == ["in 1: blocked, one of its pieces is cut short"]
@@ -700,11 +700,8 @@ test "an order whose receipt was lost isn't released again by a retry" with scen
 }
 
 test "an order that's queued again is released, and its retry is only answered" with scenarios {
-  with_program(() => {
+  with_station_b(size_limit: 1000, allowance: 1000, () => {
     _ = succeed("a init --address a@x.example --peer b@x.example {usual_limits}")
-    _ = succeed(
-      "b init --address b@x.example --peer a@x.example --size-limit 1000 --allowance 1000"
-    )
     write_file("parts.csv", List.filled_by(200, i => "{i + 1}\n").join(""))
     expect succeed("b queue parts.csv --subject Parts --urgency urgent {at(8, 12)}")
       == "queued message 1: 2 pieces, 1841 bytes\n"
@@ -812,9 +809,14 @@ test "a blocked sending stays blocked, and a closed one can't be blocked" with s
   })
 }
 
+fn load_state(station: Str, base64: Str) {
+  state = codec.from_base64(base64.replace("\n", "")) else panic("it's base64")
+  write_file("{station}/.satmail/state", state)
+}
+
 // The version before turns and sendings saved this, after it had released an order and its first
 // retry, and had half of the second.
-const old_state = """
+const state_before_sendings = """
   gjYExIIChQMIsgvmTfTo8PJmWCoxLjE5OTU1MjNkOWMyY2FiMWFmN2NjZmUzYjQ0OWI2YzVlQHNhdG1haWyEdxK0Fr+e3ujB
   +rJFT3JkZXIBgy2WD6CjzQJkAVggWNwoOZjDTR2/PL10yzfpJqgAXN82cSs4KZegOUwr+MMCWCC5YYweopsvbxs871ZVJvCZ
   kHkvac82r8TBbR8f5fcr1wAeAPip2ftjBlgsMi0xLjE5OTU1MjNkOWMyY2FiMWFmN2NjZmUzYjQ0OWI2YzVlQHNhdG1haWyE
@@ -826,11 +828,10 @@ const old_state = """
 
 test "an older version's station opens, and doesn't release an order yet again" with scenarios {
   with_stations(() => {
-    state = codec.from_base64(old_state.replace("\n", "")) else panic("it's base64")
-    write_file("port/.satmail/state", state)
+    load_state("port", state_before_sendings)
     last_pieces = ["3-1", "4-1"].map(serials => {
       id = "{serials}.1995523d9c2cab1af7ccfe3b449b6c5e@satmail"
-      foreign_piece("number=2; total=2", "flour\n").replace("a b", id)
+      piece_mail("number=2; total=2", "flour\n", id)
     })
 
     expect deliver("port", last_pieces).exit_code == 0 and files_in("port/completed") == []
@@ -845,12 +846,11 @@ test "an older version's station opens, and doesn't release an order yet again" 
 
 test "old requests go after a newer receipt, and each group is in order of number" with scenarios {
   with_stations(() => {
-    piece = foreign_piece("number=1", "x\n")
-    _ = deliver("port", List.filled_by(12, i => piece.replace("a b", "{i + 1}")))
+    _ = deliver("port", List.filled_by(12, i => piece_mail("number=1", "x\n", id: "{i + 1}")))
     expect send("port", 1).size == 12
 
     queue_stock(100)
-    _ = deliver("port", send("base", 4) + [piece.replace("a b", "7")])
+    _ = deliver("port", send("base", 4) + [piece_mail("number=1", "x\n", id: "7")])
     _ = succeed("port limits --allowance 1000")
     _ = succeed("port send {at(4)}")
     expect files_in("port/outgoing").map(file => file.trim_prefix("port/outgoing/2027-01-04/")) == [
@@ -1077,18 +1077,15 @@ test "a second sending of a released edition is just closed" with scenarios {
 test "another program's message is never an edition" with scenarios {
   with_stations(() => {
     header = "Satmail-List: stock {each("1", "x")}\n"
-    piece = concat([header, foreign_piece("number=1; total=1", "{header}Subject: Hi\n\nHello\n")])
+    piece = concat([header, piece_mail("number=1; total=1", "{header}Subject: Hi\n\nHello\n")])
     expect deliver("port", [piece]).stdout.ends_with("\"Hi\" to port/completed/1\n")
     _ = queue_week(1)
     expect exchange(1).stdout.ends_with("as edition 1 of stock\n")
   })
 }
 
-test "the ticket's editions are queued, replaced, received and refused" with scenarios {
-  with_program(() => {
-    _ = succeed(
-      "b init --address b@x.example --peer a@x.example --size-limit 1500 --allowance 10000"
-    )
+test "one station queues, replaces, receives and refuses editions" with scenarios {
+  with_station_b(size_limit: 1500, allowance: 10000, () => {
     write_file("stock-1.csv", stock_in(150))
     expect succeed("b queue stock-1.csv --subject Stock --list stock {at(8)}")
       == "queued message 1: 2 pieces, 2690 bytes, as edition 1 of stock\n"
@@ -1112,22 +1109,21 @@ test "the ticket's editions are queued, replaced, received and refused" with sce
       `out 3 "Stock" (normal): waiting for edition 1`,
     ]
 
-    receipt = """
-      From: a@x.example
-
-      satmail message 1.f08cb6064ae21881da1a5ee5daa07343@satmail
-      written 2027-01-09T12:00:00.000Z
-      complete
-      check 0ef0678c
-      """
+    id = "1.f08cb6064ae21881da1a5ee5daa07343@satmail"
+    receipt = receipt_from_a(id, "2027-01-09T12:00:00.000Z", "complete", "0ef0678c")
     second = "stock 2 1 ad8587f7e90bdeffdefd16211a2569ee"
     third = "stock 3 2 9626dbd4e34f2a0b69b40c318406f67e"
     editions = [
-      edition_piece(1, "stock 1", [("depot.csv", "flour,50\nsugar,20\ntea,5")]),
-      edition_piece(2, second, [("depot.csv.changes", "add 9\nflour,45\ncopy 2-3\n")]),
-      edition_piece(3, third, [("depot.csv.changes", "copy 1-2\n")]),
-    ].map(mail => mail.replace("BASE@ice.example", "a@x.example"))
-    outcome = deliver("b", [copy receipt.bytes] + editions)
+      edition_piece(1, "stock 1", [("depot.csv", "flour,50\nsugar,20\ntea,5")], from: address_a),
+      edition_piece(
+        2,
+        second,
+        [("depot.csv.changes", "add 9\nflour,45\ncopy 2-3\n")],
+        from: address_a,
+      ),
+      edition_piece(3, third, [("depot.csv.changes", "copy 1-2\n")], from: address_a),
+    ]
+    outcome = deliver("b", [receipt] + editions)
     expect outcome.exit_code == 1 and outcome.stderr.contains("message 6 won't be released")
     expect outcome.stdout.lines() == [
       "4 new, 0 repeated, 0 rejected",
@@ -1278,8 +1274,7 @@ const state_before_editions = """
 
 test "a station from before editions opens, and can send them" with scenarios {
   with_stations(() => {
-    state = codec.from_base64(state_before_editions.replace("\n", "")) else panic("it's base64")
-    write_file("base/.satmail/state", state)
+    load_state("base", state_before_editions)
     expect messages("base") == [`out 1 "Order" (normal): 0 to send, 1 sent, 0 acknowledged`]
     _ = queue_week(1)
     expect exchange(2).stdout.ends_with("as edition 1 of stock\n")
@@ -1346,41 +1341,26 @@ test "a late receipt for a forgotten message is a repeat, unlike one for an unkn
   })
 }
 
-fn ticket_piece(id: Str, total: Int, subject: Str, body: Str? = none) -> List<u8> {
-  head = "From: a@x.example\r\nTo: b@x.example\r\nDate: Fri, 08 Jan 2027 06:00:00 +0000\r\n"
-  format = "Content-Type: text/plain; charset=\"utf-8\"\r\nContent-Transfer-Encoding: base64\r\n"
-  concat([
-    "{head}Subject: Piece 1 of {total}\r\nMIME-Version: 1.0\r\n",
-    "Content-Type: message/partial; id=\"{id}@satmail\"; number=\"1\"; total=\"{total}\"\r\n\r\n",
-    "{head}Subject: {subject}\r\n",
-    body.map(text => "{format}MIME-Version: 1.0\r\n\r\n{text}\r\n") else "",
-  ])
-}
-
-test "the ticket's incoming messages are forgotten once their receipts have gone" with scenarios {
-  with_program(() => {
-    _ = succeed(
-      "b init --address b@x.example --peer a@x.example --size-limit 1500 --allowance 10000"
-    )
+test "incoming messages are forgotten once their receipts have gone" with scenarios {
+  with_station_b(size_limit: 1500, allowance: 10000, () => {
     expect succeed("b queue --subject Order --note 'Send flour' {at(8)}")
       == "queued message 1: 1 piece, 430 bytes\n"
     expect succeed("b send {at(8, 7)}")
       == "wrote 1 mail, 430 bytes, to b/outgoing/2027-01-08\n0 waiting, 9570 bytes left for 2027-01-08\n"
 
-    receipt = """
-      From: a@x.example
+    id = "1.db9cdf083ab07a7416a578a0767feaa2@satmail"
+    receipt = receipt_from_a(id, "2027-01-08T08:00:00.000Z", "complete", "45d04dc9")
 
-      satmail message 1.db9cdf083ab07a7416a578a0767feaa2@satmail
-      written 2027-01-08T08:00:00.000Z
-      complete
-      check 45d04dc9
-      """
-    outcome = deliver("b", [
-      copy receipt.bytes,
-      ticket_piece("1.f14f60e3c2f315e667718d86e346cdaf", 1, "Ship", "RHVlIGluIE1hcmNoDQo="),
-      ticket_piece("2.7711981b2ab82d6b7b5e33beb24703ae", 2, "Fuel"),
-      ticket_piece("3.833e2856af3cf9086390766bc8bc624e", 1, "Tee", "Tm9uZSBsZWZ0DQo="),
-    ])
+    // The first is whole, the second lacks a piece, and the third fails its checksum.
+    pieces = [
+      ("1.f14f60e3c2f315e667718d86e346cdaf@satmail", 1, note_from_a("Ship", "Due in March")),
+      ("2.7711981b2ab82d6b7b5e33beb24703ae@satmail", 2, headers_from_a("Fuel")),
+      ("3.833e2856af3cf9086390766bc8bc624e@satmail", 1, note_from_a("Tee", "None left")),
+    ].map(((piece_id, total, fragment)) => {
+      piece_mail("number=\"1\"; total=\"{total}\"", fragment, piece_id, from: address_a)
+    })
+
+    outcome = deliver("b", [receipt] + pieces)
     expect outcome.exit_code == 1 and outcome.stderr.contains("checksum")
     expect outcome.stdout.lines() == [
       "4 new, 0 repeated, 0 rejected",
@@ -1539,8 +1519,7 @@ const state_before_forget = """
 
 test "a station from before forget opens, and can forget its old messages" with scenarios {
   with_stations(() => {
-    state = codec.from_base64(state_before_forget.replace("\n", "")) else panic("it's base64")
-    write_file("base/.satmail/state", state)
+    load_state("base", state_before_forget)
     expect messages("base").size == 3
     expect succeed("base forget") == "forgot 2 messages\n"
     expect messages("base") == [`out 3 "Order" (normal): 0 to send, 1 sent, 0 acknowledged`]
@@ -1642,14 +1621,16 @@ test "whenever a mail is saved during receive, even a killed one, it's released 
     with scenarios {
   set_time_limit(120s)
   with_stations(() => {
-    mail = foreign_piece("number=1; total=1", "Subject: Late\n\n")
+    email = "Subject: Late\n\n"
+    mail = piece_mail("number=1; total=1", email)
     file = "port/incoming/day/0.eml"
 
     // What's there at first has the same size, and is taken in or rejected.
-    write_file(
-      file,
-      each(mail.replace("a b", "c d").replace("total=1", "total=2"), mail.replace("BASE", "ELSE")),
+    at_first = each(
+      piece_mail("number=1; total=2", email, id: "c d"),
+      piece_mail("number=1; total=1", email, from: "Base <ELSE@ice.example>"),
     )
+    write_file(file, at_first)
     (operation, is_killed) = (each(1..=130), each(false, true))
     (_, saved) = sim.pause_at_file_operation(
       operation,
@@ -1675,8 +1656,8 @@ test "pieces that are saved as mbox files neither start nor change a message" wi
     write_file("stock.csv", "flour,5\r\nrice,20\r\n")
     _ = succeed("base queue stock.csv --subject Stock --note {"x".repeat(500)}")
     mails: List<List<u8>> = each(send("base", 1), [
-      foreign_piece("number=1", "Content-Type: text/csv; name=stock.csv\n\nflour,5\n"),
-      foreign_piece("number=2; total=2", "rice,20\n"),
+      piece_mail("number=1", "Content-Type: text/csv; name=stock.csv\n\nflour,5\n"),
+      piece_mail("number=2; total=2", "rice,20\n"),
     ])
 
     _ = deliver("port", mails[..each(0, 1)])
@@ -1698,7 +1679,7 @@ test "pieces that are saved as mbox files neither start nor change a message" wi
 test "a piece that stops inside a line of hyphens is cut short" with scenarios {
   with_stations(() => {
     email = "Content-Disposition: attachment; filename=stock.txt\n\nflour 50\n-----"
-    _ = deliver("port", [foreign_piece("number=1; total=1", email)])
+    _ = deliver("port", [piece_mail("number=1; total=1", email)])
     expect messages("port") == ["in 1: blocked, one of its pieces is cut short"]
   })
 }
@@ -1758,40 +1739,24 @@ test "every command does the same without the empty folders, and brings incoming
     == effects_of(command, is_busy, is_pruned: false)
 }
 
-fn ticket_request(written: Str, check: Str) -> List<u8> {
-  concat([
-    "From: a@x.example\nTo: b@x.example\nSubject: Please resend\n\n",
-    "satmail message 1.d232a70e94066c6d8ac4f08e0026f47d@satmail\n",
-    "written {written}\nresend 3-6\ncheck {check}\n",
-  ])
-}
-
-fn only_piece(id: Str, rest: Str) -> List<u8> {
-  concat([
-    "From: a@x.example\nTo: b@x.example\nSubject: Stock\nMIME-Version: 1.0\n",
-    "Content-Type: message/partial; id=\"{id}@other.example\"; number=1; total=1\n\n",
-    "Subject: Stock\nMIME-Version: 1.0\n{rest}",
-  ])
-}
-
-test "the ticket's requests, damaged pieces and mbox files are sorted out" with scenarios {
-  with_program(() => {
-    _ = succeed("b init --address b@x.example --peer a@x.example --size-limit 600 --allowance 1800")
+test "one station sorts out crossing requests, damaged pieces and mbox files" with scenarios {
+  with_station_b(size_limit: 600, allowance: 1800, () => {
     write_file("stock.csv", List.filled_by(90, i => "item {i + 1},{(i + 1) * 7 % 50}\n").join(""))
     expect succeed("b queue stock.csv --subject Stock {at(8, 5)}")
       == "queued message 1: 6 pieces, 3101 bytes\n"
     expect succeed("b send {at(8)}").starts_with("wrote 3 mails, 1642 bytes")
     expect succeed("b send {at(9)}").starts_with("wrote 3 mails, 1459 bytes")
 
+    id = "1.d232a70e94066c6d8ac4f08e0026f47d@satmail"
     file = "Content-Disposition: attachment; filename=stock.txt\n\n"
     first = deliver("b", [
-      ticket_request("2027-01-09T06:01:00.000Z", "25f26ff9"),
-      only_piece("cut", "{file}flour 50\n-----"),
-      only_piece(
+      receipt_from_a(id, "2027-01-09T06:01:00.000Z", "resend 3-6", "25f26ff9"),
+      stock_from_a("cut", "{file}flour 50\n-----"),
+      stock_from_a(
         "boundary",
         "Content-Type: multipart/mixed; boundary=B\n\n--B\n{file}flour 50\n--B--",
       ),
-      only_piece("equals", "Content-Transfer-Encoding: quoted-printable\n{file}a==b\na==3Db\n"),
+      stock_from_a("equals", "Content-Transfer-Encoding: quoted-printable\n{file}a==b\na==3Db\n"),
     ])
     expect first.exit_code == 1 and first.stderr.contains("short")
     expect first.stdout.lines() == [
@@ -1804,10 +1769,10 @@ test "the ticket's requests, damaged pieces and mbox files are sorted out" with 
       == "wrote 4 mails, 1113 bytes, to b/outgoing/2027-01-10\n0 waiting, 687 bytes left for 2027-01-10\n"
 
     mails = [
-      concat([ticket_request("2027-01-11T18:00:00.000Z", "c39854ae"), "\n"]),
-      only_piece("quoted", "{file}>From the ship\nrice 20\n"),
-      only_piece("saved", "{file}rice 20\n\n"),
-      only_piece("saved", "{file}rice 20\n"),
+      concat([receipt_from_a(id, "2027-01-11T18:00:00.000Z", "resend 3-6", "c39854ae"), "\n\n"]),
+      stock_from_a("quoted", "{file}>From the ship\nrice 20\n"),
+      stock_from_a("saved", "{file}rice 20\n\n"),
+      stock_from_a("saved", "{file}rice 20\n"),
     ]
     second =
       deliver("b", mails.map(mail => concat(["From a@x.example Mon Jan 11 18:00:00 2027\n", mail])))

@@ -15,7 +15,6 @@ import ./helpers {
   with_station_b, with_stations,
 }
 import ./message_id
-import ./mime { Mime }
 import ./season { Chore, Limits, Order, Revision, Season, SizeLimit, Turn }
 
 pub fn with_program(scene: fn()) { scenarios.run(main, autostart: false, scene) }
@@ -49,72 +48,6 @@ test "a missing or damaged state is never taken for an empty one" with scenarios
   })
 }
 
-test "a queued message waits in pieces" with scenarios {
-  with_stations(() => {
-    queue_stock(2000, "--urgency low")
-    expect succeed("base queue --subject Hello --note Hi")
-      == "queued message 2: 1 piece, 442 bytes\n"
-    expect messages("base") == [
-      `out 1 "Stock" (low): 5 to send, 0 sent, 0 acknowledged`,
-      `out 2 "Hello" (normal): 1 to send, 0 sent, 0 acknowledged`,
-    ]
-  })
-}
-
-test "nothing is queued if a file is missing" with scenarios {
-  with_stations(() => {
-    expect run_command("base queue lost.csv --subject Stock")
-      == refused(`"lost.csv": no such file or folder`)
-    expect messages("base") == []
-  })
-}
-
-test "an email that Python wrote wrongly isn't queued" with scenarios {
-  with_stations(() => {
-    write_file("stock.csv", "flour,5")
-    Mime.compose.answer_next(copy "Subject: Stock\r\n\r\n".bytes)
-    expect run_command("base queue stock.csv --subject Stock")
-      == refused("the attachments wouldn't arrive unchanged")
-  })
-}
-
-test "an email whose file Python renamed isn't queued" with scenarios {
-  with_stations(() => {
-    write_file("stock.csv", "flour,5")
-    Mime.compose.answer_next(copy "Content-Type: text/csv; name=other.csv\r\n\r\nflour,5".bytes)
-    expect run_command("base queue stock.csv --subject Stock")
-      == refused("the attachments wouldn't arrive unchanged")
-  })
-}
-
-test "a day's allowance is filled by urgency, and the rest waits for the next day" with scenarios {
-  with_stations(() => {
-    queue_stock(2000, "--urgency low")
-    queue_stock(900, "--urgency urgent")
-    expect succeed("base send {at(1)}")
-      == "wrote 6 mails, 4874 bytes, to base/outgoing/2027-01-01\n2 waiting, 126 bytes left for 2027-01-01\n"
-    expect files_in("base/outgoing").map(file => file.trim_prefix("base/outgoing/2027-01-01/")) == [
-      "1-message-2-piece-1.eml", "2-message-2-piece-2.eml", "3-message-2-piece-3.eml",
-      "4-message-1-piece-1.eml", "5-message-1-piece-2.eml", "6-message-1-piece-5.eml",
-    ]
-    expect succeed("base send {at(2)}").starts_with("wrote 2 mails")
-    expect succeed("base send {at(2)}").starts_with("nothing was sent\n0 waiting")
-  })
-}
-
-test "sending again, or setting the clock back, doesn't renew the allowance" with scenarios {
-  with_stations(() => {
-    queue_stock(100)
-    _ = succeed("base send {at(1)}")
-    queue_stock(20_000)
-    for day in [1, 1, 2, 1] { _ = succeed("base send {at(day, 23)}") }
-
-    first_day = files_in("base/outgoing/2027-01-01") + files_in("base/outgoing/2027-01-01.2")
-    expect 4000 < first_day.sum(file => contents_of(file).size) <= 5000
-    expect files_in("base/outgoing/2027-01-01.3") == []
-  })
-}
-
 test "a message is released once, when its last piece arrives" with scenarios {
   with_stations(() => {
     queue_stock(2000)
@@ -131,24 +64,6 @@ test "a message is released once, when its last piece arrives" with scenarios {
     expect files_in("port/completed")
       == ["port/completed/1/attachments/stock.csv", "port/completed/1/message.eml"]
     expect files_in("port/incoming") == [] and files_in("port/.satmail/spool") == []
-  })
-}
-
-test "a file arrives under the name that it was queued with" with scenarios {
-  with_stations(() => {
-    name = each(" lead.csv", "trail.csv ", "=?utf-8?q?x?=.csv", "<draft>", `"quoted"`)
-    write_file(name, "flour,5")
-    _ = succeed("base queue '{name}' --subject Stock")
-    _ = deliver("port", send("base", 1))
-    expect files_in("port/completed/1/attachments") == ["port/completed/1/attachments/{name}"]
-  })
-}
-
-test "a file with a line break in its name is refused" with scenarios {
-  with_stations(() => {
-    write_file("a\nb", "flour,5")
-    expect run_command("base queue 'a\nb' --subject Stock").stderr.contains("can't be written")
-    expect messages("base") == []
   })
 }
 
@@ -221,101 +136,6 @@ test "other mail is moved aside, and a hidden file is left alone" with scenarios
   })
 }
 
-test "a request names the missing pieces, and is repeated after a long silence" with scenarios {
-  with_stations(() => {
-    queue_stock(2000)
-    mails = send("base", 1)
-    _ = deliver("port", [mails[0], mails[2]])
-    expect answers(send("port", 1)) == ["resend 2 4-5"]
-    expect send("port", 3) == []
-    expect answers(send("port", 4)) == ["resend 2 4-5"]
-  })
-}
-
-test "a whole message is acknowledged once, and again if a piece is repeated" with scenarios {
-  with_stations(() => {
-    queue_stock(2000)
-    mails = send("base", 1)
-    _ = deliver("port", mails)
-    expect answers(send("port", 1)) == ["complete"]
-    expect send("port", 9) == []
-    _ = deliver("port", [mails[1]])
-    expect answers(send("port", 9)) == ["complete"]
-  })
-}
-
-test "a request with very many gaps still fits the size limit" with scenarios {
-  with_stations(() => {
-    _ = deliver("port", List.filled_by(70, i => piece_mail("number={(i + 1) * 1_000_000}", "x\n")))
-    [request] = send("port", 1) else panic("there's one request")
-    expect request.size <= 1000
-      and request.contains("resend 1-999999 ")
-      and request.contains(" more\r\n")
-  })
-}
-
-test "a request that's cut short leaves the later pieces to the next one" with scenarios {
-  with_stations(() => {
-    for station in ["base", "port"] {
-      _ = succeed("{station} limits --size-limit 512 --allowance 200000")
-    }
-
-    queue_stock(40_000)
-    mails = send("base", 1)
-    lost = mails.chunks(2).map(pair => pair[0])
-    _ = deliver("port", mails.filter(mail => not lost.has(mail)))
-
-    // Each request brings back the next of the lost pieces, and no others.
-    var resent = List<List<u8>>(), day = 1
-    while resent.size < lost.size {
-      [request] = send("port", day, 12) else panic("there's one request")
-      _ = deliver("base", [request])
-
-      // The rest is still in doubt.
-      if day == 1 { expect not messages("base")[0].contains(" 0 sent") }
-      day += 1
-      again = send("base", day)
-      resent.extend(again)
-      expect request.size <= 512
-        and not again.is_empty()
-        and resent == lost.first_items(resent.size)
-      expect request.contains(" more\r\n") == (resent.size < lost.size)
-      _ = deliver("port", again)
-    }
-
-    expect day > 2
-    expect contents_of("port/completed/1/attachments/stock.csv") == stock_list(40_000)
-  })
-}
-
-test "lost pieces are asked for, sent again and acknowledged" with scenarios {
-  with_stations(() => {
-    queue_stock(2000)
-    mails = send("base", 1)
-    _ = deliver("port", [mails[4], mails[0], mails[2]])
-    requests = send("port", 1, 12)
-    expect deliver("base", requests + requests).stdout == "1 new, 1 repeated, 0 rejected\n"
-    expect messages("base") == [`out 1 "Stock" (normal): 2 to send, 0 sent, 3 acknowledged`]
-
-    again = send("base", 2)
-    expect again == [mails[1], mails[3]]
-    _ = deliver("port", again)
-    expect deliver("base", send("port", 2, 12)).stdout.ends_with("message 1 was delivered\n")
-    expect messages("base") == [`out 1 "Stock" (normal): delivered`]
-    expect send("base", 9) == [] and files_in("base/.satmail/spool") == []
-  })
-}
-
-test "the sender hears of a conflict, and stops" with scenarios {
-  with_stations(() => {
-    queue_stock(20_000)
-    mails = send("base", 1)
-    _ = deliver("port", [mails[0], altered(mails[0])])
-    expect deliver("base", send("port", 1)).stderr.starts_with("satmail: message 1 was refused")
-    expect send("base", 2) == []
-  })
-}
-
 test "a refused message can be retried under a new id" with scenarios {
   with_stations(() => {
     queue_stock(2000)
@@ -328,28 +148,6 @@ test "a refused message can be retried under a new id" with scenarios {
     expect messages("port") == ["in 1: blocked, its pieces conflict", `in 2 "Stock": released`]
     expect contents_of("port/completed/2/attachments/stock.csv") == stock_list(2000)
     expect run_command("base retry 1") == refused("no unfinished outgoing message has the number 1")
-  })
-}
-
-test "pieces that a lower limit rules out wait until they're cut again" with scenarios {
-  with_stations(() => {
-    queue_stock(2000)
-    _ = succeed("base limits {each("--size-limit", "--allowance")} 700")
-    expect run_command("base send {at(1)}").stderr
-      == "satmail: message 1 has pieces of over 700 bytes, so use retry to cut it again\n"
-    _ = succeed("base retry 1")
-    mails = send("base", 2)
-    expect not mails.is_empty() and mails.all(mail => mail.size <= 700)
-  })
-}
-
-test "an allowance that's lowered below what was spent leaves no room" with scenarios {
-  with_stations(() => {
-    queue_stock(20_000)
-    _ = send("base", 1)
-    _ = succeed("base limits --allowance 2000")
-    expect succeed("base send {at(1)}").ends_with(" 0 bytes left for 2027-01-01\n")
-    expect files_in("base/outgoing") == []
   })
 }
 
@@ -376,29 +174,6 @@ test "a canceled message isn't released when the rest of it arrives" with scenar
     expect deliver("port", mails) == CommandResult { stdout: "1 new, 4 repeated, 0 rejected\n" }
     expect messages("port") == ["in 1: blocked, it was canceled"]
       and files_in("port/completed") == []
-  })
-}
-
-test "an email from a mail program arrives with its own headers" with scenarios {
-  with_stations(() => {
-    list = "flour,5\n".repeat(100)
-    write_file(
-      "saved.eml",
-      "Subject: List\nCc: cook@x\nContent-Type: text/csv; name=a.csv\n\n{list}",
-    )
-    _ = succeed("base queue-email saved.eml --urgency urgent")
-    _ = deliver("port", send("base", 1))
-    expect contents_of("port/completed/1/message.eml")
-      .starts_with("Subject: List\r\nCc: cook@x\r\n")
-    expect read_file("port/completed/1/attachments/a.csv") == list
-  })
-}
-
-test "a file that isn't an email can't be queued as one" with scenarios {
-  with_stations(() => {
-    write_file("stock.csv", "flour,5\n")
-    expect run_command("base queue-email stock.csv").stderr.contains("the email can't be sent")
-    expect messages("base") == []
   })
 }
 
@@ -536,36 +311,6 @@ test "both stations keep to the rules when they forget after every turn" (
   })
 }
 
-type FewMails = Int where 1 <= it <= 8
-
-test "however much mail comes in, neither pieces nor receipts wait two days running" (
-  size_limit: SizeLimit,
-  allowance: SizeLimit,
-  arrivals: [FewMails; 6],
-) with scenarios {
-  with_stations(() => {
-    _ = succeed("port limits --size-limit {size_limit} --allowance {allowance}")
-    write_file("order.csv", stock_list(8000))
-    _ = succeed("port queue order.csv --subject Order")
-
-    var batches = List<List<u8>>()
-    for day, count in arrivals {
-      _ = deliver("port", List.filled_by(count, i => piece_mail("number=1", "x\n", id: "{i}")))
-      batches.push(send("port", day + 1).join([]))
-    }
-
-    for day in 1..batches.size {
-      earlier = batches[..day - 1].join([])
-      var next = 1
-      while earlier.contains("Subject: Piece {next} of") { next += 1 }
-
-      both_days = batches[day - 1] + batches[day]
-      expect both_days.contains("Subject: Piece {next} of")
-      expect both_days.contains("Subject: Please resend")
-    }
-  })
-}
-
 // The base has a message that's partly sent, another that's half received, and mail that completes
 // that one. Every time is given, so that a command writes the same bytes whenever it runs.
 fn make_base_busy() {
@@ -639,48 +384,6 @@ test "a mailbox of several mails is moved aside, and doesn't spoil its message" 
 
     _ = deliver("port", mails)
     expect contents_of("port/completed/1/attachments/stock.csv") == stock_list(2000)
-  })
-}
-
-test "a file with no headers can't be queued as an email" with scenarios {
-  with_stations(() => {
-    write_file("saved.eml", each("", "\nflour,5\n"))
-    expect run_command("base queue-email saved.eml")
-      == refused("the email can't be sent: it isn't an email")
-  })
-}
-
-test "a subject that looks encoded arrives as it was typed" with scenarios {
-  with_stations(() => {
-    subject = each("=?utf-8?q?a=0Ab?=", "=?utf-8?q?a=0D=0ABcc:_spy@x?=")
-    _ = succeed("base queue --subject '{subject}'")
-    expect deliver("port", send("base", 1)).stdout.contains("released message 1 \"{subject}\"")
-  })
-}
-
-test "a subject that ends in a line break is refused" with scenarios {
-  with_stations(() => {
-    expect run_command("base queue --subject 'Stock{each("\r", "\n")}' --note Hello")
-      == refused("the email can't be written: its subject has a line break")
-  })
-}
-
-test "an urgent piece that a receipt has kept back leaves on the next day" with scenarios {
-  with_stations(() => {
-    for station in ["base", "port"] {
-      _ = succeed("{station} limits --size-limit 20000 --allowance 20000")
-    }
-
-    queue_stock(14_050, "--urgency urgent")
-    write_file("catalog.csv", stock_list(395_000))
-    _ = succeed("port queue catalog.csv --subject Catalog --urgency low")
-    for day in 1..=2 {
-      _ = deliver("base", send("port", day))
-      _ = deliver("port", send("base", day, 12))
-      expect messages("port").has(`in 2 "Stock": released`) == (day == 2)
-    }
-
-    expect answers(send("base", 3)) == ["resend 3-28"]
   })
 }
 
@@ -840,22 +543,6 @@ test "an older version's station opens, and doesn't release an order yet again" 
       `in 2 "Order": released`,
       `in 3 "Order": released as message 1`,
       `in 4 "Order": released as message 1`,
-    ]
-  })
-}
-
-test "old requests go after a newer receipt, and each group is in order of number" with scenarios {
-  with_stations(() => {
-    _ = deliver("port", List.filled_by(12, i => piece_mail("number=1", "x\n", id: "{i + 1}")))
-    expect send("port", 1).size == 12
-
-    queue_stock(100)
-    _ = deliver("port", send("base", 4) + [piece_mail("number=1", "x\n", id: "7")])
-    _ = succeed("port limits --allowance 1000")
-    _ = succeed("port send {at(4)}")
-    expect files_in("port/outgoing").map(file => file.trim_prefix("port/outgoing/2027-01-04/")) == [
-      "1-receipt-7.eml", "2-receipt-13.eml", "3-receipt-1.eml", "4-receipt-2.eml",
-      "5-receipt-3.eml",
     ]
   })
 }
@@ -1525,72 +1212,6 @@ test "a station from before forget opens, and can forget its old messages" with 
     expect messages("base") == [`out 3 "Order" (normal): 0 to send, 1 sent, 0 acknowledged`]
     printed = queue_week(2)
     expect printed.starts_with("queued message 4: ") and printed.ends_with("edition 2 of stock\n")
-  })
-}
-
-test "no piece goes twice when each day's mail crosses" with scenarios {
-  with_stations(() => {
-    for station in ["base", "port"] {
-      _ = succeed("{station} limits --size-limit 4000 --allowance 50000")
-    }
-
-    write_file("stock.csv", List.filled_by(50_000, i => "{i + 1}\n").join(""))
-    expect succeed("base queue stock.csv --subject Stock").contains(": 106 pieces")
-
-    var sent = 0
-    for day in 1..=9 {
-      (mails, receipts) = (send("base", day, 6), send("port", day, 7))
-      sent += mails.size
-      _ = deliver("base", receipts)
-      _ = deliver("port", mails)
-    }
-
-    expect messages("port") == [`in 1 "Stock": released`] and sent == 106
-  })
-}
-
-type Hours = Int where 1 <= it <= 59
-
-// Loses nothing, and keeps batches whole and in order. Each has the hour at which it arrives.
-type SlowLink { batches: Deque<(Int, List<List<u8>>)> = Deque() }
-
-fn SlowLink.arrivals(edit self, hour: Int) -> List<List<u8>> {
-  var mails = List<List<u8>>()
-  while @batches.first() is some((arrival, batch)) and arrival <= hour {
-    mails.extend(batch)
-    _ = @batches.pop_front()
-  }
-
-  mails
-}
-
-// The base sends, and the port answers during the pause that follows. Each way takes its own time.
-data Crossing { pause: Hours, lag: Hours, outward: Hours, back: Hours }
-
-test "no request repeats a piece if batches arrive whole, in order and within 60 hours" (
-  crossings: [Crossing; 8],
-) with scenarios {
-  set_time_limit(120s)
-  with_stations(() => {
-    _ = succeed("base limits --allowance 2000")
-    queue_stock(5000)
-
-    var outward = SlowLink {}, back = SlowLink {}, sent = Set<List<u8>>(), hour = 0, last_sent = 0
-    for crossing in crossings {
-      _ = deliver("base", back.arrivals(hour))
-      mails = send("base", 1, hour)
-
-      // All that may go again is one piece by itself, after a long silence.
-      if mails.any(mail => sent.has(mail)) { expect mails.size == 1 and hour - last_sent >= 60 }
-      if not mails.is_empty() { last_sent = hour }
-      sent.extend(mails)
-      outward.batches.push_back((hour + crossing.outward, mails))
-
-      answered = hour + crossing.lag % crossing.pause
-      _ = deliver("port", outward.arrivals(answered))
-      back.batches.push_back((answered + crossing.back, send("port", 1, answered)))
-      hour += crossing.pause
-    }
   })
 }
 

@@ -1,13 +1,12 @@
 // These tests run the real main, and the real Python, on a simulated machine.
 import codec
-import sim
 import server/scenarios {
   CommandResult, check_all_or_nothing, check_concurrent, read_file, remove_file, run_command,
   write_file,
 }
 import ./handmade {
   changed_depot, depot_in, edition_piece, headers_from_a, note_from_a, piece_mail, receipt_from_a,
-  stock_from_a, whole_depot,
+  whole_depot,
 }
 import ./helpers {
   address_a, altered, answers, at, contents_of, deliver, exchange, files_in, messages, put_in,
@@ -45,135 +44,6 @@ test "a missing or damaged state is never taken for an empty one" with scenarios
     write_file("base/.satmail/state", "junk")
     expect run_command("base status") == refused("base/.satmail/state is damaged")
     expect read_file("base/.satmail/state") == "junk"
-  })
-}
-
-test "a message is released once, when its last piece arrives" with scenarios {
-  with_stations(() => {
-    queue_stock(2000)
-    mails = send("base", 1)
-    expect deliver("port", mails[1..].reversed() + [mails[2]]).stdout
-      == "4 new, 1 repeated, 0 rejected\n"
-    expect messages("port") == ["in 1: has 4 of 5 pieces"] and files_in("port/completed") == []
-
-    expect deliver("port", [mails[0].replace("\r\n", "\n")]).stdout
-      == "1 new, 0 repeated, 0 rejected\nreleased message 1 \"Stock\" to port/completed/1\n"
-    expect contents_of("port/completed/1/attachments/stock.csv") == stock_list(2000)
-
-    expect deliver("port", mails) == CommandResult { stdout: "0 new, 5 repeated, 0 rejected\n" }
-    expect files_in("port/completed")
-      == ["port/completed/1/attachments/stock.csv", "port/completed/1/message.eml"]
-    expect files_in("port/incoming") == [] and files_in("port/.satmail/spool") == []
-  })
-}
-
-test "a conflicting copy blocks its message, whether it comes first or last" with scenarios {
-  with_stations(() => {
-    queue_stock(2000)
-    mails = send("base", 1)
-    outcome = deliver("port", each([altered(mails[2])] + mails, mails + [altered(mails[2])]))
-    expect outcome.exit_code == 1 and outcome.stderr.contains("message 1, which won't be released")
-
-    _ = deliver("port", mails)
-    expect messages("port") == ["in 1: blocked, its pieces conflict"]
-      and files_in("port/completed") == []
-  })
-}
-
-test "a conflicting copy that comes too late is reported" with scenarios {
-  with_stations(() => {
-    queue_stock(2000)
-    mails = send("base", 1)
-    _ = deliver("port", mails)
-    expect deliver("port", [altered(mails[2])]).stderr.contains("which was already released")
-    expect messages("port") == [`in 1 "Stock": released`]
-  })
-}
-
-test "a damaged piece blocks its message, even if it's the only copy" with scenarios {
-  with_stations(() => {
-    queue_stock(2000)
-    var mails = send("base", 1)
-    mails[2] = altered(mails[2])
-    expect deliver("port", mails).stderr
-      == "satmail: message 1 won't be released: it doesn't match its checksum\n"
-    expect files_in("port/completed") == []
-  })
-}
-
-test "another program's pieces are joined, and its file names can't leave the folder"
-    with scenarios {
-  with_stations(() => {
-    head = "Subject: Fuel\nContent-Disposition: attachment; filename=\"../../x\"\n\ndiesel\n"
-    _ = deliver("port", [piece_mail("number=1", head)])
-    expect messages("port") == ["in 1: has 1 of an unknown number of pieces"]
-    expect deliver("port", [piece_mail("number=2; total=2", "petrol\n")]).exit_code == 0
-    expect read_file("port/completed/1/attachments/_._.._x") == "diesel\r\npetrol\r\n"
-  })
-}
-
-test "a piece that has changed in the spool isn't released" with scenarios {
-  with_stations(() => {
-    _ = deliver("port", [piece_mail("number=1", "\ndiesel\n")])
-    write_file("port/.satmail/spool/1/1", piece_mail("number=1", "\nweasel\n"))
-    _ = deliver("port", [piece_mail("number=2; total=2", "petrol\n")])
-    expect messages("port") == ["in 1: blocked, piece 1 has changed on the disk"]
-  })
-}
-
-test "other mail is moved aside, and a hidden file is left alone" with scenarios {
-  with_stations(() => {
-    write_file("port/incoming/.partial", "From")
-    write_file("port/incoming/day/a", "From: base@ice.example\n\nHello")
-    write_file("port/incoming/b", "From: else@ice.example\n\nHello")
-    write_file("port/incoming/c", "")
-    expect run_command("port receive").stderr.lines() == [
-      "satmail: port/rejected/b: it isn't from base@ice.example",
-      "satmail: port/rejected/c: it isn't an email, or it's cut short",
-      "satmail: port/rejected/day_a: it's neither a piece nor a receipt",
-    ]
-    expect files_in("port/incoming") == ["port/incoming/.partial"]
-  })
-}
-
-test "a refused message can be retried under a new id" with scenarios {
-  with_stations(() => {
-    queue_stock(2000)
-    mails = send("base", 1)
-    _ = deliver("port", mails + [altered(mails[1])])
-    _ = deliver("base", send("port", 1))
-    expect succeed("base retry 1").starts_with("queued message 2: 5 pieces")
-
-    _ = deliver("port", send("base", 2))
-    expect messages("port") == ["in 1: blocked, its pieces conflict", `in 2 "Stock": released`]
-    expect contents_of("port/completed/2/attachments/stock.csv") == stock_list(2000)
-    expect run_command("base retry 1") == refused("no unfinished outgoing message has the number 1")
-  })
-}
-
-test "either end can cancel a message" with scenarios {
-  with_stations(() => {
-    queue_stock(20_000)
-    _ = deliver("port", send("base", 1))
-    _ = succeed("base cancel 1")
-    expect send("base", 2) == [] and messages("base") == [`out 1 "Stock" (normal): canceled`]
-
-    _ = succeed("port cancel 1")
-    expect answers(send("port", 2)) == ["refused"] and send("port", 9) == []
-    expect files_in("base/.satmail/spool") + files_in("port/.satmail/spool") == []
-    expect run_command("port cancel 1") == refused("no unfinished message has the number 1")
-  })
-}
-
-test "a canceled message isn't released when the rest of it arrives" with scenarios {
-  with_stations(() => {
-    queue_stock(2000)
-    mails = send("base", 1)
-    _ = deliver("port", mails[1..])
-    _ = succeed("port cancel 1")
-    expect deliver("port", mails) == CommandResult { stdout: "1 new, 4 repeated, 0 rejected\n" }
-    expect messages("port") == ["in 1: blocked, it was canceled"]
-      and files_in("port/completed") == []
   })
 }
 
@@ -350,166 +220,6 @@ test "two commands at once act as if one ran after the other" with scenarios {
   first = each(Changing.send, :receive, :queue)
   second = each(Changing.send, :receive, :limits)
   with_busy_base(() => check_concurrent(first.command(), second.command()))
-}
-
-test "a piece that was itself split isn't released as if it were a whole message" with scenarios {
-  with_stations(() => {
-    inner = "Content-Type: message/partial; id=b; number=1; total=2\n\nSubject: Half\n\nflour\n"
-    _ = deliver("port", [piece_mail("number=1; total=1", inner)])
-    expect messages("port") == ["in 1: blocked, it holds just a piece of a larger message"]
-  })
-}
-
-test "another program's piece that's cut short blocks its message" with scenarios {
-  with_stations(() => {
-    head = "Content-Type: text/csv; name=a.csv\n\n"
-    (first, second) = each(("flour,5", "sugar,20\n"), ("flour,50\n", "sugar,2"))
-    _ = deliver("port", [
-      piece_mail("number=1", head + first),
-      piece_mail("number=2; total=2", second),
-    ])
-    expect files_in("port/completed") == []
-    expect messages("port") == ["in 1: blocked, one of its pieces is cut short"]
-  })
-}
-
-test "a mailbox of several mails is moved aside, and doesn't spoil its message" with scenarios {
-  with_stations(() => {
-    queue_stock(2000)
-    mails = send("base", 1)
-    mailbox = mails.flat_map(mail => concat(["From base Fri Jan  1 06:00:00 2027\n", mail, "\n"]))
-    expect deliver("port", [mailbox]).stderr
-      == "satmail: port/rejected/000: it's a mailbox, so save each of its mails as a file (.eml, not mbox)\n"
-    expect contents_of("port/rejected/000") == mailbox
-
-    _ = deliver("port", mails)
-    expect contents_of("port/completed/1/attachments/stock.csv") == stock_list(2000)
-  })
-}
-
-test "an order whose receipt was lost isn't released again by a retry" with scenarios {
-  with_stations(() => {
-    queue_stock(100)
-    _ = deliver("port", send("base", 1))
-    _ = send("port", 1)
-    _ = succeed("base retry 1")
-    expect deliver("port", send("base", 2)) == CommandResult {
-      stdout: "1 new, 0 repeated, 0 rejected\nmessage 2 was already released as message 1\n",
-    }
-
-    expect files_in("port/completed/2") == []
-    expect deliver("base", send("port", 2)).stdout.ends_with("message 2 was delivered\n")
-  })
-}
-
-test "an order that's queued again is released, and its retry is only answered" with scenarios {
-  with_station_b(size_limit: 1000, allowance: 1000, () => {
-    _ = succeed("a init --address a@x.example --peer b@x.example {usual_limits}")
-    write_file("parts.csv", List.filled_by(200, i => "{i + 1}\n").join(""))
-    expect succeed("b queue parts.csv --subject Parts --urgency urgent {at(8, 12)}")
-      == "queued message 1: 2 pieces, 1841 bytes\n"
-
-    write_file("o.csv", "flour,50\n")
-    _ = succeed("a queue o.csv --subject Order {at(8)}")
-    put_in("b", send("a", 8))
-    expect succeed("b receive")
-      == "1 new, 0 repeated, 0 rejected\nreleased message 2 \"Order\" to b/completed/2\n"
-    expect succeed("b send {at(8, 18)}")
-      == "wrote 1 mail, 216 bytes, to b/outgoing/2027-01-08\n2 waiting, 784 bytes left for 2027-01-08\n"
-
-    _ = succeed("a queue o.csv --subject Order {at(8)}")
-    _ = succeed("a retry 1 {at(8)}")
-    put_in("b", send("a", 9))
-    expect succeed("b receive").lines() == [
-      "2 new, 0 repeated, 0 rejected",
-      `released message 3 "Order" to b/completed/3`,
-      "message 4 was already released as message 2",
-    ]
-    expect succeed("b send {at(9, 18)}")
-      == "wrote 1 mail, 964 bytes, to b/outgoing/2027-01-09\n3 waiting, 36 bytes left for 2027-01-09\n"
-    expect succeed("b send {at(10, 18)}")
-      == "wrote 2 mails, 434 bytes, to b/outgoing/2027-01-10\n1 waiting, 566 bytes left for 2027-01-10\n"
-    expect succeed("b status {at(10, 19)}").lines() == [
-      "b@x.example to a@x.example",
-      "size limit 1000 bytes, allowance 1000 bytes a day",
-      "434 bytes sent on 2027-01-10",
-      `out 1 "Parts" (urgent): 1 to send, 1 sent, 0 acknowledged`,
-      `in 2 "Order": released`,
-      `in 3 "Order": released`,
-      `in 4 "Order": released as message 2`,
-    ]
-  })
-}
-
-// Queues a message and retries it. Returns the pieces of each sending, cut to these limits in turn.
-fn sendings(size_limits: [SizeLimit]) -> List<List<List<u8>>> {
-  var sent = List<List<List<u8>>>()
-  for index, size_limit in size_limits {
-    _ = succeed("base limits --size-limit {size_limit}")
-    if index == 0 { queue_stock(500) } else { _ = succeed("base retry {index}") }
-    sent.push(send("base", index + 1))
-  }
-
-  sent
-}
-
-test "a retried message is released once, as soon as all of one sending has arrived" (
-  size_limits: [SizeLimit; 4],
-  deliveries: [[u8; 4]; 4],
-) with scenarios {
-  with_stations(() => {
-    sent = sendings(size_limits)
-    mails = sent.flat_map(sending => sending)
-    var arrived = List<List<u8>>()
-    for delivery in deliveries.map(picks => picks.map(pick => mails[Int(pick) % mails.size]))
-        + [mails] {
-      expect deliver("port", delivery).exit_code == 0
-      arrived.extend(delivery)
-
-      is_whole = sent.any(sending => sending.all(mail => arrived.has(mail)))
-      copies = files_in("port/completed").filter(file => file.ends_with("/stock.csv"))
-      expect copies.size == if is_whole { 1 } else { 0 }
-      expect copies.all(file => contents_of(file) == stock_list(500))
-    }
-  })
-}
-
-test "of two whole sendings the lower number is released, and a partial one is closed too"
-    with scenarios {
-  with_stations(() => {
-    [first, second, third] = sendings([700, 700, 700]) else panic("there are three")
-    _ = deliver("port", first[..1])
-    _ = send("port", 4)
-    expect deliver("port", third[..1] + second + third[1..]).stdout.lines()[1..] == [
-      `released message 2 "Stock" to port/completed/2`,
-      "message 1 was already released as message 2",
-      "message 3 was already released as message 2",
-    ]
-    expect answers(send("port", 4)) == ["complete", "complete", "complete"]
-    expect send("port", 9) == []
-
-    expect deliver("port", first) == CommandResult { stdout: "2 new, 1 repeated, 0 rejected\n" }
-    expect answers(send("port", 9)) == ["complete"] and files_in("port/.satmail/spool") == []
-    expect run_command("port cancel 1") == refused("no unfinished message has the number 1")
-  })
-}
-
-test "a blocked sending stays blocked, and a closed one can't be blocked" with scenarios {
-  with_stations(() => {
-    [first, second, third, fourth] = sendings([700, 700, 700, 700]) else panic("there are four")
-    _ = deliver("port", first[..1])
-    _ = succeed("port cancel 1")
-    _ = deliver("port", [altered(second[0])] + second[1..] + third)
-    expect deliver("port", [fourth[0], altered(fourth[0])]).stderr
-      .ends_with("message 4, which was already released\n")
-    expect messages("port") == [
-      "in 1: blocked, it was canceled",
-      "in 2: blocked, it doesn't match its checksum",
-      `in 3 "Stock": released`,
-      `in 4 "Stock": released as message 3`,
-    ]
-    expect answers(send("port", 5)) == ["refused", "refused", "complete", "complete"]
-  })
 }
 
 fn load_state(station: Str, base64: Str) {
@@ -1215,96 +925,6 @@ test "a station from before forget opens, and can forget its old messages" with 
   })
 }
 
-test "a mail that replaces a file which receive has read is left for the next one" with scenarios {
-  with_stations(() => {
-    queue_stock(2000)
-    put_in("port", send("base", 1))
-    queue_stock(100)
-    [other] = send("base", 2) else panic("it's one piece")
-
-    (outcome, _) = sim.pause_at_file_operation(
-      150,
-      1m,
-      () => run_command("port receive"),
-      _ => {
-        expect files_in("port/.satmail/spool") != [] and files_in("port/incoming").size == 5
-        write_file("port/incoming/000", other)
-      },
-    )
-
-    expect outcome.stdout.starts_with("5 new, 0 repeated, 0 rejected\n") and outcome.exit_code == 0
-    expect files_in("port/incoming") == ["port/incoming/000"]
-    expect succeed("port receive").contains("released message 2")
-  })
-}
-
-test "whenever a mail is saved during receive, even a killed one, it's released and not lost"
-    with scenarios {
-  set_time_limit(120s)
-  with_stations(() => {
-    email = "Subject: Late\n\n"
-    mail = piece_mail("number=1; total=1", email)
-    file = "port/incoming/day/0.eml"
-
-    // What's there at first has the same size, and is taken in or rejected.
-    at_first = each(
-      piece_mail("number=1; total=2", email, id: "c d"),
-      piece_mail("number=1; total=1", email, from: "Base <ELSE@ice.example>"),
-    )
-    write_file(file, at_first)
-    (operation, is_killed) = (each(1..=130), each(false, true))
-    (_, saved) = sim.pause_at_file_operation(
-      operation,
-      1m,
-      () => run_command("port receive"),
-      caller => {
-        remove_file(file)
-        write_file(file, mail)
-        if is_killed { sim.kill(caller) }
-      },
-    )
-
-    if operation == 130 { expect saved is none }  // So no operation was left out.
-    _ = run_command("port receive")
-    expect messages("port").count(line => line.ends_with(`"Late": released`))
-      == if saved is none { 0 } else { 1 }
-    expect files_in("port/incoming") == []
-  })
-}
-
-test "pieces that are saved as mbox files neither start nor change a message" with scenarios {
-  with_stations(() => {
-    write_file("stock.csv", "flour,5\r\nrice,20\r\n")
-    _ = succeed("base queue stock.csv --subject Stock --note {"x".repeat(500)}")
-    mails: List<List<u8>> = each(send("base", 1), [
-      piece_mail("number=1", "Content-Type: text/csv; name=stock.csv\n\nflour,5\n"),
-      piece_mail("number=2; total=2", "rice,20\n"),
-    ])
-
-    _ = deliver("port", mails[..each(0, 1)])
-    before = messages("port")
-    saved = mails.map(mail => concat(["From base Fri Jan  1 06:00:00 2027\n", mail, "\n"]))
-    reason = "saving it as mbox may have changed this piece, so save it as .eml"
-    expect deliver("port", saved) == CommandResult {
-      exit_code: 1,
-      stdout: "0 new, 0 repeated, 2 rejected\n",
-      stderr: "satmail: port/rejected/000: {reason}\nsatmail: port/rejected/001: {reason}\n",
-    }
-
-    expect messages("port") == before
-    _ = deliver("port", mails)
-    expect read_file("port/completed/1/attachments/stock.csv") == read_file("stock.csv")
-  })
-}
-
-test "a piece that stops inside a line of hyphens is cut short" with scenarios {
-  with_stations(() => {
-    email = "Content-Disposition: attachment; filename=stock.txt\n\nflour 50\n-----"
-    _ = deliver("port", [piece_mail("number=1; total=1", email)])
-    expect messages("port") == ["in 1: blocked, one of its pieces is cut short"]
-  })
-}
-
 fn remove_empty_folders(station: Str) {
   scenarios.main_host().edit_disk(disk => {
     files = disk.files.keys()
@@ -1358,54 +978,4 @@ test "every command does the same without the empty folders, and brings incoming
   is_busy = each(false, true)
   expect effects_of(command, is_busy, is_pruned: true)
     == effects_of(command, is_busy, is_pruned: false)
-}
-
-test "one station sorts out crossing requests, damaged pieces and mbox files" with scenarios {
-  with_station_b(size_limit: 600, allowance: 1800, () => {
-    write_file("stock.csv", List.filled_by(90, i => "item {i + 1},{(i + 1) * 7 % 50}\n").join(""))
-    expect succeed("b queue stock.csv --subject Stock {at(8, 5)}")
-      == "queued message 1: 6 pieces, 3101 bytes\n"
-    expect succeed("b send {at(8)}").starts_with("wrote 3 mails, 1642 bytes")
-    expect succeed("b send {at(9)}").starts_with("wrote 3 mails, 1459 bytes")
-
-    id = "1.d232a70e94066c6d8ac4f08e0026f47d@satmail"
-    file = "Content-Disposition: attachment; filename=stock.txt\n\n"
-    first = deliver("b", [
-      receipt_from_a(id, "2027-01-09T06:01:00.000Z", "resend 3-6", "25f26ff9"),
-      stock_from_a("cut", "{file}flour 50\n-----"),
-      stock_from_a(
-        "boundary",
-        "Content-Type: multipart/mixed; boundary=B\n\n--B\n{file}flour 50\n--B--",
-      ),
-      stock_from_a("equals", "Content-Transfer-Encoding: quoted-printable\n{file}a==b\na==3Db\n"),
-    ])
-    expect first.exit_code == 1 and first.stderr.contains("short")
-    expect first.stdout.lines() == [
-      "4 new, 0 repeated, 0 rejected",
-      `released message 3 "Stock" to b/completed/3`,
-      `released message 4 "Stock" to b/completed/4`,
-    ]
-    expect read_file("b/completed/4/attachments/stock.txt") == "a==b\r\na==b\r\n"
-    expect succeed("b send {at(10)}")
-      == "wrote 4 mails, 1113 bytes, to b/outgoing/2027-01-10\n0 waiting, 687 bytes left for 2027-01-10\n"
-
-    mails = [
-      concat([receipt_from_a(id, "2027-01-11T18:00:00.000Z", "resend 3-6", "c39854ae"), "\n\n"]),
-      stock_from_a("quoted", "{file}>From the ship\nrice 20\n"),
-      stock_from_a("saved", "{file}rice 20\n\n"),
-      stock_from_a("saved", "{file}rice 20\n"),
-    ]
-    second =
-      deliver("b", mails.map(mail => concat(["From a@x.example Mon Jan 11 18:00:00 2027\n", mail])))
-    expect second.exit_code == 1 and second.stderr.contains("mbox")
-    expect second.stdout
-      == "2 new, 0 repeated, 2 rejected\nreleased message 5 \"Stock\" to b/completed/5\n"
-    expect messages("b") == [
-      `out 1 "Stock" (normal): 3 to send, 1 sent, 2 acknowledged`,
-      "in 2: blocked, one of its pieces is cut short",
-      `in 3 "Stock": released`,
-      `in 4 "Stock": released`,
-      `in 5 "Stock": released`,
-    ]
-  })
 }

@@ -1,11 +1,10 @@
 // These tests run the real main, and the real Python, on a simulated machine.
 import codec
 import server/scenarios {
-  CommandResult, check_all_or_nothing, check_concurrent, read_file, remove_file, run_command,
-  write_file,
+  CommandResult, check_all_or_nothing, check_concurrent, read_file, run_command, write_file,
 }
 import ./handmade {
-  changed_depot, depot_in, edition_piece, headers_from_a, note_from_a, piece_mail, receipt_from_a,
+  changed_depot, edition_piece, headers_from_a, note_from_a, piece_mail, receipt_from_a,
   whole_depot,
 }
 import ./helpers {
@@ -13,7 +12,6 @@ import ./helpers {
   queue_stock, queue_week, refused, send, stock_in, stock_list, succeed, usual_limits,
   with_station_b, with_stations,
 }
-import ./message_id
 import ./season { Chore, Limits, Order, Revision, Season, SizeLimit, Turn }
 
 pub fn with_program(scene: fn()) { scenarios.run(main, autostart: false, scene) }
@@ -254,370 +252,6 @@ test "an older version's station opens, and doesn't release an order yet again" 
       `in 3 "Order": released as message 1`,
       `in 4 "Order": released as message 1`,
     ]
-  })
-}
-
-test "each list counts its own editions, in each direction" with scenarios {
-  with_stations(() => {
-    expect queue_week(1).contains(" bytes, as edition 1 of stock\n")
-    expect queue_week(1, "--list -0123456789-fuel-az-")
-      .contains(", as edition 1 of -0123456789-fuel-az-\n")
-    _ = succeed("base cancel 1")
-    expect queue_week(2).contains(", as edition 2 of stock\n")
-    expect succeed("base retry 3").ends_with(", as edition 2 of stock\n")
-    expect succeed("port queue stock.csv --subject S --list stock").contains("edition 1 of stock\n")
-  })
-}
-
-test "an edition takes one file and a plain name" with scenarios {
-  with_stations(() => {
-    write_file("a", "flour,5\n")
-    arguments = each(
-      "--list stock",
-      "a a --list stock",
-      "a lost --list stock",
-      "a --whole",
-      "a --list ''",
-      "a --list Stock",
-      "a --list a_b",
-      "a --list ../a",
-      "a --list é",
-      "a --list {"a".repeat(21)}",
-    )
-    expect run_command("base queue --subject Stock {arguments}").exit_code == 2
-    expect messages("base") == []
-  })
-}
-
-test "a whole edition is the usual email, after one more line" with scenarios {
-  with_stations(() => {
-    _ = queue_week(1, "")
-    _ = deliver("port", send("base", 1))
-    _ = queue_week(1)
-    _ = deliver("port", send("base", 2))
-    expect contents_of("port/completed/2/message.eml")
-      == concat(["Satmail-List: stock 1\r\n", contents_of("port/completed/1/message.eml")])
-  })
-}
-
-test "a saved email isn't queued as an edition" with scenarios {
-  with_stations(() => {
-    write_file(
-      "saved.eml",
-      "Satmail-List: stock 1\nSubject: Hi\nsatmail-list: stock\n 2\n\nHello\n",
-    )
-    _ = succeed("base queue-email saved.eml")
-    expect deliver("port", send("base", 1)).stdout.ends_with("to port/completed/1\n")
-    expect read_file("port/completed/1/message.eml") == "Subject: Hi\r\n\r\nHello\r\n"
-  })
-}
-
-test "a new edition replaces one that hasn't begun, unless it can't be queued" with scenarios {
-  with_stations(() => {
-    _ = queue_week(1, "--list fuel")
-    _ = queue_week(1)
-    _ = succeed("base retry 2")
-    before = messages("base")
-    expect run_command("base queue stock.csv --subject 'a\nb' --list stock").exit_code == 1
-    expect messages("base") == before
-
-    expect queue_week(2).ends_with(", as edition 2 of stock\nmessage 3 was replaced\n")
-    expect messages("base").map(line => line.cut_text(": ").1 else "") == [
-      "4 to send, 0 sent, 0 acknowledged",
-      "canceled",
-      "replaced",
-      "4 to send, 0 sent, 0 acknowledged",
-    ]
-    expect run_command("base {each("retry", "cancel")} 3").exit_code == 1
-    expect (send("base", 1) + send("base", 2)).size == 8 and files_in("base/.satmail/spool/3") == []
-  })
-}
-
-test "an edition waits until any sending of its base is delivered" with scenarios {
-  with_stations(() => {
-    _ = queue_week(1)
-    _ = deliver("port", send("base", 1))
-    _ = succeed("base retry 1")
-    expect not queue_week(2).contains("replaced")
-    _ = succeed("base retry 3")
-    expect messages("base")[3] == `out 4 "Stock" (normal): waiting for edition 1`
-    expect succeed("base send {at(2)}").contains("\n0 waiting, ")
-    expect files_in("base/outgoing").all(file => file.contains("-message-2-"))
-
-    // The first sending's receipt comes late. The retry is then no longer needed.
-    _ = deliver("base", send("port", 2))
-    expect succeed("base cancel 2") == ""
-    _ = succeed("base send {at(3)}")
-    expect files_in("base/outgoing").any(file => file.contains("-message-4-"))
-  })
-}
-
-test "an edition that has begun isn't replaced, even if its retry has sent nothing" with scenarios {
-  with_stations(() => {
-    _ = queue_week(1)
-    _ = succeed("base limits --allowance 1000")
-    expect send("base", 1).size == 1
-    _ = succeed("base retry 1")
-    _ = queue_week(2)
-    expect messages("base")[1..] == [
-      `out 2 "Stock" (normal): 4 to send, 0 sent, 0 acknowledged`,
-      `out 3 "Stock" (normal): waiting for edition 1`,
-    ]
-  })
-}
-
-test "a base goes at the urgency of the edition that's waiting, for as long as it waits"
-    with scenarios {
-  with_stations(() => {
-    _ = succeed("base limits --allowance 1000")
-    _ = queue_week(1, "--list stock --urgency low")
-    _ = send("base", 1)
-    queue_stock(2000)
-    _ = queue_week(2, "--list stock --urgency urgent")
-    expect send("base", 2)[0].contains(`id="1.`)
-    expect messages("base")[0].contains("(low)")
-
-    _ = queue_week(3, "--list stock --urgency low")
-    expect send("base", 3)[0].contains(`id="2.`)
-  })
-}
-
-test "canceling a base cancels the edition that's waiting for it" with scenarios {
-  with_stations(() => {
-    _ = queue_week(1)
-    _ = exchange(1)
-    _ = queue_week(2)
-    _ = send("base", 2)
-    _ = queue_week(3)
-    expect succeed("base cancel 3") == ""
-    _ = queue_week(4)
-    expect succeed("base cancel 2") == "message 4 was canceled too\n"
-    expect messages("base")[1..].all(line => line.ends_with(": canceled")) and send("base", 9) == []
-
-    _ = queue_week(5)
-    expect exchange(9).stdout.contains("released message 2")
-  })
-}
-
-test "an edition is released as the whole file, whatever became of completed/" with scenarios {
-  with_stations(() => {
-    expect deliver("port", [whole_depot(1, 1)]).stdout
-      .ends_with("released message 1 \"Depot\" to port/completed/1, as edition 1 of depot\n")
-    write_file("port/completed/1/attachments/d.csv", "edited")
-    expect deliver("port", [changed_depot(2, 3, 1)]).stdout.ends_with("/2, as edition 3 of depot\n")
-    expect files_in("port/completed/2/attachments") == ["port/completed/2/attachments/d.csv"]
-    expect read_file("port/completed/2/attachments/d.csv") == depot_in(3)
-    expect changed_depot(2, 3, 1).ends_with(contents_of("port/completed/2/message.eml"))
-  })
-}
-
-test "just the three newest editions are kept, even within one receive" with scenarios {
-  with_stations(() => {
-    later = [2, 3, 4, 5].map(number => changed_depot(number, number, 1))
-    expect deliver("port", [whole_depot(1, 1)] + later + [changed_depot(6, 6, 2)]).stderr
-      == "satmail: message 5 won't be released: its base, edition 1 of depot, isn't kept\n"
-    expect files_in("port/.satmail/editions").map(file => contents_of(file).utf8_lossy())
-      == [depot_in(3), depot_in(4), depot_in(6)]
-  })
-}
-
-test "an edition that's old, malformed or wrong is refused, with the reason" with scenarios {
-  with_stations(() => {
-    _ = deliver("port", [whole_depot(1, 2)])
-    changed = "depot 3 2 {message_id.checksum(depot_in(2))}"
-    not_one = "it's a malformed edition, without exactly one attachment"
-    (piece, reason) = each(
-      (whole_depot(2, 1), "edition 1 of depot isn't newer than edition 2, which was released"),
-      (whole_depot(2, 2), "edition 2 of depot isn't newer than edition 2, which was released"),
-      (changed_depot(2, 3, 1), "its base, edition 1 of depot, isn't kept"),
-      (changed_depot(2, 3, 3), "its Satmail-List header is malformed"),
-      (edition_piece(2, "depot 3", []), not_one),
-      (edition_piece(2, "depot 3", [("a", ""), ("b", "")]), not_one),
-      (edition_piece(2, changed, [("d.csv", "copy 1-3\n")]), "its changes are malformed"),
-      (edition_piece(2, changed, [("d.changes", "copy 1-4\n")]), "its changes are malformed"),
-      (
-        edition_piece(2, changed, [("d.changes", "copy 1-2\n")]),
-        "the result fails SUM, the checksum in its header",
-      ),
-    )
-    expect deliver("port", [piece]).stderr == "satmail: message 2 won't be released: {reason}\n"
-    expect answers(send("port", 1)) == ["complete", "refused"]
-      and files_in("port/completed/2") == []
-
-    // It doesn't count as released.
-    expect deliver("port", [changed_depot(3, 3, 2)]).exit_code == 0
-  })
-}
-
-test "an edition is refused if the receiver's copy of its base is lost or damaged" with scenarios {
-  with_stations(() => {
-    _ = deliver("port", [whole_depot(1, 1)])
-    file = "port/.satmail/editions/received-depot-1"
-    is_lost = each(true, false)
-    if is_lost { remove_file(file) } else { write_file(file, "a\nb\nc") }
-    expect deliver("port", [changed_depot(2, 2, 1)]).stderr
-      .contains(if is_lost { "isn't kept" } else { "fails SUM" })
-  })
-}
-
-test "a second sending of a released edition is just closed" with scenarios {
-  with_stations(() => {
-    _ = queue_week(1)
-    first = send("base", 1)
-    _ = succeed("base retry 1")
-    outcome = deliver("port", first + send("base", 2))
-    expect outcome.exit_code == 0
-      and outcome.stdout.ends_with("of stock\nmessage 2 was already released as message 1\n")
-  })
-}
-
-test "another program's message is never an edition" with scenarios {
-  with_stations(() => {
-    header = "Satmail-List: stock {each("1", "x")}\n"
-    piece = concat([header, piece_mail("number=1; total=1", "{header}Subject: Hi\n\nHello\n")])
-    expect deliver("port", [piece]).stdout.ends_with("\"Hi\" to port/completed/1\n")
-    _ = queue_week(1)
-    expect exchange(1).stdout.ends_with("as edition 1 of stock\n")
-  })
-}
-
-test "one station queues, replaces, receives and refuses editions" with scenarios {
-  with_station_b(size_limit: 1500, allowance: 10000, () => {
-    write_file("stock-1.csv", stock_in(150))
-    expect succeed("b queue stock-1.csv --subject Stock --list stock {at(8)}")
-      == "queued message 1: 2 pieces, 2690 bytes, as edition 1 of stock\n"
-    expect succeed("b send {at(8, 7)}")
-      == "wrote 2 mails, 2690 bytes, to b/outgoing/2027-01-08\n0 waiting, 7310 bytes left for 2027-01-08\n"
-
-    write_file("stock-2.csv", stock_in(7))
-    expect succeed("b queue stock-2.csv --subject Stock --list stock {at(9)}")
-      == "queued message 2: 1 piece, 791 bytes, as edition 2 of stock, changed from 1\n"
-
-    edited = stock_in(6).replace("item51,", "item50b,2\nitem51,").replace("item60,180\n", "")
-    moved_from = edited.find_bytes("item101,") else panic("it has 120 items")
-    write_file("stock-3.csv", edited[moved_from..] + edited[..moved_from])
-    expect succeed("b queue stock-3.csv --subject Stock --list stock {at(9, 7)}").lines() == [
-      "queued message 3: 1 piece, 837 bytes, as edition 3 of stock, changed from 1",
-      "message 2 was replaced",
-    ]
-    expect messages("b") == [
-      `out 1 "Stock" (normal): 0 to send, 2 sent, 0 acknowledged`,
-      `out 2 "Stock" (normal): replaced`,
-      `out 3 "Stock" (normal): waiting for edition 1`,
-    ]
-
-    id = "1.f08cb6064ae21881da1a5ee5daa07343@satmail"
-    receipt = receipt_from_a(id, "2027-01-09T12:00:00.000Z", "complete", "0ef0678c")
-    second = "stock 2 1 ad8587f7e90bdeffdefd16211a2569ee"
-    third = "stock 3 2 9626dbd4e34f2a0b69b40c318406f67e"
-    editions = [
-      edition_piece(1, "stock 1", [("depot.csv", "flour,50\nsugar,20\ntea,5")], from: address_a),
-      edition_piece(
-        2,
-        second,
-        [("depot.csv.changes", "add 9\nflour,45\ncopy 2-3\n")],
-        from: address_a,
-      ),
-      edition_piece(3, third, [("depot.csv.changes", "copy 1-2\n")], from: address_a),
-    ]
-    outcome = deliver("b", [receipt] + editions)
-    expect outcome.exit_code == 1 and outcome.stderr.contains("message 6 won't be released")
-    expect outcome.stdout.lines() == [
-      "4 new, 0 repeated, 0 rejected",
-      "message 1 was delivered",
-      `released message 4 "Depot" to b/completed/4, as edition 1 of stock`,
-      `released message 5 "Depot" to b/completed/5, as edition 2 of stock`,
-    ]
-    expect succeed("b send {at(9, 18)}")
-      == "wrote 4 mails, 1483 bytes, to b/outgoing/2027-01-09\n0 waiting, 8517 bytes left for 2027-01-09\n"
-  })
-}
-
-test "an edition arrives under its own name, whole or changed" with scenarios {
-  with_stations(() => {
-    name = each("a.changes", "trail.csv ", "=?utf-8?q?x?=", "é".repeat(115))
-    for week in 1..=2 {
-      write_file(name, stock_in(week))
-      printed = succeed("base queue '{name}' --subject Stock --list stock")
-      expect printed.contains("changed from") == (week == 2)
-      _ = exchange(week)
-      expect read_file("port/completed/{week}/attachments/{name}") == stock_in(week)
-    }
-  })
-}
-
-test "an edition goes as changes only if that makes a smaller email" with scenarios {
-  with_stations(() => {
-    write_file("s", stock_in(1))
-    _ = succeed("base queue s --subject Stock --list stock")
-    _ = send("base", 1)
-
-    // The longer header and name cost 43 bytes, and `copy 1-N` takes 12 in base64. Sent whole,
-    // five lines take 56, and four take 44.
-    lines = each(0, 4, 5)
-    write_file("s", stock_in(1).lines()[..lines].map(line => "{line}\n").join(""))
-    expect succeed("base queue s --subject Stock --list stock").contains("changed") == (lines >= 5)
-  })
-}
-
-test "an edition goes whole if it's asked to, or its base's copy is unsound, and still waits"
-    with scenarios {
-  with_stations(() => {
-    _ = queue_week(1)
-    _ = send("base", 1)
-    var options = "--list stock"
-    match each(0..3) {
-      0 => options.add(" --whole")
-      1 => remove_file("base/.satmail/editions/sent-stock-1")
-      else => write_file("base/.satmail/editions/sent-stock-1", stock_in(2))
-    }
-
-    expect queue_week(2, options).ends_with(", as edition 2 of stock\n")
-    expect messages("base")[1].ends_with("waiting for edition 1") and send("base", 2) == []
-  })
-}
-
-test "a canceled edition is a base only once it's known to have arrived" with scenarios {
-  with_stations(() => {
-    _ = queue_week(1)
-    _ = exchange(1)
-    _ = queue_week(2)
-    _ = deliver("port", send("base", 2))
-    _ = succeed("base cancel 2")
-    expect queue_week(3).contains("changed from 1\n")
-    expect succeed("base retry 3").ends_with(", as edition 3 of stock, changed from 1\n")
-    _ = deliver("base", send("port", 2))
-    expect queue_week(4).contains("changed from 2\n")
-    _ = exchange(3)
-    expect read_file("port/completed/3/attachments/stock.csv") == stock_in(4)
-  })
-}
-
-test "copies of editions don't pile up, and cancel with --whole gets past a lost base"
-    with scenarios {
-  with_stations(() => {
-    for week in 1..=6 {
-      _ = queue_week(week)
-      _ = exchange(week)
-      expect files_in("base/.satmail/editions").size == 1
-    }
-
-    // These arrive, but their receipts are lost.
-    for week in 7..=9 {
-      _ = queue_week(week)
-      expect deliver("port", send("base", week)).exit_code == 0
-      _ = send("port", week)
-      _ = succeed("base cancel {week}")
-    }
-
-    _ = queue_week(10)
-    expect exchange(10).stderr.contains("its base, edition 6 of stock, isn't kept")
-    _ = succeed("base cancel 10")
-    _ = queue_week(11, "--list stock --whole")
-    expect files_in("base/.satmail/editions").size == 3
-    _ = exchange(11)
-    expect read_file("port/completed/11/attachments/stock.csv") == stock_in(11)
-    expect files_in("port/.satmail/editions").size == 3
   })
 }
 

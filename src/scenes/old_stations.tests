@@ -1,8 +1,10 @@
 // Stations that earlier versions saved still open.
 import codec
 import server/scenarios { write_file }
-import /src/handmade { piece_mail }
-import /src/helpers { deliver, exchange, files_in, messages, queue_week, succeed, with_stations }
+import /src/handmade { piece_mail, receipt_from_a }
+import /src/helpers {
+  deliver, exchange, files_in, messages, queue_week, succeed, with_station_b, with_stations,
+}
 
 fn load_state(station: Str, base64: Str) {
   state = codec.from_base64(base64.replace("\n", "")) else panic("it's base64")
@@ -76,5 +78,35 @@ test "a station from before forget opens, and can forget its old messages" with 
     expect messages("base") == [`out 3 "Order" (normal): 0 to send, 1 sent, 0 acknowledged`]
     printed = queue_week(2)
     expect printed.starts_with("queued message 4: ") and printed.ends_with("edition 2 of stock\n")
+  })
+}
+
+// The version that kept a piece's time in two places saved this. Pieces 1 to 3 went on day 1, and
+// piece 4 on day 2. A request then acknowledged piece 1, and made piece 2 due again.
+const state_with_two_times = """
+  gjYExIIGhwMIsgsxQ+ZN9Oii6/DyYIQ5BS16XLdM+ktiQHguZXhhbXBsZRlYAkthQHguZXhhbXBsZRlYAsC6eGIBiHcS2F1T
+  d0O8WL3X6hny2PTAHXZYKjEuODZiZDM2ZTlhMzNlMDA1YTNhN2ZlZTAzN2MyM2Y0ZmZAc2F0bWFpbEVTdG9jawDgwNl6oQP/
+  CdhdX50eANAf4QBkBlgqMS44NmJkMzZlOWEzM2UwMDVhM2E3ZmVlMDM3YzIzZjRmZkBzYXRtYWlswffdgp4iqquhAsCQ+LsC
+  AgGnBJoXToUCx/z6HgD4qdn7YwbB7tQeANAf4QBkBgAZQAIeAPip2ftjBsAE+xlAAhkUAh4A+KnZ+2MGwR7NHgD4qdn7YwYZ
+  VAQZFgIeAFiB9w9kBsEezR4AWIH3D2QGGWoGGRYC4MAE+xmACBkWAuDABPsZlgoZFgLgwAT7GawMGYMBAYE4r2CBlidkGVNR
+  GWoGGVRRGRYC
+  """
+
+test "an older station still knows when each piece last went" with scenarios {
+  with_station_b(size_limit: 600, allowance: 600, () => {
+    load_state("b", state_with_two_times)
+    expect messages("b") == [`out 1 "Stock" (normal): 4 to send, 2 sent, 1 acknowledged`]
+
+    // Piece 2's arrival shows that piece 3 is lost. Piece 4 is lost only after its 60 hours.
+    id = "1.86bd36e9a33e005a3a7fee037c23f4ff@satmail"
+    requests = [
+      ("2027-01-02T12:00:00.000Z", "880f8850", "4 to send, 1 sent"),
+      ("2027-01-04T17:59:59.999Z", "2360f780", "4 to send, 1 sent"),
+      ("2027-01-04T18:00:00.000Z", "8b1db379", "5 to send, 0 sent"),
+    ]
+    for (written, check, progress) in requests {
+      expect deliver("b", [receipt_from_a(id, written, "resend 3-7", check)]).exit_code == 0
+      expect messages("b") == ["out 1 \"Stock\" (normal): {progress}, 2 acknowledged"]
+    }
   })
 }

@@ -59,6 +59,37 @@ test "a refused message can be retried under a new id" with scenarios {
   })
 }
 
+test "a saved email is held back by a lower limit, retried and canceled" with scenarios {
+  with_station_b(size_limit: 1000, allowance: 5000, () => {
+    head = "From: b@x.example\nTo: a@x.example\nBcc: cook@x.example\nSubject: Order\n\n"
+    items = List.filled_by(30, i => "item {i + 1},{(i + 1) * 7 % 50} sacks\n")
+    write_file("order.eml", head + items.join(""))
+    expect succeed("b queue-email order.eml --urgency low {at(8)}")
+      == "queued message 1: 1 piece, 802 bytes\n"
+
+    expect succeed("b limits --size-limit 600") == ""
+    expect run_command("b send {at(8, 7)}") == CommandResult {
+      exit_code: 1,
+      stdout: "nothing was sent\n1 waiting, 5000 bytes left for 2027-01-08\n",
+      stderr: "satmail: message 1 has pieces of over 600 bytes, so use retry to cut it again\n",
+    }
+
+    expect succeed("b retry 1 {at(8, 8)}") == "queued message 2: 2 pieces, 1028 bytes\n"
+
+    misused = run_command("b queue order.eml --subject Order --whole")
+    expect misused.exit_code == 2 and misused.stdout == "" and misused.stderr.contains("--list")
+
+    expect succeed("b cancel 2") == ""
+    expect succeed("b status {at(8, 9)}").lines() == [
+      "b@x.example to a@x.example",
+      "size limit 600 bytes, allowance 5000 bytes a day",
+      "0 bytes sent on 2027-01-08",
+      `out 1 "Order" (low): canceled`,
+      `out 2 "Order" (low): canceled`,
+    ]
+  })
+}
+
 test "an order whose receipt was lost isn't released again by a retry" with scenarios {
   with_stations(() => {
     queue_stock(100)

@@ -1,4 +1,5 @@
 // A message that this station sends, and how far each of its pieces has got.
+import bytes { Bytes }
 import ./assembly { Assembly }
 import ./edition { Changed, Edition, Header }
 import ./message_id { MessageId }
@@ -9,13 +10,18 @@ import ./receipt { Receipt, Request }
 pub type Urgency = urgent | normal | low
 
 // `acknowledged` holds the time at which the receipt was written.
-pub type Progress = due | sent(Moment) | acknowledged(Moment)
+pub type Progress = due | sent | acknowledged(Moment)
 
 pub data Slot {
   offset: Size,  // where the piece starts in the spool's file
   size: Size,
   progress: Progress = :due,
-  went: Moment? = none,  // when it last went, once a request has changed its progress
+  went: Moment? = none,  // when it was last sent
+} where progress is not :sent or went is not none
+
+pub Slot is Bytes {
+  version = 2
+  fn upgrade(take old: SlotV1) -> Slot { old.upgraded() }
 }
 
 pub type Stage = sending | delivered | refused | canceled | replaced
@@ -66,7 +72,7 @@ pub fn Outgoing.forget(edit self) -> Bool {
 }
 
 pub fn Outgoing.mark_sent(edit self, index: Size, now: Moment) {
-  @slots[index].progress = :sent(now)
+  @slots[index] = Slot { ..@slots[index], progress: :sent, went: now }
   if edit @listing is some(listing) { listing.has_begun = true }
 }
 
@@ -92,18 +98,19 @@ pub fn Outgoing.hear(edit self, receipt: Receipt) -> Bool {
   // A new request brings back each piece that it asks for and shows to be lost. It acknowledges the
   // pieces that it says have arrived, and changes no others.
   claim every index, slot in @slots {
-    was = (old @slots)[index].progress
+    was = (old @slots)[index]
     if result and receipt.answer is :resend(request) and request.asks_for(index + 1) {
-      slot.progress == if (old self).is_lost(was, request, receipt.written) { :due } else { was }
+      slot.progress
+        == if (old self).is_lost(was, request, receipt.written) { :due } else { was.progress }
     } else if result and receipt.answer is :resend(request) and request.acknowledges(index + 1) {
       slot.progress is :acknowledged(_)
     } else {
-      slot.progress == was
+      slot.progress == was.progress
     }
   }
 
   // No receipt changes when a piece last went.
-  claim every index, slot in @slots { slot.last_went() == (old @slots)[index].last_went() }
+  claim every index, slot in @slots { slot.went == (old @slots)[index].went }
 
   // Whatever the other end holds, a true request never brings back a piece that has arrived there,
   // or acknowledges one that hasn't. A total that's too low is left for the checksum to catch.
@@ -121,7 +128,7 @@ pub fn Outgoing.hear(edit self, receipt: Receipt) -> Bool {
   claim every since: Moment {
     if (old self).is_only_late(receipt, since) {
       every index, slot in old @slots {
-        if slot.progress is :sent(_) { @slots[index].progress is not :due }
+        if slot.progress is :sent { @slots[index].progress is not :due }
       }
     }
   }
@@ -144,8 +151,7 @@ pub fn Outgoing.hear(edit self, receipt: Receipt) -> Bool {
     :resend(request) => {
       arrived = @latest_arrived(request, receipt.written)
       for index, edit slot in @slots {
-        slot.went = slot.last_went()
-        slot.progress = progress_after(slot.progress, index + 1, request, receipt.written, arrived)
+        slot.progress = slot.progress_after(index + 1, request, receipt.written, arrived)
       }
     }
   }
@@ -159,7 +165,7 @@ spec fn Outgoing.is_only_late(self, receipt: Receipt, since: Moment) -> Bool {
   receipt.written - since < 60h
     and receipt.answer is :resend(request)
     and every index, slot in @slots {
-      if slot.last_went() is some(at) {
+      if slot.went is some(at) {
         if at < since {
           not request.asks_for(index + 1)
         } else {
@@ -169,12 +175,12 @@ spec fn Outgoing.is_only_late(self, receipt: Receipt, since: Moment) -> Bool {
     }
 }
 
-// Whether a request that asks for a piece with this progress shows that it's lost.
-spec fn Outgoing.is_lost(self, progress: Progress, request: Request, written: Moment) -> Bool {
-  match progress {
+// Whether a request that asks for this piece shows that it's lost.
+spec fn Outgoing.is_lost(self, slot: Slot, request: Request, written: Moment) -> Bool {
+  match slot.progress {
     :due => false
     :acknowledged(since) => since < written
-    :sent(at) => written - at >= 60h or @is_overtaken(at, request, written)
+    :sent => slot.went is some(at) and (written - at >= 60h or @is_overtaken(at, request, written))
   }
 }
 
@@ -183,7 +189,7 @@ spec fn Outgoing.is_overtaken(self, at: Moment, request: Request, written: Momen
   any index, slot in @slots {
     request.acknowledges(index + 1)
       and slot.progress is not :acknowledged(_)
-      and slot.last_went() is some(went)
+      and slot.went is some(went)
       and at <= went <= written
   }
 }
@@ -197,7 +203,7 @@ fn Outgoing.latest_arrived(self, request: Request, written: Moment) -> Moment? {
   var latest: Moment? = none
   for index, slot in @slots {
     if slot.progress is :acknowledged(_) or not request.acknowledges(index + 1) { continue }
-    if slot.last_went() is some(went) and went <= written { latest = max(went, latest else went) }
+    if slot.went is some(went) and went <= written { latest = max(went, latest else went) }
   }
 
   latest
@@ -205,26 +211,27 @@ fn Outgoing.latest_arrived(self, request: Request, written: Moment) -> Moment? {
 
 // Mail crosses and overtakes other mail, so a request can't undo what happened after it was
 // written, and a piece that it asks for may only be late.
-fn progress_after(
-  progress: Progress,
+fn Slot.progress_after(
+  self,
   number: Int,
   request: Request,
   written: Moment,
   latest_arrived: Moment?,
 ) -> Progress {
   if request.asks_for(number) {
-    match progress {
+    match @progress {
       :due => :due
-      :sent(at) => {
-        is_overtaken = latest_arrived is some(went) and at <= went
-        if is_overtaken or written - at >= patience.longest_wait { :due } else { progress }
+      :sent => {
+        went = @went else panic("a sent piece has its time")
+        is_overtaken = latest_arrived is some(latest) and went <= latest
+        if is_overtaken or written - went >= patience.longest_wait { :due } else { :sent }
       }
-      :acknowledged(at) => if at < written { :due } else { progress }  // The other end has lost it.
+      :acknowledged(at) => if at < written { :due } else { @progress }  // The other end lost it.
     }
-  } else if request.acknowledges(number) and progress is not :acknowledged(_) {
+  } else if request.acknowledges(number) and @progress is not :acknowledged(_) {
     :acknowledged(written)
   } else {
-    progress
+    @progress
   }
 }
 
@@ -249,7 +256,9 @@ pub fn Outgoing.due_indexes(self, now: Moment) -> List<Size> {
 
   // A message is never left in silence for more than 60 hours after its last piece went.
   claim if @stage is :sending and result.is_empty() {
-    any slot in @slots { slot.progress is :sent(at) and now - at < 60h }
+    any slot in @slots {
+      slot.progress is :sent and slot.went is some(at) and now - at < 60h
+    }
   }
 
   if @stage is not :sending { return [] }
@@ -265,19 +274,17 @@ pub fn Outgoing.due_indexes(self, now: Moment) -> List<Size> {
 // After a long silence, it may be only the receipt that was lost. So just one piece is sent again,
 // and the answer to that says what's missing.
 fn Outgoing.is_unanswered(self, now: Moment) -> Bool {
-  @slots.all(slot => slot.sent_at().map(at => patience.has_run_out(at, now)) else true)
+  @slots.all(slot => slot.unanswered_since().map(at => patience.has_run_out(at, now)) else true)
 }
 
 fn Outgoing.longest_unanswered(self) -> Size {
-  earliest = @slots.filter_map(slot => slot.sent_at()).min()
-  @slots.find_where(slot => slot.sent_at() == earliest) else panic("a message has a piece")
+  earliest = @slots.filter_map(slot => slot.unanswered_since()).min()
+  @slots.find_where(slot => slot.unanswered_since() == earliest) else panic("a message has a piece")
 }
 
-fn Slot.sent_at(self) -> Moment? {
-  if @progress is :sent(at) { at } else { none }
+fn Slot.unanswered_since(self) -> Moment? {
+  if @progress is :sent { @went } else { none }
 }
-
-fn Slot.last_went(self) -> Moment? { @sent_at() else @went }
 
 pub fn slots_for(mails: [List<u8>]) -> List<Slot> {
   var slots = List<Slot>(), offset: Size = 0
@@ -287,4 +294,18 @@ pub fn slots_for(mails: [List<u8>]) -> List<Slot> {
   }
 
   slots
+}
+
+// A slot as older stations have it. While it's `sent`, its `went` may be missing or out of date.
+data SlotV1 { offset: Size, size: Size, progress: ProgressV1 = :due, went: Moment? = none }
+type ProgressV1 = due | sent(Moment) | acknowledged(Moment)
+pub SlotV1 is Bytes
+
+fn SlotV1.upgraded(self) -> Slot {
+  SlotV1 { offset, size, progress, went } = self
+  match progress {
+    :due => Slot { offset, size, progress: :due, went }
+    :sent(at) => Slot { offset, size, progress: :sent, went: at }
+    :acknowledged(at) => Slot { offset, size, progress: :acknowledged(at), went }
+  }
 }

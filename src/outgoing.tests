@@ -4,7 +4,7 @@ fn hour(n: Int) -> Moment { Moment.epoch() + 1h * n }
 
 // Its four pieces were sent at hour 0.
 fn sent_message() -> Outgoing {
-  slots = List.filled(4, Slot { offset: 0, size: 1, progress: :sent(hour(0)) })
+  slots = List.filled(4, Slot { offset: 0, size: 1, progress: :sent, went: hour(0) })
   Outgoing { id: "a", subject: "", urgency: :normal, slots }
 }
 
@@ -17,14 +17,14 @@ test "only the pieces that are asked for are sent again, and only once" {
   expect message.hear(asking(2, 3, hour(5)))
   expect message.due_indexes(hour(6)) == [1, 2]
 
-  message.slots[1].progress = :sent(hour(5))
+  message.mark_sent(1, hour(5))
   expect not message.hear(asking(2, 3, hour(5)))
   expect message.due_indexes(hour(6)) == [2]
 }
 
 test "a request that crossed a piece doesn't bring it back" {
   var message = sent_message()
-  message.slots[3].progress = :sent(hour(24))
+  message.mark_sent(3, hour(24))
   _ = message.hear(asking(3, 4, hour(23)))
   expect message.due_indexes(hour(25)) == [2]
 }
@@ -79,7 +79,7 @@ test "each long silence brings one piece, in turn" {
   var message = sent_message()
   expect message.due_indexes(hour(59)) == [] and message.due_indexes(hour(60)) == [0]
 
-  message.slots[0].progress = :sent(hour(60))
+  message.mark_sent(0, hour(60))
   expect message.due_indexes(hour(119)) == [] and message.due_indexes(hour(120)) == [1]
 }
 
@@ -92,4 +92,9 @@ test "a late request doesn't reopen a delivered message" {
   _ = message.hear(Receipt { id: "a", written: hour(2), answer: :complete })
   _ = message.hear(asking(1, 4, hour(1)))
   expect message.stage == :delivered and message.due_indexes(hour(999)) == []
+}
+
+test "an older station's piece that went twice keeps its later time" {
+  saved = SlotV1 { offset: 7, size: 1, progress: :sent(hour(24)), went: hour(0) }
+  expect saved.upgraded() == Slot { offset: 7, size: 1, progress: :sent, went: hour(24) }
 }

@@ -36,7 +36,7 @@ fn sending_progress(message: Outgoing, station: Station) -> Text {
   }
 
   due = message.slots.count(slot => slot.progress is :due)
-  sent = message.slots.count(slot => slot.progress is :sent(_))
+  sent = message.slots.count(slot => slot.progress is :sent)
   "{due} to send, {sent} sent, {message.slots.size - due - sent} acknowledged"
 }
 

@@ -1,10 +1,10 @@
 // A message that this station sends, and how far each of its pieces has got.
 import bytes { Bytes }
-import ./assembly { Assembly }
 import ./edition { Changed, Edition, Header }
 import ./message_id { MessageId }
 import ./patience
-import ./receipt { Receipt, Request }
+import ./receipt { Receipt }
+import ./resending
 
 // The most urgent comes first.
 pub type Urgency = urgent | normal | low
@@ -87,50 +87,11 @@ pub fn Outgoing.hear(edit self, receipt: Receipt) -> Bool {
 
   claim result or identical(self, old self)
 
-  // A receipt makes a piece due again only by asking for it.
-  claim @slots.size == (old @slots).size
-  claim every index in 0..@slots.size {
-    if @slots[index].progress is :due and (old @slots)[index].progress is not :due {
-      receipt.answer is :resend(request) and request.asks_for(index + 1)
-    }
-  }
-
-  // A new request brings back each piece that it asks for and shows to be lost. It acknowledges the
-  // pieces that it says have arrived, and changes no others.
-  claim every index, slot in @slots {
-    was = (old @slots)[index]
-    if result and receipt.answer is :resend(request) and request.asks_for(index + 1) {
-      slot.progress
-        == if (old self).is_lost(was, request, receipt.written) { :due } else { was.progress }
-    } else if result and receipt.answer is :resend(request) and request.acknowledges(index + 1) {
-      slot.progress is :acknowledged(_)
-    } else {
-      slot.progress == was.progress
-    }
-  }
-
-  // No receipt changes when a piece last went.
-  claim every index, slot in @slots { slot.went == (old @slots)[index].went }
-
-  // Whatever the other end holds, a true request never brings back a piece that has arrived there,
-  // or acknowledges one that hasn't. A total that's too low is left for the checksum to catch.
-  claim every far_end: Assembly {
-    if receipt.answer is :resend(request) and far_end.bears_out(request) {
-      every number in 1..=min(@slots.size, far_end.total else @slots.size) {
-        now = @slots[number - 1].progress
-        now == (old @slots)[number - 1].progress or (now is :due) != far_end.held.has(number)
-      }
-    }
-  }
-
-  // No piece goes twice for being late, so long as batches are taken in whole, in order and within
-  // 60 hours.
-  claim every since: Moment {
-    if (old self).is_only_late(receipt, since) {
-      every index, slot in old @slots {
-        if slot.progress is :sent { @slots[index].progress is not :due }
-      }
-    }
+  // Only a new request changes the pieces.
+  claim if result and receipt.answer is :resend(request) {
+    @slots == resending.slots_after(old @slots, request, receipt.written)
+  } else {
+    @slots == old @slots
   }
 
   // Only the other end's word stops a message, and nothing that it says starts one again.
@@ -148,91 +109,10 @@ pub fn Outgoing.hear(edit self, receipt: Receipt) -> Bool {
   match receipt.answer {
     :complete => @stage = :delivered
     :refused => if @stage is :sending { @stage = :refused }
-    :resend(request) => {
-      arrived = @latest_arrived(request, receipt.written)
-      for index, edit slot in @slots {
-        slot.progress = slot.progress_after(index + 1, request, receipt.written, arrived)
-      }
-    }
+    :resend(request) => @slots = resending.slots_after(@slots, request, receipt.written)
   }
 
   true
-}
-
-// When the request was written, the batches from `since` on were still on their way, and every
-// earlier one had arrived.
-spec fn Outgoing.is_only_late(self, receipt: Receipt, since: Moment) -> Bool {
-  receipt.written - since < 60h
-    and receipt.answer is :resend(request)
-    and every index, slot in @slots {
-      if slot.went is some(at) {
-        if at < since {
-          not request.asks_for(index + 1)
-        } else {
-          not request.acknowledges(index + 1)
-        }
-      }
-    }
-}
-
-// Whether a request that asks for this piece shows that it's lost.
-spec fn Outgoing.is_lost(self, slot: Slot, request: Request, written: Moment) -> Bool {
-  match slot.progress {
-    :due => false
-    :acknowledged(since) => since < written
-    :sent => slot.went is some(at) and (written - at >= 60h or @is_overtaken(at, request, written))
-  }
-}
-
-// The request newly acknowledges a piece that last went between `at` and `written`.
-spec fn Outgoing.is_overtaken(self, at: Moment, request: Request, written: Moment) -> Bool {
-  any index, slot in @slots {
-    request.acknowledges(index + 1)
-      and slot.progress is not :acknowledged(_)
-      and slot.went is some(went)
-      and at <= went <= written
-  }
-}
-
-// The latest time, up to `written`, at which a piece went that the request newly acknowledges.
-fn Outgoing.latest_arrived(self, request: Request, written: Moment) -> Moment? {
-  claim every at: Moment {
-    @is_overtaken(at, request, written) == (result is some(latest) and at <= latest)
-  }
-
-  var latest: Moment? = none
-  for index, slot in @slots {
-    if slot.progress is :acknowledged(_) or not request.acknowledges(index + 1) { continue }
-    if slot.went is some(went) and went <= written { latest = max(went, latest else went) }
-  }
-
-  latest
-}
-
-// Mail crosses and overtakes other mail, so a request can't undo what happened after it was
-// written, and a piece that it asks for may only be late.
-fn Slot.progress_after(
-  self,
-  number: Int,
-  request: Request,
-  written: Moment,
-  latest_arrived: Moment?,
-) -> Progress {
-  if request.asks_for(number) {
-    match @progress {
-      :due => :due
-      :sent => {
-        went = @went else panic("a sent piece has its time")
-        is_overtaken = latest_arrived is some(latest) and went <= latest
-        if is_overtaken or written - went >= patience.longest_wait { :due } else { :sent }
-      }
-      :acknowledged(at) => if at < written { :due } else { @progress }  // The other end lost it.
-    }
-  } else if request.acknowledges(number) and @progress is not :acknowledged(_) {
-    :acknowledged(written)
-  } else {
-    @progress
-  }
 }
 
 // Returns the indexes of the slots to send now.

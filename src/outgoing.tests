@@ -1,4 +1,4 @@
-import ./receipt { Gap }
+import ./receipt { Gap, Request }
 
 fn hour(n: Int) -> Moment { Moment.epoch() + 1h * n }
 

@@ -1,4 +1,5 @@
-// Chooses the names that attachments are saved under. A sender's names can't be trusted.
+// Chooses the names that files are saved under. A sender's names can't be trusted.
+import io
 import unicode
 
 // Most disks allow 255 bytes, and this leaves room for a number in front.
@@ -35,6 +36,17 @@ fn plain_name(given: Str) -> Text {
   }
 
   if name.is_empty() { "attachment" } else { name }
+}
+
+// Adds `.2`, `.3` and so on to a path that's taken.
+pub fn free_name(folder: io.Folder, wanted: Str) -> Text {
+  var name = "{wanted}", count = 1
+  while folder.exists(name) {
+    count += 1
+    name = "{wanted}.{count}"
+  }
+
+  name
 }
 
 expect safe_names(["stock list.csv", "Größe.pdf"]) == ["stock list.csv", "Größe.pdf"]

@@ -2,6 +2,7 @@
 import sha256
 import ./assembly { Digest, PieceCopy }
 import ./edition { Edition }
+import ./inbox { Inbox }
 import ./incoming { Incoming }
 import ./message_id { MessageId }
 import ./mime { Malformed, Mime, Piece }
@@ -22,13 +23,13 @@ pub fn receive(take store: Store) -> Report {
   claim before Station.add_piece { Store.stage_completed never called }
 
   // Mail is removed only once what it brought has been saved.
-  claim before Store.remove_arrived { Store.commit returned _ }
+  claim before Inbox.remove { Store.commit returned _ }
   claim before Station.add_piece { Store.commit never called }
 
   closed_before = closed_sendings(store.station)
   var report = Report {}, findings = Map<Text, Finding>(), digests = Map<Text, Digest>()
-  for file in store.arrived_files() {
-    mail = store.read_arrived(file)
+  for file in store.inbox().files() {
+    mail = store.inbox().read_mail(file)
     digests[file] = sha256.sha256(mail)
     findings[file] = take_in(edit store, mail, edit report)
   }
@@ -56,9 +57,9 @@ pub fn receive(take store: Store) -> Report {
   for file, finding in findings {
     digest = digests.get(file) else panic("the file was read")
     if finding is :rejected(reason) {
-      report.problems.push("{store.reject_arrived(file, digest)}: {reason}")
+      report.problems.push("{store.inbox().reject(file, digest)}: {reason}")
     } else {
-      store.remove_arrived(file, digest)
+      store.inbox().remove(file, digest)
     }
   }
 

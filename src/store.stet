@@ -4,12 +4,12 @@
 // is the moment at which it all happens. What a crash leaves behind is tidied by the next command.
 import bytes { Bytes }
 import io
-import sha256
 import time { Date }
-import ./assembly { Digest, PieceCopy }
+import ./assembly { PieceCopy }
 import ./batch { Candidate }
 import ./edition { Edition }
 import ./file_names
+import ./inbox { Inbox }
 import ./link { Link }
 import ./lists
 import ./message_id { MessageId }
@@ -80,6 +80,8 @@ pub fn open(path: Path) -> Store {
   store
 }
 
+pub fn Store.inbox(self) -> Inbox { Inbox.new(@folder) }
+
 // Keeps a file for as long as its message is unfinished.
 pub fn Store.spool(edit self, serial: Int, name: Str, contents: [u8]) {
   @write_unsynced("{spool_folder}/{serial}", name, contents)
@@ -133,7 +135,7 @@ pub fn Store.stage_batch(edit self, day: Date, mails: [Candidate]) -> Text {
   claim batch.total_size(mails) == 0 or @station.ledger.spent_on(day) <= @station.link.allowance
 
   @station.charge(day, mails.sum(each => each.mail.size))
-  destination = @free_name("outgoing/{day}")
+  destination = file_names.free_name(@folder, "outgoing/{day}")
   digits = "{mails.size}".size
   for index, each in mails {
     @stage(destination, "{(index + 1).zero_pad(digits)}-{each.source.label()}.eml", each.mail)
@@ -178,7 +180,7 @@ pub fn Store.stage_completed(edit self, id: MessageId, joined: Joined, rebuilt: 
   }
 
   message = @station.incoming.get(id) else panic("the message is ready")
-  destination = @free_name("completed/{message.serial}")
+  destination = file_names.free_name(@folder, "completed/{message.serial}")
   @stage(destination, "message.eml", joined.email)
   if rebuilt is some(whole) {
     @stage_attachments(destination, [whole.file])
@@ -195,65 +197,6 @@ fn Store.stage_attachments(edit self, destination: Str, files: [Attachment]) {
   for index, name in file_names.safe_names(files.map(file => file.name)) {
     @stage("{destination}/attachments", name, files[index].contents)
   }
-}
-
-// Returns paths below the incoming folder. A name that starts with a dot is still being written.
-pub fn Store.arrived_files(self) -> List<Text> {
-  entries = @folder.subfolder("incoming").walk(enter: path => not is_hidden(path))
-  entries
-    .filter(entry => entry.stat.kind is :file and not is_hidden(entry.name))
-    .map(entry => entry.name)
-}
-
-fn is_hidden(path: Str) -> Bool { path.starts_with(".") or path.contains("/.") }
-
-pub fn Store.read_arrived(self, file: Str) -> List<u8> { @folder.read("incoming/{file}") }
-
-// `digest` is the SHA-256 of the mail that was read. A removal needn't survive a power cut, since
-// mail that comes back is only a repeat.
-pub fn Store.remove_arrived(self, file: Str, digest: Digest) {
-  if @hold_arrived(file, digest) is some(held) { @folder.remove(held, durable: false) }
-}
-
-// Says where the file is now.
-pub fn Store.reject_arrived(self, file: Str, digest: Digest) -> Text {
-  @folder.make_folders("rejected")
-  destination = @free_name("rejected/{file_names.safe_names([file])[0]}")
-  held = @hold_arrived(file, digest)
-    else return "{@folder.name_of("incoming/{file}")} (since replaced or removed)"
-  @folder.rename(held, destination)
-  @folder.name_of(destination)
-}
-
-// A mail program may save over a file at any moment, even just after a check. So this first moves
-// the file to a name of our own, and returns that path if it's still the mail that was read. The
-// name isn't hidden, so whatever is left under it is read by the next run.
-fn Store.hold_arrived(self, file: Str, digest: Digest) -> Text? {
-  path = "incoming/{file}"
-  held = @free_name("{path.cut_last('/').0}/satmail-held")
-  @folder.rename(path, held, durable: false) catch io.Error { reason: :missing, .. } { return none }
-  if @has_digest(held, digest) { return held }
-
-  @folder.rename_new(held, path) catch io.Error { reason: :exists, .. } {}
-  none
-}
-
-fn Store.has_digest(self, path: Str, digest: Digest) -> Bool {
-  contents = @folder.read(path) catch io.Error { reason: :is_folder | :link | :not_file, .. } {
-    return false
-  }
-
-  sha256.sha256(contents) == digest
-}
-
-fn Store.free_name(self, wanted: Str) -> Text {
-  var name = "{wanted}", count = 1
-  while @folder.exists(name) {
-    count += 1
-    name = "{wanted}.{count}"
-  }
-
-  name
 }
 
 fn Store.stage(edit self, destination: Str, name: Str, contents: [u8]) {

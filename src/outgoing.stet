@@ -166,16 +166,6 @@ fn Slot.unanswered_since(self) -> Moment? {
   if @progress is :sent { @went } else { none }
 }
 
-pub fn slots_for(mails: [List<u8>]) -> List<Slot> {
-  var slots = List<Slot>(), offset: Size = 0
-  for mail in mails {
-    slots.push(Slot { offset, size: mail.size })
-    offset += mail.size
-  }
-
-  slots
-}
-
 // A slot as older stations have it. While it's `sent`, its `went` may be missing or out of date.
 data SlotV1 { offset: Size, size: Size, progress: ProgressV1 = :due, went: Moment? = none }
 type ProgressV1 = due | sent(Moment) | acknowledged(Moment)

@@ -117,7 +117,7 @@ pub fn retry(take store: Store, serial: Int, now: Moment) -> Text {
   }
 
   if store.station.outgoing.get(serial) is some(message) and message.is_unfinished() {
-    mails = store.spooled_pieces(serial, message.slots)
+    mails = store.spooled_outgoing(serial, message.slots)
     joined = pieces.rejoin(message.id, mails) catch Malformed(_) { fail store.damaged(serial) }
     first = message_id.first_serial_of(message.id) else panic("this station made the id")
     line = enqueue(
@@ -186,9 +186,7 @@ fn enqueue(
     }
   }
 
-  mails = split.mails.join([])
-  store.spool(serial, "pieces", mails)
-  slots = outgoing.slots_for(split.mails)
+  slots = store.spool_outgoing(serial, split.mails)
   store.station.outgoing[serial] = Outgoing {
     id: split.id,
     subject: contents.subject,
@@ -197,7 +195,8 @@ fn enqueue(
     listing,
   }
 
-  size = "{split.mails.size.with_noun("piece", "pieces")}, {mails.size} bytes"
+  size =
+    "{split.mails.size.with_noun("piece", "pieces")}, {split.mails.sum(mail => mail.size)} bytes"
   "queued message {serial}: {size}{listing.map(each => describe(each.header())) else ""}"
 }
 

@@ -138,7 +138,7 @@ fn take_in_piece(edit store: Store, piece: Piece, mail: [u8]) -> Finding {
   serial = message.serial
   match verdict {
     :new => {
-      if message.stage is :collecting { store.spool(serial, "{piece.number}", mail) }
+      if message.stage is :collecting { store.spool_incoming(serial, piece.number, mail) }
       :new
     }
     :repeated => :repeated
@@ -163,7 +163,7 @@ fn release_if_ready(edit store: Store, id: MessageId, edit report: Report) {
   message = store.station.incoming.get(id) else panic("the message is ready")
   serial = message.serial
   (joined, rebuilt) = {
-    whole = pieces.join(id, store.read_spool(serial, "1"), spooled_fragments(store, message))
+    whole = pieces.join(id, store.spooled_incoming(serial, 1), spooled_fragments(store, message))
     found = edition_in(store, whole)
     (whole, found)
   } catch Malformed(e) {
@@ -213,7 +213,7 @@ fn spooled_fragments(store: Store, message: Incoming) -> List<List<u8>> {
   total = message.assembly.total else panic("the message is complete")
   var fragments = List<List<u8>>()
   for number in 1..=total {
-    body = Mime.read_arrival(store.read_spool(message.serial, "{number}")).body
+    body = Mime.read_arrival(store.spooled_incoming(message.serial, number)).body
     if body is :piece(piece)
         and message.assembly.held.get(number) == sha256.sha256(piece.fragment) {
       fragments.push(piece.fragment)

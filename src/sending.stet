@@ -142,7 +142,7 @@ fn due_pieces(store: Store, now: Moment) -> List<Candidate> {
     due = lists.due_indexes(store.station.outgoing, message, now)
     if due.is_empty() { continue }
 
-    mails = store.spooled_pieces(serial, message.slots)
+    mails = store.spooled_outgoing(serial, message.slots)
     urgency = lists.urgency_of(store.station.outgoing, message)
     for index in due {
       candidates.push(Candidate { source: :piece(serial, index), urgency, mail: mails[index] })

@@ -1,4 +1,5 @@
-// A station's folder. The program's own files are in .satmail, beside the user's folders.
+// A station's own files, which are in .satmail: its state, the pieces of unfinished messages,
+// copies of editions, and what's about to appear in outgoing/ and completed/.
 //
 // A command first writes its new files where they have no effect, and then saves the state, which
 // is the moment at which it all happens. What a crash leaves behind is tidied by the next command.
@@ -13,7 +14,7 @@ import ./inbox { Inbox }
 import ./link { Link }
 import ./lists
 import ./message_id { MessageId }
-import ./mime { Attachment }
+import ./mime { Attachment, Number }
 import ./outgoing { Slot }
 import ./pieces { Joined }
 import ./rebuilding { Rebuilt }
@@ -24,6 +25,9 @@ const own_folder = ".satmail"
 const state_file = ".satmail/state"
 const spool_folder = ".satmail/spool"      // has a folder for each unfinished message
 const copies_folder = ".satmail/editions"  // has the files that later editions may be changed from
+
+// An outgoing message's folder in the spool has this one file.
+const outgoing_pieces = "pieces"
 
 // New folders for the user wait here, in a folder that's named for the state that accounts for
 // them.
@@ -82,25 +86,41 @@ pub fn open(path: Path) -> Store {
 
 pub fn Store.inbox(self) -> Inbox { Inbox.new(@folder) }
 
-// Keeps a file for as long as its message is unfinished.
-pub fn Store.spool(edit self, serial: Int, name: Str, contents: [u8]) {
-  @write_unsynced("{spool_folder}/{serial}", name, contents)
-}
+// Keeps an outgoing message's pieces, end to end, for as long as it's unfinished. Returns where
+// each one is.
+pub fn Store.spool_outgoing(edit self, serial: Int, mails: [List<u8>]) -> List<Slot> {
+  @write_unsynced(spool_of(serial), outgoing_pieces, mails.join([]))
 
-pub fn Store.read_spool(self, serial: Int, name: Str) -> List<u8> {
-  @folder.read("{spool_folder}/{serial}/{name}")
+  var slots = List<Slot>(), offset: Size = 0
+  for mail in mails {
+    slots.push(Slot { offset, size: mail.size })
+    offset += mail.size
+  }
+
+  slots
 }
 
 // Returns every piece of an outgoing message, in order.
-pub fn Store.spooled_pieces(self, serial: Int, slots: [Slot]) -> List<List<u8>> {
-  mails = @read_spool(serial, "pieces")
+pub fn Store.spooled_outgoing(self, serial: Int, slots: [Slot]) -> List<List<u8>> {
+  mails = @folder.read("{spool_of(serial)}/{outgoing_pieces}")
   slots.map(
     slot => copy (mails.slice(slot.offset, slot.offset + slot.size) else fail @damaged(serial))
   )
 }
 
+// Keeps a piece for as long as its message is being collected.
+pub fn Store.spool_incoming(edit self, serial: Int, number: Number, mail: [u8]) {
+  @write_unsynced(spool_of(serial), "{number}", mail)
+}
+
+pub fn Store.spooled_incoming(self, serial: Int, number: Number) -> List<u8> {
+  @folder.read("{spool_of(serial)}/{number}")
+}
+
+fn spool_of(serial: Int) -> Text { "{spool_folder}/{serial}" }
+
 pub fn Store.damaged(self, serial: Int) -> Refusal {
-  Refusal { reason: "{@folder.name_of("{spool_folder}/{serial}")} is damaged" }
+  Refusal { reason: "{@folder.name_of(spool_of(serial))} is damaged" }
 }
 
 // Each direction has its own lists.

@@ -1,14 +1,13 @@
 // The receive command.
 import sha256
 import ./assembly { Digest, PieceCopy }
-import ./edition { Edition }
 import ./inbox { Inbox }
 import ./incoming { Incoming }
 import ./message_id { MessageId }
 import ./mime { Malformed, Mime, Piece }
 import ./outgoing { Outgoing }
-import ./pieces { Joined }
-import ./rebuilding { Rebuilt }
+import ./pieces
+import ./rebuilding { RefusedEdition }
 import ./receipt { Receipt }
 import ./report { Report }
 import ./station { Station }
@@ -164,11 +163,11 @@ fn release_if_ready(edit store: Store, id: MessageId, edit report: Report) {
   serial = message.serial
   (joined, rebuilt) = {
     whole = pieces.join(id, store.spooled_incoming(serial, 1), spooled_fragments(store, message))
-    found = edition_in(store, whole)
+    found = rebuilding.rebuild(whole, store.station.shelf, base => store.read_copy(:received, base))
     (whole, found)
-  } catch Malformed(e) {
-    store.station.block(id, e.reason)
-    report.problems.push("message {serial} won't be released: {e.reason}")
+  } catch Malformed { reason } | RefusedEdition { reason } {
+    store.station.block(id, reason)
+    report.problems.push("message {serial} won't be released: {reason}")
     return
   }
 
@@ -177,29 +176,6 @@ fn release_if_ready(edit store: Store, id: MessageId, edit report: Report) {
   report.lines.push(
     "released message {serial} \"{joined.contents.subject}\" to {folder}{as_edition}"
   )
-}
-
-// Returns none for an ordinary message. Fails with Malformed for an edition that has to be blocked.
-fn edition_in(store: Store, joined: Joined) -> Rebuilt? {
-  if not rebuilding.is_edition(joined) { return none }
-
-  header = edition.parse_header(joined.email)
-    else fail Malformed { reason: "its Satmail-List header is malformed" }
-  newest = store.station.shelf.newest(header.edition.list)
-  if header.edition.number <= newest {
-    fail Malformed {
-      reason: "{header.edition} isn't newer than edition {newest}, which was released",
-    }
-  }
-
-  base = header.changed.map(changed => Edition { ..header.edition, number: changed.base })
-  base_file = if base is some(kept) and store.station.shelf.keeps(kept) {
-    store.read_copy(:received, kept)
-  } else {
-    none
-  }
-
-  rebuilding.rebuild(header, joined.contents.attachments, base_file)
 }
 
 // The pieces may have been on the disk for days, so each is checked against what arrived.

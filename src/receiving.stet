@@ -14,7 +14,15 @@ import ./station { Station }
 import ./store { Store }
 
 // What one file in the incoming folder turned out to be.
-type Finding = new | repeated | rejected(reason: Text)
+type Finding =
+  | new
+  | delivered(serial: Int)  // a new receipt that stopped this message
+  | refused(serial: Int)    // likewise
+  | repeated
+  | rejected(reason: Text)
+
+// `digest` is the SHA-256 of the mail that was read from it.
+data ArrivedFile { name: Text, digest: Digest, finding: Finding }
 
 // Takes in all that's in the incoming folder, and releases the messages that it completes.
 pub fn receive(take store: Store) -> Report {
@@ -26,43 +34,47 @@ pub fn receive(take store: Store) -> Report {
   claim before Station.add_piece { Store.commit never called }
 
   closed_before = closed_sendings(store.station)
-  var report = Report {}, findings = Map<Text, Finding>(), digests = Map<Text, Digest>()
-  for file in store.inbox().files() {
-    mail = store.inbox().read_mail(file)
-    digests[file] = sha256.sha256(mail)
-    findings[file] = take_in(edit store, mail, edit report)
-  }
-
-  new = findings.count((_, finding) => finding is :new)
-  repeated = findings.count((_, finding) => finding is :repeated)
-  report.lines.insert(
-    0,
-    "{new} new, {repeated} repeated, {findings.size - new - repeated} rejected",
-  )
-
-  // These are in order of their numbers, so of two sendings that are whole, the lower is released.
-  ids = store.station.incoming.keys()
-  for id in ids { release_if_ready(edit store, id, edit report) }
-  for id in ids { store.station.close_if_released(id) }
-  for serial, released_as in closed_sendings(store.station) {
-    if not closed_before.has(serial) {
-      report.lines.push("message {serial} was already released as message {released_as}")
-    }
-  }
-
+  files = store.inbox().files().map(name => take_in_file(edit store, name))
+  var report = report_on(files)
+  release_whole_messages(edit store, edit report)
+  close_other_sendings(edit store.station, closed_before, edit report)
   store.commit()
+  clear_up(store.inbox(), files, edit report)
+  report
+}
 
-  // If a crash comes before a file is removed, the next run finds that it's a repeat.
-  for file, finding in findings {
-    digest = digests.get(file) else panic("the file was read")
-    if finding is :rejected(reason) {
-      report.problems.push("{store.inbox().reject(file, digest)}: {reason}")
-    } else {
-      store.inbox().remove(file, digest)
+fn report_on(files: [ArrivedFile]) -> Report {
+  repeated = files.count(file => file.finding is :repeated)
+  rejected = files.count(file => file.finding is :rejected(_))
+  new = files.size - repeated - rejected
+  var report = Report { lines: ["{new} new, {repeated} repeated, {rejected} rejected"] }
+  for file in files {
+    match file.finding {
+      :delivered(serial) => report.lines.push("message {serial} was delivered")
+      :refused(serial) => report.problems.push(
+        "message {serial} was refused at the other end, so use retry or cancel"
+      )
+      :new | :repeated => {}
+      :rejected(_) => {}  // It's reported once it has been moved.
     }
   }
 
   report
+}
+
+// They're in order of their numbers, so of two sendings that are whole, the lower is released.
+fn release_whole_messages(edit store: Store, edit report: Report) {
+  for id in store.station.incoming.keys() { release_if_ready(edit store, id, edit report) }
+}
+
+// This also reports the sendings that were closed as they arrived.
+fn close_other_sendings(edit station: Station, closed_before: Map<Int, Int>, edit report: Report) {
+  for id in station.incoming.keys() { station.close_if_released(id) }
+  for serial, released_as in closed_sendings(station) {
+    if not closed_before.has(serial) {
+      report.lines.push("message {serial} was already released as message {released_as}")
+    }
+  }
 }
 
 // Maps each closed sending's number to the one that its message was released under.
@@ -75,20 +87,35 @@ fn closed_sendings(station: Station) -> Map<Int, Int> {
   closed
 }
 
-fn take_in(edit store: Store, mail: [u8], edit report: Report) -> Finding {
+// If a crash comes before a file is removed, the next run finds that it's a repeat.
+fn clear_up(inbox: Inbox, files: [ArrivedFile], edit report: Report) {
+  for file in files {
+    if file.finding is :rejected(reason) {
+      report.problems.push("{inbox.reject(file.name, file.digest)}: {reason}")
+    } else {
+      inbox.remove(file.name, file.digest)
+    }
+  }
+}
+
+fn take_in_file(edit store: Store, name: Str) -> ArrivedFile {
+  mail = store.inbox().read_mail(name)
+  ArrivedFile { name, digest: sha256.sha256(mail), finding: take_in(edit store, mail) }
+}
+
+fn take_in(edit store: Store, mail: [u8]) -> Finding {
   arrival = Mime.read_arrival(mail) catch e { return :rejected(e.reason) }
   peer = store.station.link.peer
   if not arrival.sender.equals_no_case_ascii(peer) { return :rejected("it isn't from {peer}") }
 
   match arrival.body {
     :piece(piece) => take_in_piece(edit store, piece, mail)
-    :text(body) if receipt.parse(body) is some(heard) =>
-      take_in_receipt(edit store.station, heard, edit report)
+    :text(body) if receipt.parse(body) is some(heard) => take_in_receipt(edit store.station, heard)
     :text(_) | :other => :rejected("it's neither a piece nor a receipt")
   }
 }
 
-fn take_in_receipt(edit station: Station, heard: Receipt, edit report: Report) -> Finding {
+fn take_in_receipt(edit station: Station, heard: Receipt) -> Finding {
   // A receipt reaches the message that it names, and changes no other.
   claim every _, message in old station.outgoing {
     if message.id == heard.id { Outgoing.hear(_, heard) called }
@@ -105,10 +132,8 @@ fn take_in_receipt(edit station: Station, heard: Receipt, edit report: Report) -
   if not message.hear(heard) { return :repeated }
 
   if message.stage != before {
-    if message.stage is :delivered { report.lines.push("message {serial} was delivered") }
-    if message.stage is :refused {
-      report.problems.push("message {serial} was refused at the other end, so use retry or cancel")
-    }
+    if message.stage is :delivered { return :delivered(serial) }
+    if message.stage is :refused { return :refused(serial) }
   }
 
   :new

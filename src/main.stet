@@ -13,6 +13,7 @@ import ./queueing { ListOrder }
 import ./receiving
 import ./report { Report }
 import ./sending
+import ./setup
 import ./station { Station }
 import ./status
 import ./store
@@ -98,43 +99,32 @@ fn read_attachment(file: cli.File) -> Attachment {
   Attachment { name: last_part else start, contents: io.read(file.path()) }
 }
 
-fn change_station<E>(folder: Path, change: fn(edit Station) fails E) -> Report {
-  var opened = store.open(folder)
-  change(edit opened.station)
-  opened.commit()
-  Report {}
-}
-
 fn run(options: Options) -> Report {
   folder = options.station.path()
   now = (options.at?.moment() else Clock.now()).round_down(1ms)
   match options.command {
-    :init(InitOptions { address, peer, size_limit, allowance }) => {
-      store.create(folder, Link { address, peer, size_limit, allowance })
-      Report {}
-    }
+    :init(InitOptions { address, peer, size_limit, allowance }) =>
+      setup.init(folder, Link { address, peer, size_limit, allowance })
     :queue(files, QueueOptions { subject, note, urgency, list: some(list), whole }) => {
       order = ListOrder { list, file: read_attachment(files[0]), subject, note, is_whole: whole }
-      Report { lines: queueing.queue_edition(store.open(folder), order, urgency, now) }
+      queueing.queue_edition(store.open(folder), order, urgency, now)
     }
     :queue(files, QueueOptions { subject, note, urgency, .. }) => {
       contents = Contents { subject, attachments: files.map(file => read_attachment(file)) }
-      Report { lines: [queueing.queue_files(store.open(folder), contents, note, urgency, now)] }
+      queueing.queue_files(store.open(folder), contents, note, urgency, now)
     }
     :queue_email(file, EmailOptions { urgency }) => {
       email = io.read(file.path())
-      Report { lines: [queueing.queue_email(store.open(folder), email, urgency, now)] }
+      queueing.queue_email(store.open(folder), email, urgency, now)
     }
     :send => sending.send(store.open(folder), now)
     :receive => receiving.receive(store.open(folder))
-    :retry(serial) => Report { lines: [queueing.retry(store.open(folder), serial, now)] }
-    :cancel(serial) => Report { lines: queueing.cancel(store.open(folder), serial) }
-    :forget => Report { lines: [queueing.forget(store.open(folder))] }
-    :limits(LimitOptions { size_limit, allowance }) => change_station(folder, (edit station) => {
-      station.link.size_limit = size_limit else station.link.size_limit
-      station.link.allowance = allowance else station.link.allowance
-    })
-    :status => Report { lines: status.describe(store.open(folder).station, time.date(now)) }
+    :retry(serial) => queueing.retry(store.open(folder), serial, now)
+    :cancel(serial) => queueing.cancel(store.open(folder), serial)
+    :forget => queueing.forget(store.open(folder))
+    :limits(LimitOptions { size_limit, allowance }) =>
+      setup.limits(store.open(folder), size_limit, allowance)
+    :status => status.show(store.open(folder), now)
   }
 }
 

@@ -8,6 +8,7 @@ import ./mime { Attachment, Contents, Malformed, Mime }
 import ./outgoing { Listing, Outgoing, Urgency }
 import ./pieces
 import ./refusal { Refusal }
+import ./report { Report }
 import ./store { Store }
 
 pub fn queue_files(
@@ -16,11 +17,11 @@ pub fn queue_files(
   note: Str,
   urgency: Urgency,
   now: Moment,
-) -> Text {
+) -> Report {
   email = compose(store, contents, note, now)
   line = enqueue(edit store, email, contents, urgency, now)
   store.commit()
-  line
+  Report { lines: [line] }
 }
 
 // What `queue --list` asks for.
@@ -29,12 +30,7 @@ pub data ListOrder { list: ListName, file: Attachment, subject: Text, note: Text
 // An edition's email, in one of its two forms.
 data Draft { listing: Listing, contents: Contents, email: List<u8> }
 
-pub fn queue_edition(
-  take store: Store,
-  order: ListOrder,
-  urgency: Urgency,
-  now: Moment,
-) -> List<Text> {
+pub fn queue_edition(take store: Store, order: ListOrder, urgency: Urgency, now: Moment) -> Report {
   // What's queued has the file itself, or else that file's checksum for its header.
   claim before enqueue(_, _, contents, _, _, queued, _) {
     queued is some(each)
@@ -68,7 +64,7 @@ pub fn queue_edition(
   line = enqueue(edit store, draft.email, draft.contents, urgency, now, draft.listing)
   store.keep_copy(:sent, edition, order.file.contents)
   store.commit()
-  [line] + replaced.map(serial => "message {serial} was replaced")
+  Report { lines: [line] + replaced.map(serial => "message {serial} was replaced") }
 }
 
 fn draft_edition(
@@ -96,18 +92,18 @@ fn compose(store: Store, contents: Contents, note: Str, now: Moment) -> List<u8>
 }
 
 // Queues an email that another program wrote.
-pub fn queue_email(take store: Store, original: [u8], urgency: Urgency, now: Moment) -> Text {
+pub fn queue_email(take store: Store, original: [u8], urgency: Urgency, now: Moment) -> Report {
   (contents, email) = (Mime.unpack(original), Mime.make_mailable(original)) catch e {
     fail Refusal { reason: "the email can't be sent: {e.reason}" }
   }
 
   line = enqueue(edit store, email, contents, urgency, now)
   store.commit()
-  line
+  Report { lines: [line] }
 }
 
 // Queues an unfinished message afresh, with a new number and id, and cut to the current limits.
-pub fn retry(take store: Store, serial: Int, now: Moment) -> Text {
+pub fn retry(take store: Store, serial: Int, now: Moment) -> Report {
   // The new id is made with the old one's first number and checksum.
   claim before pieces.split(email, _, _, _, first) {
     (old store.station).outgoing.get(serial) is some(retried)
@@ -131,26 +127,26 @@ pub fn retry(take store: Store, serial: Int, now: Moment) -> Text {
     )
     store.station.cancel(serial)
     store.commit()
-    return line
+    return Report { lines: [line] }
   }
 
   fail Refusal { reason: "no unfinished outgoing message has the number {serial}" }
 }
 
 // Gives up on a message in either direction, and on any edition that's waiting for it.
-pub fn cancel(take store: Store, serial: Int) -> List<Text> {
+pub fn cancel(take store: Store, serial: Int) -> Report {
   sendings = store.station.outgoing
   waiting = sendings.get(serial).map(message => lists.waiting_for(sendings, message)) else []
   store.station.cancel(serial)
   for other in waiting { store.station.cancel(other) }
   store.commit()
-  waiting.map(other => "message {other} was canceled too")
+  Report { lines: waiting.map(other => "message {other} was canceled too") }
 }
 
-pub fn forget(take store: Store) -> Text {
+pub fn forget(take store: Store) -> Report {
   count = store.station.forget_finished()
   store.commit()
-  "forgot {count.with_noun("message", "messages")}"
+  Report { lines: ["forgot {count.with_noun("message", "messages")}"] }
 }
 
 // Splits an email that's meant to hold `contents`. Returns a line for the user.

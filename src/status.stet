@@ -1,11 +1,15 @@
 // The status command.
-import time { Date }
+import time
 import ./incoming { Incoming }
 import ./lists
 import ./outgoing { Outgoing }
+import ./report { Report }
 import ./station { Station }
+import ./store { Store }
 
-pub fn describe(station: Station, today: Date) -> List<Text> {
+pub fn show(store: Store, now: Moment) -> Report {
+  station = store.station
+  today = time.date(now)
   link = station.link
   var lines: List<Text> = [
     "{link.address} to {link.peer}",
@@ -26,7 +30,7 @@ pub fn describe(station: Station, today: Date) -> List<Text> {
     lines.push("in {message.serial}{receiving_progress(message)}")
   }
 
-  lines
+  Report { lines }
 }
 
 fn sending_progress(message: Outgoing, station: Station) -> Text {

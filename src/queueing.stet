@@ -11,15 +11,23 @@ import ./refusal { Refusal }
 import ./report { Report }
 import ./store { Store }
 
+// A message that's ready to be cut into pieces.
+data Draft {
+  email: List<u8>,
+  contents: Contents,         // what the email is meant to hold
+  listing: Listing? = none,   // for an edition
+  first_serial: Int? = none,  // for a retry
+}
+
 pub fn queue_files(
   take store: Store,
-  contents: Contents,
+  take contents: Contents,
   note: Str,
   urgency: Urgency,
   now: Moment,
 ) -> Report {
   email = compose(store, contents, note, now)
-  line = enqueue(edit store, email, contents, urgency, now)
+  line = enqueue(edit store, Draft { email, contents }, urgency, now)
   store.commit()
   Report { lines: [line] }
 }
@@ -27,17 +35,14 @@ pub fn queue_files(
 // What `queue --list` asks for.
 pub data ListOrder { list: ListName, file: Attachment, subject: Text, note: Text, is_whole: Bool }
 
-// An edition's email, in one of its two forms.
-data Draft { listing: Listing, contents: Contents, email: List<u8> }
-
 pub fn queue_edition(take store: Store, order: ListOrder, urgency: Urgency, now: Moment) -> Report {
   // What's queued has the file itself, or else that file's checksum for its header.
-  claim before enqueue(_, _, contents, _, _, queued, _) {
-    queued is some(each)
+  claim before enqueue(draft: queued) {
+    queued.listing is some(each)
       and if each.header().changed is some(changed) {
         not order.is_whole and changed.checksum == message_id.checksum(order.file.contents)
       } else {
-        contents.attachments == [order.file]
+        queued.contents.attachments == [order.file]
       }
   }
 
@@ -61,7 +66,7 @@ pub fn queue_edition(take store: Store, order: ListOrder, urgency: Urgency, now:
   }
 
   replaced = lists.replace_unbegun(edit store.station.outgoing, order.list)
-  line = enqueue(edit store, draft.email, draft.contents, urgency, now, draft.listing)
+  line = enqueue(edit store, draft, urgency, now)
   store.keep_copy(:sent, edition, order.file.contents)
   store.commit()
   Report { lines: [line] + replaced.map(serial => "message {serial} was replaced") }
@@ -76,7 +81,7 @@ fn draft_edition(
 ) -> Draft {
   contents = Contents { subject: order.subject, attachments: [attachment] }
   email = concat([listing.header().line(), compose(store, contents, order.note, now)])
-  Draft { listing, contents, email }
+  Draft { email, contents, listing }
 }
 
 // Changes to a damaged copy would only be refused, days later.
@@ -97,7 +102,7 @@ pub fn queue_email(take store: Store, original: [u8], urgency: Urgency, now: Mom
     fail Refusal { reason: "the email can't be sent: {e.reason}" }
   }
 
-  line = enqueue(edit store, email, contents, urgency, now)
+  line = enqueue(edit store, Draft { email, contents }, urgency, now)
   store.commit()
   Report { lines: [line] }
 }
@@ -116,15 +121,14 @@ pub fn retry(take store: Store, serial: Int, now: Moment) -> Report {
     mails = store.spooled_outgoing(serial, message.slots)
     joined = pieces.rejoin(message.id, mails) catch Malformed(_) { fail store.damaged(serial) }
     first = message_id.first_serial_of(message.id) else panic("this station made the id")
-    line = enqueue(
-      edit store,
-      joined.email,
-      joined.contents,
-      message.urgency,
-      now,
-      message.listing,
-      first,
-    )
+    draft = Draft {
+      email: joined.email,
+      contents: joined.contents,
+      listing: message.listing,
+      first_serial: first,
+    }
+
+    line = enqueue(edit store, draft, message.urgency, now)
     store.station.cancel(serial)
     store.commit()
     return Report { lines: [line] }
@@ -149,33 +153,25 @@ pub fn forget(take store: Store) -> Report {
   Report { lines: ["forgot {count.with_noun("message", "messages")}"] }
 }
 
-// Splits an email that's meant to hold `contents`. Returns a line for the user.
-fn enqueue(
-  edit store: Store,
-  email: [u8],
-  contents: Contents,
-  urgency: Urgency,
-  now: Moment,
-  listing: Listing? = none,
-  first_serial: Int? = none,  // for a retry
-) -> Text {
+// Returns a line for the user.
+fn enqueue(edit store: Store, draft: Draft, urgency: Urgency, now: Moment) -> Text {
   // What's cut up is the very email that was unpacked and compared.
   claim before pieces.split(cut, _, _, _, _) {
-    last Mime.unpack(cut) returned unpacked and unpacked.attachments == contents.attachments
+    last Mime.unpack(cut) returned unpacked and unpacked.attachments == draft.contents.attachments
   }
 
-  if not has_same_files(email, contents) {
+  if not has_same_files(draft.email, draft.contents) {
     fail Refusal { reason: "the attachments wouldn't arrive unchanged" }
   }
 
   link = store.station.link
   serial = store.station.new_serial()
   split = pieces.split(
-    email,
+    draft.email,
     serial,
     link.envelope(now),
     link.largest_mail(),
-    first_serial,
+    draft.first_serial,
   ) catch LineTooLong(_) {
     fail Refusal {
       reason: "{link.largest_mail()} bytes can't hold a piece's headers and a line of the email",
@@ -185,15 +181,15 @@ fn enqueue(
   slots = store.spool_outgoing(serial, split.mails)
   store.station.outgoing[serial] = Outgoing {
     id: split.id,
-    subject: contents.subject,
+    subject: draft.contents.subject,
     urgency,
     slots,
-    listing,
+    listing: draft.listing,
   }
 
   size =
     "{split.mails.size.with_noun("piece", "pieces")}, {split.mails.sum(mail => mail.size)} bytes"
-  "queued message {serial}: {size}{listing.map(each => describe(each.header())) else ""}"
+  "queued message {serial}: {size}{draft.listing.map(each => describe(each.header())) else ""}"
 }
 
 fn describe(header: Header) -> Text {

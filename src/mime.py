@@ -42,6 +42,8 @@ MAILBOX_LINE = re.compile(rb"^From \S+ +\w{3} \w{3} +\d+ \d\d:\d\d", re.MULTILIN
 # Saving as mbox adds a blank line at the end, and a ">" to lines that could be taken for that one.
 MBOX_ADDITION = re.compile(rb"\n(?:\r?\n\Z|>+From )")
 
+MAILBOX_REASON = "it's a mailbox, so save each of its mails as a file"
+
 # A file's name that has no quotes. Quoted text matches too, so that nothing inside it is taken for one.
 BARE_NAME = re.compile(
     r'"(?:\\.|[^"\\])*"|(?P<key>;\s*(?:file)?name\s*=\s*)(?P<name>[^\s";(][^";]*+)(?!")', re.IGNORECASE
@@ -260,22 +262,14 @@ def parse_email(email):
     return BytesParser(Part, policy=WholeEmailPolicy(linesep="\r\n", cte_type="7bit")).parsebytes(email)
 
 
-def check_not_mailbox(file, advice=""):
-    if MAILBOX_LINE.match(file) and MAILBOX_LINE.search(file, 1):
-        raise Malformed(f"it's a mailbox, so save each of its mails as a file{advice}")
-
-
-def check_not_mbox_piece(file):
-    """Nobody can tell what saving added to a piece from what was sent."""
-    is_in_doubt = file.startswith(b"From ") and MBOX_ADDITION.search(file)
-    if is_in_doubt and parse_headers(with_crlf(file)).get_content_type() == "message/partial":
-        check_not_mailbox(file, advice=" (.eml, not mbox)")
-        raise Malformed("saving it as mbox may have changed this piece, so save it as .eml")
+def is_mailbox(file):
+    return bool(MAILBOX_LINE.match(file) and MAILBOX_LINE.search(file, 1))
 
 
 @refuses_bad_mail
 def make_mailable(email):
-    check_not_mailbox(email)
+    if is_mailbox(email):
+        raise Malformed(MAILBOX_REASON)
     message = parse_email(email)
     if not message.keys():
         raise Malformed("it isn't an email")
@@ -364,14 +358,29 @@ def intact_body(message):
     return with_crlf(body)
 
 
+def may_have_mbox_additions(file):
+    return file.startswith(b"From ") and bool(MBOX_ADDITION.search(file))
+
+
+def parse_arrival(file):
+    """Refuses a file unless it holds just one mail, as it was sent."""
+    # Parsing a large file is slow, and most of the refusals don't need it.
+    message = functools.cache(lambda: parse_headers(with_crlf(file)))
+
+    # Nobody can tell what saving added to a piece from what was sent.
+    is_mbox_piece = may_have_mbox_additions(file) and message().get_content_type() == "message/partial"
+    if is_mailbox(file):
+        raise Malformed(f"{MAILBOX_REASON} (.eml, not mbox)" if is_mbox_piece else MAILBOX_REASON)
+    if is_mbox_piece:
+        raise Malformed("saving it as mbox may have changed this piece, so save it as .eml")
+    if not re.search(rb"\n\r?\n", file):
+        raise Malformed("it isn't an email, or it's cut short")
+    return message()
+
+
 @refuses_bad_mail
 def read_arrival(mail):
-    check_not_mbox_piece(mail)
-    check_not_mailbox(mail)
-    mail = with_crlf(mail)
-    if b"\r\n\r\n" not in mail:
-        raise Malformed("it isn't an email, or it's cut short")
-    message = parse_headers(mail)
+    message = parse_arrival(mail)
     sender = valid_text(utils.parseaddr(str(message.get("From", "")))[1])
     match message.get_content_type():
         case "message/partial":

@@ -1,6 +1,7 @@
 """The Python side of mime.stet."""
 
 import base64
+import copy
 import functools
 import itertools
 import quopri
@@ -153,18 +154,25 @@ def has_boundaries(message):
     return any(part.get_content_maintype() == "multipart" for part in message.walk())
 
 
-def decoded_body(part, is_before_boundary=False):
+def decoded_as(part, encoding):
+    """Relabels a shallow copy, so the part keeps its headers, but still gets any defect that's found."""
+    relabeled = copy.copy(part)
+    set_transfer_encoding(relabeled, encoding)
+    return relabeled.get_payload(decode=True)
+
+
+def decoded_body(part, email_has_boundaries=False):
     encoding = transfer_encoding(part)
     if encoding not in KNOWN_ENCODINGS:
         raise Malformed(f"part of it has the encoding {valid_text(encoding)}")
     if encoding == "quoted-printable":
-        set_transfer_encoding(part, "8bit")  # This gives the bytes as they are.
-        text = PADDING.sub(b"", part.get_payload(decode=True))
-        if is_before_boundary:
-            text = text.removesuffix(b"=")  # It's a soft line break, and the boundary took the rest.
+        text = PADDING.sub(b"", decoded_as(part, "8bit"))  # This gives the bytes as they are.
+        if email_has_boundaries:
+            text = text.removesuffix(b"=")  # It's a soft line break, and the next boundary took the rest.
         return quopri.decodestring(STRAY_EQUALS.sub(b"=3D", text))
-    # The decoder doesn't know the name if there are spaces after it, and would decode nothing.
-    set_transfer_encoding(part, encoding)
+    if encoding == "base64":
+        # The decoder doesn't know the name if there are spaces after it, and would decode nothing.
+        return decoded_as(part, "base64")
     return part.get_payload(decode=True)
 
 
@@ -183,13 +191,13 @@ def is_attachment(part):
 @refuses_bad_mail
 def unpack(email):
     message = parse_email(email)
-    is_bounded = has_boundaries(message)
+    email_has_boundaries = has_boundaries(message)
     attachments = []
     for part in message.walk():
         if part.get_content_type() == "message/partial":
             raise Malformed("it holds just a piece of a larger message")
         if not part.is_multipart():
-            data = decoded_body(part, is_bounded)
+            data = decoded_body(part, email_has_boundaries)
             if is_attachment(part):
                 attachments.append(Attachment(file_name(part), data))
         check_intact(part)  # This comes last, because decoding finds defects too.
@@ -275,10 +283,11 @@ def make_mailable(email):
         raise Malformed("it isn't an email")
     del message["Bcc"]
     del message["Satmail-List"]  # The other end would take the email for an edition.
-    is_bounded = has_boundaries(message)
+    email_has_boundaries = has_boundaries(message)
     for part in message.walk():
         if not part.is_multipart() and needs_base64(part, part is message):
-            part.set_payload(base64.encodebytes(decoded_body(part, is_bounded)).decode("ascii"))
+            data = decoded_body(part, email_has_boundaries)
+            part.set_payload(base64.encodebytes(data).decode("ascii"))
             set_transfer_encoding(part, "base64")
     mailable = message.as_bytes()
     if not mailable.isascii():

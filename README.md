@@ -1,10 +1,13 @@
 # Satellite Mail in Pieces
 
-`satmail` sends large emails over a link that limits their size and often loses them. It cuts each
-one into numbered MIME partial messages (RFC 2046), fills each day's byte allowance by urgency, joins
-the pieces that arrive, and asks again for only the missing ones. Python's email package writes and
-reads the mail, in a sandbox with no files and no network. Moving mail over the link is up to your
-own mail program.
+`satmail` is for a storekeeper who exchanges stock lists over a link that limits the size of an email and
+often loses mail. It cuts a large email into numbered pieces, and sends as many as each day's allowance of
+bytes permits, the most urgent first. At the other end, it joins the pieces and asks again for only the
+missing ones. Once a message is whole, it's *released*, which means that it's saved for you to read.
+
+`satmail` only writes and reads files, and your own mail program moves them over the link. The pieces are
+standard MIME partial messages (RFC 2046). Python's email package writes and reads them, in a sandbox with
+no files and no network.
 
 Build it with `stet build -o out/satmail`, which needs Python 3.11 or later and a C compiler. Keep
 out/satmail.foreign beside the program, and put out/ on your PATH.
@@ -34,7 +37,13 @@ satmail port receive
 cmp stock.csv port/completed/1/attachments/stock.csv
 ```
 
+`cmp` prints nothing, because the file has arrived unchanged.
+
+## Commands
+
 Each day, save the new mail in incoming/, run `receive` and then `send`, and mail what's in outgoing/.
+The other end answers with a *receipt*, which says that a message is complete or refused, or is a *request*
+for its missing pieces.
 
 | `satmail STATION …` | What it does |
 |-|-|
@@ -55,8 +64,9 @@ failed or something needs your attention, and 2 for a wrong command line. NOTES.
 
 ## Sending only what changed
 
-Give a file a list's name, and each later edition goes as changes to an earlier one, its base. The
-other end gets the whole file. With the two stations from above:
+If you send the same list again and again, give it a name with `--list`. Each version of it is then an
+*edition*, and can go as changes to an earlier one, its *base*. The other end still gets the whole file.
+This example goes on with the two stations from above.
 
 ```sh
 satmail base queue stock.csv --subject Stock --list stock   # 6 pieces, as edition 1 of stock
@@ -92,15 +102,18 @@ satmail base queue stock.csv --subject Stock --list stock --whole
 
 ## Clearing out old messages
 
+`status` lists every message until you run `forget`, which clears out the finished ones.
+
 ```sh
 satmail base forget     # forgot 3 messages
 satmail base status     # lists just messages 3 and 5
 ```
 
 An outgoing message is finished if it's delivered, canceled or replaced. A refused one isn't, since you
-may still retry it. An incoming one is finished if it's released, closed, blocked or canceled, and has no
-receipt due, so run `forget` after `send`. Other messages keep their numbers, lists go on from their last
-editions, and incoming/, outgoing/, completed/ and rejected/ are untouched.
+may still retry it. An incoming one is finished if it's released, canceled, *blocked* (it can't be used)
+or *closed* (it was released under another number). It must also have no receipt due, so run `forget` after
+`send`. Other messages keep their numbers, lists go on from their last editions, and incoming/, outgoing/,
+completed/ and rejected/ are untouched.
 
 A late receipt for a forgotten message counts as repeated. A late piece is still answered, and doesn't
 bring the message back.
@@ -156,100 +169,109 @@ Stations
 
 ## How sure it is
 
-**Proved**
+Below, a message's *sendings* are the original and its retries. The *first piece* is the due piece that's
+first in line, among those within both limits.
 
-The proofs cover what a command decides. Reading and writing files, remembering things between runs, and
-what's printed are only tested. Below, a message's *sendings* are the original and its retries, and the
-*first piece* is the due piece that's first in line, among those within both limits.
+### Proved
+
+The proofs cover what a command decides, for every input. `stet prove` checks them.
 
 Sending
 - No mail in a batch is over the size limit, headers included. Every byte of a batch counts against the
   day's allowance, and no batch goes past it.
 - No receipt or piece is in a batch twice. Receipts come first, and then pieces by urgency. A request
-  that's only being repeated goes after the other receipts. Telling which requests are repeats, and that
-  older messages go first, are only tested.
+  that's only being repeated goes after the other receipts.
 - A piece that's due stays behind only if it's over the size limit, or doesn't fit beside the mail ahead
-  of it. A receipt may also have to leave room for the first piece, on the pieces' turn. That `send` finds
-  every receipt that's due, and marks what went as sent, is only tested.
+  of it. A receipt may also have to leave room for the first piece, on the pieces' turn.
 - If receipts crowd out the first piece, the pieces get the turn. The first piece then goes as soon as it
   fits in what's left of a day, and only that gives the turn back.
 - No piece goes for a sending that's delivered, refused, canceled or replaced.
-- The places chosen for cutting an email are at the ends of lines, and lose or repeat no byte. Making
-  numbered pieces from them, and that cutting fails only for a line that can't fit, are only tested.
+- The places chosen for cutting an email are at the ends of lines, and lose or repeat no byte.
 
 Releasing
 - A sending is released only if no piece is missing, and no two copies that were taken in conflict.
-  `receive` takes in no more pieces once it has begun to release. Reading a piece's id and number, and
-  that a sound message is released and not blocked, are only tested.
-- What's released was joined from that sending's own pieces, in order, going by their SHA-256. Merging
-  the headers of another program's message, and unpacking and naming attachments, are only tested.
+  `receive` takes in no more pieces once it has begun to release.
+- What's released was joined from that sending's own pieces, in order, going by their SHA-256.
 - A sending that's released, closed, blocked or canceled at the receiver stays so.
-- At most one sending of a message is released, if their ids arrive intact (see Limits). Another is
-  closed only after that release, and names it. Which one wins a tie, and closing those that were still
-  collecting, are only tested.
-- A retry's id marks it as a sending of the same message. That an email which is queued again is a new
-  message is only tested.
+- A retry's id marks it as a sending of the same message. At most one sending of a message is released, if
+  their ids arrive intact (see Limits). Another is closed only after that release, and names it.
 
 Receipts
-- A resend request asks only for pieces that haven't been taken in, and for all of them unless it's
-  shortened to fit a mail. Up to the total that the pieces gave, it acknowledges only those taken in.
-- "Complete" is said only of a released or closed sending, and "refused" only of a blocked or canceled
-  one. Writing a receipt as text and reading it back are only tested.
+- A request asks only for pieces that haven't been taken in, and for all of them unless it's shortened to
+  fit a mail. Up to the total that the pieces gave, it acknowledges only those taken in.
+- "Complete" is said only of a released or closed sending, and "refused" only of a blocked or canceled one.
 - While a message is being sent, a new request acknowledges just the pieces that it says have arrived.
   It makes due just those that it asks for and shows to be lost, by NOTES.md's rule and the two stations'
   clocks.
 - Mail that's only late isn't sent again. That is, a request brings back no sent piece if it acknowledges
-  nothing in the newest batches, which went less than 60 hours before it, and asks for nothing older. That
-  no request repeats a piece over a whole exchange, and that a lost piece gets through, are only tested.
+  nothing in the newest batches, which went less than 60 hours before it, and asks for nothing older.
 
 Editions
 - No piece of an edition goes until its base is delivered. Meanwhile the base goes at the more urgent of
   their two urgencies.
 - An edition is released only if it's newer than every released edition of its list, so none is released
-  twice. A whole edition's file is its email's only attachment. Writing and reading the header that
-  names the edition, keeping copies and the reasons for a refusal are only tested.
+  twice. A whole edition's file is its email's only attachment.
 - A list's next number is above all its earlier ones, and its next base is its newest edition that has
   begun to be sent and isn't canceled. Replacing stops just that list's unfinished editions that haven't
-  begun. That `queue` acts on these rules, marking an edition as begun, and what `retry` and `cancel` do
-  to editions, are only tested.
+  begun.
 
 Forgetting
 - `forget` takes just the finished messages, and doesn't change which receipts and pieces are due. The
   rules for releasing hold for forgotten messages too.
 - A late receipt changes nothing in a forgotten message. So if you retry a base and then forget its first
   sending, an edition that's waiting needs the retry's own receipt.
-- Each new number is above all that the station gave before, even after `forget`. That every new message
-  takes a new number is only tested.
+- Each new number is above all that the station gave before, even after `forget`.
 
-**Checked on every run,** since nothing is proved about the Python, or the search for changes
-- Before changes are queued, they're applied to the base, and the result is compared with the file.
-  The copy of the base is first compared with the checksum that it was queued with.
-- A file that's rebuilt from changes is released only if it has the checksum in its edition's header.
+### Checked on every run
+
+Nothing is proved about the Python, or the search for changes, so the program checks their work as it goes.
 - Before an email is queued, its attachments are unpacked, and their names and bytes are compared with
   the originals. Each piece is measured and read back.
+- Before changes are queued, they're applied to the base, and the result is compared with the file.
+  The copy of the base is first compared with the checksum that it was queued with.
 - Each piece that's read from the disk for a release is compared with the SHA-256 that it arrived with.
 - A message from another `satmail` is released only if it has the checksum that's in its id.
+- A file that's rebuilt from changes is released only if it has the checksum in its edition's header.
 
-**Only tested**
+### Only tested
+
+`stet test --scripts` runs the tests. Those that run whole commands are in src/scenes/, with a file for
+each topic. No real mail program or server has been tried.
+
+The proofs leave these jobs to the tests.
+- Reading and writing files, remembering things between runs and printing aren't proved for any command.
+- In sending, it isn't proved that the cuts become numbered pieces, that cutting fails only for a line that
+  can't fit, or that older messages go first. Nor is it proved that `send` finds every receipt that's due,
+  tells which requests are repeats, and marks what went as sent.
+- In releasing, it isn't proved that a piece's id and number are read rightly, or that a sound message is
+  released and not blocked. The same goes for merging another program's headers, unpacking and naming
+  attachments, choosing between two whole sendings, and closing those that were still collecting.
+- For receipts, it isn't proved that their text reads back, that no request repeats a piece over a whole
+  exchange, or that a lost piece gets through.
+- For editions, it isn't proved that `queue` acts on the rules above, or that an edition is marked as begun.
+  The same goes for writing and reading the header that names one, keeping copies, the reasons for a
+  refusal, and what `retry` and `cancel` do to one.
+- It isn't proved that every new message takes a new number, or that an email which is queued again is a
+  new message.
+
+The tests also show the following.
 - Attachments come out byte for byte, up to 50 MB, and under their own names, apart from the changes
-  in NOTES.md. Pieces can be exchanged with a separate script that follows RFC 2046. No real mail
-  program or server has been tried.
+  in NOTES.md. Pieces can be exchanged with a separate script that follows RFC 2046.
 - Editions come out byte for byte, up to 48 MB. Changes have as few instructions as a plain search
   finds, and 100 edits to 200,000 lines take under 4,000 bytes of them, however the lines repeat.
   Neither end keeps more than three copies of a list.
 - Messages get through once, over a link that loses, repeats, delays and reorders mail.
-- A piece that saving as mbox may have changed is rejected. Another program's last piece may stop inside a
-  line only at its email's own closing boundary. Quoted-printable keeps each `=` that starts no escape.
-- Every command does the same after the station's empty folders are removed.
 - With a small allowance and mail coming in every day, a first piece and a receipt each go at least
   every other day.
-- Both stations agree with a separate model (src/season.tests) over drawn runs of 16 turns. Those
-  have different limits and urgencies, damaged and conflicting copies, several sends in a day, a
-  clock that's set back, editions, `retry`, `cancel`, `forget` and `limits`. Runs of 24 turns mostly
-  revise one list. Once the link is good again, and the allowance is several times the size limit, every
-  message that wasn't canceled or replaced gets through.
+- Both stations agree with a separate model (src/season.tests) over random runs of 16 or 24 turns. Those
+  have different limits and urgencies, damaged and conflicting copies, several sends in a day, a clock
+  that's set back, editions, `retry`, `cancel`, `forget` and `limits`. Once the link is good again, and the
+  allowance is several times the size limit, every message that wasn't canceled or replaced gets through.
+- A piece that saving as mbox may have changed is rejected. Another program's last piece may stop inside a
+  line only at its email's own closing boundary. Quoted-printable keeps each `=` that starts no escape.
 - A mail that's saved over a file at any point of `receive`, even one that's then killed, is taken in by
   that run or the next.
-- Stations that three earlier versions saved still open.
 - After a kill, a power cut or a disk failure, a command is either done or not done, and two commands
   on one station take turns.
+- Every command does the same after the station's empty folders are removed.
+- Stations that four earlier versions saved still open.
